@@ -1,0 +1,3 @@
+// Grows a planting plan branch by branch, and says how much sun reaches chosen spots.
+
+pub module
