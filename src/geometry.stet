@@ -3,10 +3,14 @@
 
 part proofs/clearing
 
+import vectors { Vec3 }
+
 pub type Millimetres = i32
 
 // A position on the site, in millimetres. z is up.
 pub data Point { x: Millimetres, y: Millimetres, z: Millimetres }
+
+pub fn Point.vector(self) -> Vec3<F64> { Vec3 { x: F64(@x), y: F64(@y), z: F64(@z) } }
 
 // A position on the plan, in millimetres.
 pub data Corner { x: Millimetres, y: Millimetres }

@@ -1,6 +1,8 @@
 // Values that several modules' tests use.
 
 import ./geometry { Block, Corner, Point }
+import ./habit { Habit }
+import ./tree { Planting }
 
 pub fn point(x: i32, y: i32, z: i32) -> Point { Point { x, y, z } }
 
@@ -11,4 +13,25 @@ pub fn prism(corners: [(i32, i32)], bottom: i32, top: i32) -> Block {
 // A block whose walls run along the axes.
 pub fn cuboid(low: Point, high: Point) -> Block {
   prism([(low.x, low.y), (high.x, low.y), (high.x, high.y), (low.x, high.y)], low.z, high.z)
+}
+
+// A small tree, which is mature in about twenty seasons.
+pub const rowan = Habit {
+  height: 6000,
+  spread: 5000,
+  clear_stem: 1500,
+  crown: :round,
+  growth: 600,
+  twig_spacing: 600,
+  branch_angle: 55.0,
+  lift: 0.2,
+  light_seeking: 0.5,
+  leaf_area: 0.6,
+  dark_below: 0.15,
+  sprout_above: 0.3,
+  dark_seasons: 3,
+}
+
+pub fn planting_at(x: i32, y: i32) -> Planting {
+  Planting { base: point(x, y, 0), height: 3000, habit: rowan, seed: 1 }
 }

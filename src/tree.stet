@@ -1,0 +1,87 @@
+// A planted tree, and the leaves and wood that its skeleton implies.
+
+import ./geometry { Millimetres, Point, Solid }
+import ./habit { Habit, HabitField }
+import ./skeleton { Branch, Skeleton }
+
+pub data Planting {
+  base: Point,          // The foot of the trunk.
+  height: Millimetres,  // How tall it is when it's planted, from 1 to the habit's height.
+  habit: Habit,
+  seed: u64,  // Trees with the same seed, habit and light grow alike.
+}
+
+pub type PlantingFault = bad_habit(HabitField) | bad_height | off_the_map | no_room
+
+pub data Tree { base: Point, habit: Habit, skeleton: Skeleton }
+
+// Plants a bare, upright stem.
+pub fn Tree.new(planting: Planting, obstacles: [Solid]) -> Tree fails PlantingFault {
+  claim if succeeds {
+    result.skeleton.stays_out_of(obstacles)
+      and result.skeleton.dark_limit == planting.habit.dark_seasons
+  }
+
+  Planting { base, height, habit, .. } = planting
+  if habit.bad_field() is some(field) { fail :bad_habit(field) }
+  if not 1 <= height <= habit.height { fail :bad_height }
+  if not fits_the_coordinates(base, habit) { fail :off_the_map }
+
+  // The stem has a joint wherever a limb might fork from it.
+  joints = Int(height).ceil_div(habit.twig_spacing)
+  var skeleton =
+    Skeleton(base, above(base, height / joints), habit.dark_seasons, obstacles) else fail :no_room
+  for id in 1..joints {
+    invariant skeleton.stays_out_of(obstacles) and skeleton.dark_limit == habit.dark_seasons
+
+    end = above(base, height * (id + 1) / joints)
+    if not skeleton.sprout(id - 1, :leading, end, obstacles) { fail :no_room }
+  }
+
+  Tree { base, habit, skeleton }
+}
+
+fn above(point: Point, height: Int) -> Point { Point { ..point, z: i32(point.z + height) } }
+
+fn fits_the_coordinates(base: Point, habit: Habit) -> Bool {
+  furthest = max(max(Int(base.x).abs(), Int(base.y).abs()), Int(base.z).abs())
+  furthest + max(habit.height, habit.spread) <= i32.max_value()
+}
+
+pub fn length_of(branch: Branch) -> F64 { (branch.end.vector() - branch.start.vector()).length() }
+
+// Leaves grow on young wood, and on any that's this near to the furthest tip that it carries.
+const leafy_age = 2
+const leafy_reach = 1000.0
+
+// The leaves on one branch, in square metres. They're taken to be at its end.
+pub data Twig { id: Size, at: Point, leaf_area: F64 }
+
+// Returns the branches that have leaves, youngest first.
+pub fn Tree.twigs(self) -> List<Twig> {
+  branches = @skeleton.branches
+  var twigs = List<Twig>(), reach = List.filled(branches.size, 0.0)
+  for id, branch in reverse branches {
+    if branch.fate is not :living { continue }
+    length = length_of(branch)
+    if branch.parent is some(parent) { reach[parent] = max(reach[parent], reach[id] + length) }
+    if branch.age < leafy_age or reach[id] < leafy_reach {
+      twigs.push(Twig { id, at: branch.end, leaf_area: @habit.leaf_area * length / 1000.0 })
+    }
+  }
+
+  twigs
+}
+
+// Returns each branch's radius, in millimetres. It follows from all the wood that the branch has
+// ever carried, so a trunk doesn't get thinner when it loses a limb.
+pub fn Tree.radii(self) -> List<F64> {
+  branches = @skeleton.branches
+  var metres = List.filled(branches.size, 0.0)
+  for id, branch in reverse branches {
+    metres[id] += length_of(branch) / 1000.0
+    if branch.parent is some(parent) { metres[parent] += metres[id] }
+  }
+
+  metres.map(carried => 6.5 * carried.pow(0.4))
+}

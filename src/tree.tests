@@ -1,0 +1,56 @@
+import ./samples { cuboid, planting_at, point, rowan }
+
+test "a new tree is an upright stem of the height that was asked for" {
+  tree = Tree(Planting { ..planting_at(10, 20), height: 1300 }, [])
+  expect tree.skeleton.branches.map(branch => branch.end.z) == [433, 866, 1300]
+  expect tree.skeleton.branches.all(branch => branch.end.x == 10 and branch.end.y == 20)
+}
+
+test "a tree isn't planted where its stem would meet an obstacle" {
+  bottom = each(-100, 2900)
+  slab = Solid(cuboid(point(-9, -9, i32(bottom)), point(9, 9, i32(bottom + 100))))
+  expect Tree(planting_at(0, 0), [slab]) fails :no_room
+  expect Tree(planting_at(10, 0), [slab]) succeeds
+}
+
+test "a planting with an impossible size or place is refused" {
+  expect Tree(Planting { ..planting_at(0, 0), height: i32(each(0, 6001)) }, []) fails :bad_height
+  expect Tree(planting_at(0, i32.min_value()), []) fails :off_the_map
+}
+
+test "a refused habit names the field that's out of range" {
+  (field, habit) = each(
+    (HabitField.height, Habit { ..rowan, height: 200_001 }),
+    (HabitField.spread, Habit { ..rowan, spread: 0 }),
+    (HabitField.clear_stem, Habit { ..rowan, clear_stem: 6000 }),
+    (HabitField.growth, Habit { ..rowan, growth: 9 }),
+    (HabitField.twig_spacing, Habit { ..rowan, twig_spacing: 0 }),
+    (HabitField.branch_angle, Habit { ..rowan, branch_angle: 181.0 }),
+    (HabitField.lift, Habit { ..rowan, lift: F64.nan() }),
+    (HabitField.light_seeking, Habit { ..rowan, light_seeking: -0.1 }),
+    (HabitField.leaf_area, Habit { ..rowan, leaf_area: 0.0 }),
+    (HabitField.dark_below, Habit { ..rowan, dark_below: 1.1 }),
+    (HabitField.sprout_above, Habit { ..rowan, sprout_above: 0.1 }),
+    (HabitField.dark_seasons, Habit { ..rowan, dark_seasons: 0 }),
+  )
+
+  expect Tree(Planting { ..planting_at(0, 0), habit }, []) fails :bad_habit(found)
+    and found == field
+}
+
+test "old wood only has leaves near a tip, and a stub gets them back" {
+  var tree = Tree(planting_at(0, 0), [])
+  expect tree.twigs().size == 5 and tree.twigs()[0].leaf_area.is_near(0.36, 1e-9)
+  for _ in 0..2 { tree.skeleton.end_season([true; 5]) }
+  expect tree.twigs().map(twig => twig.id) == [4, 3]
+  tree.skeleton.prune(2)
+  expect tree.twigs().map(twig => twig.id) == [1, 0]
+}
+
+test "a trunk tapers, and pruning doesn't thin it" {
+  var tree = Tree(planting_at(0, 0), [])
+  radii = tree.radii()
+  expect radii.reversed().is_sorted() and radii[0] > radii[4] > 0.0
+  tree.skeleton.prune(2)
+  expect tree.radii() == radii
+}
