@@ -1,3 +1,202 @@
 // Grows a planting plan branch by branch, and says how much sun reaches chosen spots.
+// Lengths are in millimetres, and z is up. A call that fails changes nothing.
 
-pub module
+import ./src/geometry { Block, BlockFault, Point, Solid, is_clear }
+import ./src/skeleton { after_pruning }
+import ./src/tree { Planting, PlantingFault, Tree }
+
+pub data Site {
+  buildings: List<Block>,   // These stop both light and shoots.
+  clearances: List<Block>,  // These stop shoots, and let light through.
+}
+
+// `index` counts from 0, in the list that was given.
+pub data BadBlock { index: Int, fault: BlockFault }
+
+pub type Problem =
+  | bad_building(BadBlock)
+  | bad_clearance(BadBlock)
+  | bad_planting(PlantingFault)
+  | no_such_tree
+  | no_such_branch
+  | branch_is_dead
+
+// Says what went wrong, in English.
+export fn describe(problem: Problem) -> Text {
+  match problem {
+    :bad_building(bad) => "building {bad.index} {block_advice(bad.fault)}"
+    :bad_clearance(bad) => "clearance {bad.index} {block_advice(bad.fault)}"
+    :bad_planting(:bad_habit(field)) => "the habit's {field.name} is out of range"
+    :bad_planting(:bad_height) => "a tree has to be planted between 1 mm and its habit's height"
+    :bad_planting(:off_the_map) => "the tree would outgrow the range of the coordinates"
+    :bad_planting(:no_room) => "the tree's stem would touch a building or a clearance"
+    :no_such_tree => "there's no such tree"
+    :no_such_branch => "the tree has no such branch"
+    :branch_is_dead => "that branch has already been pruned or shed"
+  }
+}
+
+table block_advice(fault: BlockFault) -> Str {
+  :no_height  => "needs a top that's above its bottom"
+  :no_area    => "has a footprint with no area"
+  :not_convex => "isn't convex, so give it as several blocks that are"
+}
+
+// A site, and the trees that grow on it.
+pub type Plan {
+  obstacles: List<Solid>,  // The buildings, and then the clearances.
+  trees: List<Tree> = [],
+}
+  // **Kept out.**
+  claim every tree in @trees { tree.skeleton.stays_out_of(@obstacles) }
+  claim every method { @obstacles == old @obstacles }
+
+// Begins a plan with no trees.
+export fn Plan.new(site: Site) -> Plan fails Problem {
+  claim if succeeds {
+    are_made_from(result.obstacles, site.buildings + site.clearances)
+  }
+
+  buildings = solids_of(site.buildings) catch bad { fail :bad_building(bad) }
+  clearances = solids_of(site.clearances) catch bad { fail :bad_clearance(bad) }
+  Plan { obstacles: buildings + clearances }
+}
+
+spec fn are_made_from(solids: [Solid], blocks: [Block]) -> Bool {
+  solids.size == blocks.size and every index, solid in solids { solid.block == blocks[index] }
+}
+
+fn solids_of(blocks: [Block]) -> List<Solid> fails BadBlock {
+  claim if succeeds { are_made_from(result, blocks) }
+
+  var solids = List<Solid>()
+  for index, block in blocks {
+    invariant are_made_from(solids, blocks[..index])
+
+    solid = Solid(block) catch fault { fail BadBlock { index, fault } }
+    solids.push(solid)
+  }
+
+  solids
+}
+
+// Returns a separate plan with the same trees, on which to try something else.
+export fn Plan.duplicate(self) -> Plan { copy self }
+
+// Plants a tree, in any season, and returns its id. Ids count up from 0.
+export fn Plan.plant(edit self, planting: Planting) -> Int fails Problem {
+  claim if fails { identical(self, old self) }
+  claim if succeeds {
+    result == old @trees.size
+      and @trees.size == result + 1
+      and identical(@trees[..result], old @trees)
+      and @trees[result].skeleton.dark_limit == planting.habit.dark_seasons
+  }
+
+  tree = Tree(planting, @obstacles) catch fault { fail :bad_planting(fault) }
+  @trees.push(tree)
+  @trees.size - 1
+}
+
+// Cuts off a living branch at its start, with all that grows from it. Branch 0 is the foot of the
+// trunk, so pruning that fells the tree.
+export fn Plan.prune(edit self, tree: Int, branch: Int) fails Problem {
+  claim succeeds == (old self).is_living(tree, branch)
+  claim if fails { identical(self, old self) }
+
+  // **Exact pruning.**
+  claim @trees.size == old @trees.size
+  claim every other, before in old @trees { other == tree or identical(@trees[other], before) }
+  claim if succeeds {
+    before = (old @trees)[tree].skeleton.branches
+    after = @trees[tree].skeleton.branches
+    after.size == before.size
+      and every id in 0..after.size { after[id] == after_pruning(before, id, branch) }
+  }
+
+  if not 0 <= tree < @trees.size { fail :no_such_tree }
+  cut = @trees[tree].skeleton.branches.get(branch) else fail :no_such_branch
+  if cut.fate is not :living { fail :branch_is_dead }
+  @trees[tree].skeleton.prune(branch)
+}
+
+spec fn Plan.is_living(self, tree: Int, branch: Int) -> Bool {
+  0 <= tree < @trees.size
+    and @trees[tree].skeleton.branches.get(branch) is some(found)
+    and found.fate is :living
+}
+
+// A straight piece of living wood, to draw or to prune.
+pub data LivingBranch {
+  id: Int,       // This never changes, and the tree never uses it again.
+  parent: Int?,  // The id of the branch at whose end it starts. The foot of the trunk has none.
+  start: Point,
+  end: Point,
+  radius: F64,        // In millimetres. It's for drawing, and has no effect on light or clearances.
+  order: Int,         // This is 0 along the trunk, and one more after each fork to the side.
+  leaf_area: F64,     // The square metres of leaf around its end, or 0 for bare wood.
+  dark_seasons: Int,  // How many dark seasons in a row it has just had.
+}
+
+// Returns a tree's skeleton in order of id, so parents come before their children. It's empty if
+// the tree has died or been felled.
+export fn Plan.branches(self, tree: Int) -> List<LivingBranch> fails Problem {
+  claim succeeds == (0 <= tree < @trees.size)
+  claim if succeeds {
+    lists_the_living(result, @trees[tree], @trees[tree].skeleton.branches.size)
+  }
+
+  // **Connected.**
+  claim if succeeds {
+    every branch in result {
+      if branch.parent is some(id) {
+        id < branch.id and result.any(parent => parent.id == id and parent.end == branch.start)
+      } else {
+        branch.id == 0
+      }
+    }
+  }
+
+  // **Kept out.**
+  claim if succeeds {
+    every branch in result { is_clear(@obstacles, branch.start, branch.end) }
+  }
+
+  found = @trees.get(tree) else fail :no_such_tree
+  radii = found.radii()
+  var leaf_areas = List.filled(radii.size, 0.0), living = List<LivingBranch>()
+  for twig in found.twigs() { leaf_areas[twig.id] = twig.leaf_area }
+  for id, branch in found.skeleton.branches {
+    invariant lists_the_living(living, found, id)
+
+    if branch.fate is not :living { continue }
+    living.push(LivingBranch {
+      id,
+      parent: branch.parent,
+      start: branch.start,
+      end: branch.end,
+      radius: radii[id],
+      order: branch.order,
+      leaf_area: leaf_areas[id],
+      dark_seasons: branch.dark_seasons,
+    })
+  }
+
+  living
+}
+
+// The list has the living branches whose ids are below `count`, as they are, and no others.
+spec fn lists_the_living(listed: [LivingBranch], tree: Tree, count: Int) -> Bool {
+  branches = tree.skeleton.branches
+  are_all_real = every shown in listed {
+    0 <= shown.id < min(count, branches.size)
+      and branches[shown.id].fate is :living
+      and shown.parent == branches[shown.id].parent
+      and shown.start == branches[shown.id].start
+      and shown.end == branches[shown.id].end
+  }
+
+  are_all_real and every id in 0..min(count, branches.size) {
+    if branches[id].fate is :living { listed.any(shown => shown.id == id) }
+  }
+}
