@@ -2,11 +2,11 @@
 
 import ./geometry { Millimetres }
 
-// The outline that a crown fills as it matures. `widest` is a share of the way up the crown.
-pub table Crown | widest: F64 | is_pointed: Bool {
-  round         | 0.4         | false
-  conical       | 0.1         | true
-  vase          | 0.7         | false
+// The outline that a crown fills as it matures.
+pub table Crown | widest_share_up: F64 | is_pointed: Bool {
+  round         | 0.4                  | false
+  conical       | 0.1                  | true
+  vase          | 0.7                  | false
 }
 
 // How a kind of tree grows. Lengths are in millimetres, and at most 200 m.

@@ -1,0 +1,154 @@
+// The library as a C++17 class, which frees what it owns and throws when a call is refused.
+// Each struct's fields are explained in the generated shade.h.
+#pragma once
+
+#include <cstdint>
+#include <memory>
+#include <stdexcept>
+#include <string>
+#include <utility>
+#include <vector>
+
+// Without this, GCC warns about each of your classes that holds one of the library's structs.
+#ifndef STET_HIDES_NOTHING
+#define STET_HIDES_NOTHING
+#endif
+#include "shade.h"
+
+namespace shade {
+
+using Point = shade_Point;
+using Corner = shade_Corner;
+using Habit = shade_Habit;
+using Planting = shade_Planting;
+using Branch = shade_LivingBranch;
+
+struct Block {
+  std::vector<Corner> footprint;
+  int32_t bottom = 0;
+  int32_t top = 0;
+};
+
+struct Site {
+  std::vector<Block> buildings = {};
+  std::vector<Block> clearances = {};
+};
+
+// The input was refused, and the plan is as it was.
+struct Refused : std::invalid_argument {
+  Refused(const shade_Problem &problem, const std::string &message)
+      : std::invalid_argument(message), problem(problem) {}
+  shade_Problem problem;
+};
+
+// A call couldn't finish, as when memory runs out. If it was changing a plan, that plan is lost.
+struct Stopped : std::runtime_error {
+  using std::runtime_error::runtime_error;
+};
+
+namespace detail {
+
+inline void check(shade_TryStatus status) {
+  if (status != shade_RETURNED) throw Stopped(shade_stopped());
+}
+
+[[noreturn]] inline void refuse(const shade_Problem &problem) {
+  shade_Text text;
+  check(shade_try_describe(nullptr, &problem, &text));
+  std::unique_ptr<shade_Text, void (*)(shade_Text *)> owner(&text, shade_drop_Text);
+  throw Refused(problem, std::string(text.data, text.size));
+}
+
+// Copies one of the library's lists, and frees it.
+template <class List>
+auto take(List &list, void (*drop)(List *)) {
+  std::unique_ptr<List, void (*)(List *)> owner(&list, drop);
+  return std::vector(list.data, list.data + list.size);
+}
+
+// A capacity of 0 tells the library only to read a list.
+inline std::vector<shade_Block> lend(const std::vector<Block> &blocks) {
+  std::vector<shade_Block> lent;
+  for (const Block &block : blocks) {
+    Corner *corners = const_cast<Corner *>(block.footprint.data());
+    lent.push_back({{corners, block.footprint.size(), 0}, block.bottom, block.top});
+  }
+  return lent;
+}
+
+}  // namespace detail
+
+// A site and its trees. A copy is a separate plan. Several threads may call the const methods at
+// once, but any other method needs the plan to itself.
+class Plan {
+ public:
+  explicit Plan(const Site &site) {
+    auto buildings = detail::lend(site.buildings), clearances = detail::lend(site.clearances);
+    shade_Site lent = {{buildings.data(), buildings.size(), 0},
+                       {clearances.data(), clearances.size(), 0}};
+    shade_PlanOrProblem made;
+    detail::check(shade_try_Plan_new(nullptr, &lent, &made));
+    if (made.kind == shade_PlanOrProblem_failed) detail::refuse(made.failed);
+    plan_ = made.ok;
+  }
+
+  Plan(const Plan &other) {
+    detail::check(shade_try_Plan_duplicate(nullptr, other.handle(), &plan_));
+  }
+
+  Plan(Plan &&other) noexcept : plan_(other.plan_), is_held_(other.is_held_) {
+    other.is_held_ = false;
+  }
+
+  Plan &operator=(Plan other) noexcept {
+    std::swap(plan_, other.plan_);
+    std::swap(is_held_, other.is_held_);
+    return *this;
+  }
+
+  ~Plan() {
+    if (is_held_) shade_drop_Plan(&plan_);
+  }
+
+  // Returns the new tree's id.
+  int64_t plant(const Planting &planting) {
+    shade_IntOrProblem result;
+    check_edit(shade_try_Plan_plant(nullptr, handle(), &planting, &result));
+    if (result.kind == shade_IntOrProblem_failed) detail::refuse(result.failed);
+    return result.ok;
+  }
+
+  // Removes a branch and its descendants. Branch 0 is the whole tree.
+  void prune(int64_t tree, int64_t branch) {
+    shade_NothingOrProblem result;
+    check_edit(shade_try_Plan_prune(nullptr, handle(), tree, branch, &result));
+    if (result.kind == shade_NothingOrProblem_failed) detail::refuse(result.failed);
+  }
+
+  // Returns a tree's living branches, in order of id.
+  std::vector<Branch> branches(int64_t tree) const {
+    shade_LivingBranchListOrProblem result;
+    detail::check(shade_try_Plan_branches(nullptr, handle(), tree, &result));
+    if (result.kind == shade_LivingBranchListOrProblem_failed) detail::refuse(result.failed);
+    return detail::take(result.ok, shade_drop_LivingBranchList);
+  }
+
+ private:
+  const shade_Plan *handle() const {
+    if (!is_held_) throw Stopped("the plan was moved, or lost in an earlier call");
+    return &plan_;
+  }
+
+  shade_Plan *handle() { return const_cast<shade_Plan *>(std::as_const(*this).handle()); }
+
+  // A plan that a stopped call was editing may be half changed, so it can't be used or freed.
+  void check_edit(shade_TryStatus status) {
+    is_held_ = status == shade_RETURNED;
+    detail::check(status);
+  }
+
+  shade_Plan plan_;
+  bool is_held_ = true;
+};
+
+}  // namespace shade

@@ -1,0 +1,15 @@
+#!/bin/sh
+# Builds the library for C++, and runs the C++ callers. It runs in the package's folder.
+set -eu
+
+out=dist/test
+stet build --lib c shade.stet -o $out
+for part in rt try; do cc -O2 -c $out/shade_$part.c -o $out/$part.o; done
+
+compile() {
+  c++ -std=c++20 -O2 -Wall -Wextra -Werror -iquote $out "hosts/cpp/$1.cpp" \
+    $out/rt.o $out/try.o $out/libshade.a -pthread -o "$out/$1"
+}
+
+compile tests
+$out/tests
