@@ -1,0 +1,130 @@
+// One tree's leaves, gathered into a grid of cubes. Each tree's grid only covers its own crown, so
+// a site has no edge, and the air between trees costs nothing. Positions here are measured in
+// cubes.
+
+import vectors { Axis, Vec3 }
+
+// A direction, in the form that's needed to step through a grid. A ray goes one layer of cubes at a
+// time along the axis that it follows most closely, and in each it takes the cube that it's in
+// halfway through. That needs no branch, unlike finding each face that it crosses.
+pub type Course {
+  main: Axis,
+  step: Vec3<F64>,  // How the ray moves in one layer.
+  fixed_step: [Int; 3],
+  steps_per_cube: Vec3<F64>,
+  layer_length: F64,
+}
+
+// `direction` has to be of unit length.
+pub fn Course.new(direction: Vec3<F64>) -> Course {
+  main = direction.dominant_axis()
+  step = direction / direction.component(main).abs()
+  Course {
+    main,
+    step,
+    fixed_step: [fixed(step.x), fixed(step.y), fixed(step.z)],
+    // This stays finite, so that no product with it is a NaN.
+    steps_per_cube: step.map(part => if part.abs() < 1e-30 { 1e30 } else { 1.0 / part }),
+    layer_length: step.length(),
+  }
+}
+
+// Returns how much of its first layer a ray has still to cross.
+fn Course.rest_of_layer(self, from: Vec3<F64>) -> F64 {
+  along = from.component(@main)
+  if @step.component(@main) > 0.0 { along.floor() + 1.0 - along } else { along - along.floor() }
+}
+
+// Returns the depth that a ray gets from the cube that it starts in, for each unit of its opacity.
+pub fn Course.first_length(self, from: Vec3<F64>) -> F64 { @rest_of_layer(from) * @layer_length }
+
+// Some leaves. Their opacity is the area of shadow that they'd cast if none overlapped, in cube
+// faces.
+pub data Clump { at: Vec3<F64>, opacity: F64 }
+
+// There's a border of empty cubes, so rounding at the edge of the grid does no harm.
+pub type Foliage {
+  pub readonly low: Vec3<F64>,
+  pub readonly high: Vec3<F64>,
+  row_size: Int,
+  layer_size: Int,
+  opacities: List<F32>,
+}
+
+// Returns none if there are no leaves.
+pub fn Foliage.new(clumps: [Clump]) -> Foliage? {
+  var least = (try clumps.first()).at, most = least
+  for clump in clumps { (least, most) = (least.min(clump.at), most.max(clump.at)) }
+  (low, high) = (floor(least) - 1.0, floor(most) + 2.0)
+  size = high - low
+  var foliage = Foliage {
+    low,
+    high,
+    row_size: whole(size.x),
+    layer_size: whole(size.x * size.y),
+    opacities: List.filled(whole(size.x * size.y * size.z), F32(0)),
+  }
+
+  for clump in clumps {
+    foliage.opacities[foliage.index_of(clump.at)] += F32(clump.opacity)
+  }
+
+  foliage
+}
+
+fn floor(position: Vec3<F64>) -> Vec3<F64> { position.map(part => part.floor()) }
+fn whole(number: F64) -> Int { number.to_int() else panic("positions and sizes are finite") }
+
+fn Foliage.index(self, x: Int, y: Int, z: Int) -> Int { x + y * @row_size + z * @layer_size }
+
+fn Foliage.index_of(self, position: Vec3<F64>) -> Int {
+  cube = floor(position) - @low
+  @index(whole(cube.x), whole(cube.y), whole(cube.z))
+}
+
+fn Foliage.covers(self, position: Vec3<F64>) -> Bool {
+  @low.x <= position.x < @high.x
+    and @low.y <= position.y < @high.y
+    and @low.z <= position.z < @high.z
+}
+
+// Returns the optical depth of these leaves along a ray. They let e^-depth of its light through.
+pub fn Foliage.depth(self, from: Vec3<F64>, course: Course) -> F64 {
+  rest = course.rest_of_layer(from)
+  nearby = if @covers(from) { F64(@opacities[@index_of(from)]) * rest } else { 0.0 }
+
+  // Step 0 is halfway through the next layer.
+  origin = from - @low + course.step * (rest + 0.5)
+  (first, last) = @steps_inside(origin, course)
+  if first > last { return nearby * course.layer_length }
+
+  beyond = @sum_along(origin + course.step * first, course, whole(last - first) + 1)
+  (nearby + F64(beyond)) * course.layer_length
+}
+
+// Returns the first and last steps that are less than halfway into the border.
+inline fn Foliage.steps_inside(self, origin: Vec3<F64>, course: Course) -> (F64, F64) {
+  to_low = (0.5 - origin).times(course.steps_per_cube)
+  to_high = (@high - @low - 0.5 - origin).times(course.steps_per_cube)
+  (enters, leaves) = (to_low.min(to_high), to_low.max(to_high))
+  (
+    max(max(enters.x, enters.y), max(enters.z, 0.0)).ceil(),
+    min(min(leaves.x, leaves.y), leaves.z).floor(),
+  )
+}
+
+// While a ray is stepped, its position is in fixed point, with this many bits after the point.
+const fraction_bits = 32
+
+fn fixed(number: F64) -> Int { whole(number * F64(1 << fraction_bits)) }
+
+inline fn Foliage.sum_along(self, start: Vec3<F64>, course: Course, steps: Int) -> F32 {
+  var x = fixed(start.x), y = fixed(start.y), z = fixed(start.z), sum = F32(0)
+  [step_x, step_y, step_z] = course.fixed_step
+  for _ in 0..steps {
+    sum += @opacities[@index(x >> fraction_bits, y >> fraction_bits, z >> fraction_bits)]
+    (x, y, z) = (x + step_x, y + step_y, z + step_z)
+  }
+
+  sum
+}
