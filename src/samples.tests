@@ -1,7 +1,9 @@
 // Values that several modules' tests use.
 
+import vectors { vec3 }
 import ./geometry { Block, Corner, Point }
 import ./habit { Habit }
+import ./light { Sun }
 import ./tree { Planting }
 
 pub fn point(x: i32, y: i32, z: i32) -> Point { Point { x, y, z } }
@@ -35,3 +37,5 @@ pub const rowan = Habit {
 pub fn planting_at(x: i32, y: i32) -> Planting {
   Planting { base: point(x, y, 0), height: 3000, habit: rowan, seed: 1 }
 }
+
+pub fn sun(x: F64, y: F64, z: F64, hours: F64) -> Sun { Sun { towards: vec3(x, y, z), hours } }

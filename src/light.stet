@@ -1,0 +1,164 @@
+// Works out how much sun gets past buildings and leaves. A building casts its exact shadow, and
+// leaves cast theirs through a grid of cubes.
+
+import parallel
+import vectors { Vec3 }
+import ./foliage { Clump, Course, Foliage }
+import ./geometry { Face, Millimetres, Point, Solid }
+
+// One place in the sky that light comes from.
+pub data Sun {
+  towards: Vec3<F64>,  // From the ground to the sun, at any length. At z <= 0 it gives no light.
+  hours: F64,          // How long it shines from there. This can't be negative.
+}
+
+pub data BadSun { index: Int }
+
+// The suns that are above the horizon.
+pub type Sky { beams: List<Beam> }
+
+type Beam { towards: Vec3<F64>, course: Course, hours: F64 }
+
+pub fn Sky.new(suns: [Sun]) -> Sky fails BadSun {
+  var beams = List<Beam>(), total = 0.0
+  for index, sun in suns {
+    towards = (sun.towards / sun.towards.max_abs_component()).normalize() else fail BadSun { index }
+    total += sun.hours
+    if not (sun.hours >= 0.0 and total.is_finite()) { fail BadSun { index } }
+    if towards.z > 0.0 {
+      beams.push(Beam { towards, course: Course(towards), hours: sun.hours })
+    }
+  }
+
+  Sky { beams }
+}
+
+// The sun that reaches a point. `towards` adds up the direction that each of those hours came from.
+pub data Light { hours: F64 = 0.0, towards: Vec3<F64> = Vec3.zero() }
+
+fn Light.add(edit self, beam: Beam, share: F64) {
+  @hours += beam.hours * share
+  @towards += beam.towards * (beam.hours * share)
+}
+
+// Returns the light where nothing is in the way.
+pub fn Sky.open_field(self) -> Light {
+  var light = Light {}
+  for beam in @beams { light.add(beam, 1.0) }
+  light
+}
+
+// A point, and the square metres of leaf that it has. Those shade other points, but not this one.
+pub data Receiver { at: Point, leaf_area: F64 }
+
+// All that casts a shadow.
+pub type Scene { cube_size: F64, buildings: List<Building>, crowns: List<LeafyCrown> }
+
+type Building { bounds: Ball, faces: List<Face> }
+type LeafyCrown { bounds: Ball, foliage: Foliage }
+
+// `trees` has a list of leaves for each tree.
+pub fn Scene.new(cube_size: Millimetres, buildings: [Solid], trees: [List<Receiver>]) -> Scene {
+  side = F64(cube_size)
+  foliages = parallel.map(trees, leaves => Foliage(leaves.map(leaf => clump_of(leaf, side))))
+  var crowns = List<LeafyCrown>()
+  for found in take foliages {
+    foliage = take found else continue
+    crowns.push(LeafyCrown {
+      bounds: Ball.around([foliage.low * side, foliage.high * side]),
+      foliage,
+    })
+  }
+
+  Scene { cube_size: side, buildings: buildings.map(building_of), crowns }
+}
+
+// Leaves face every way, so on average each casts a shadow of half its area.
+fn clump_of(leaves: Receiver, cube_size: F64) -> Clump {
+  face_area = (cube_size / 1000.0).powi(2)
+  Clump { at: leaves.at.vector() / cube_size, opacity: 0.5 * leaves.leaf_area / face_area }
+}
+
+fn building_of(solid: Solid) -> Building {
+  block = solid.block
+  corners = block.footprint.flat_map(corner => {
+    [block.bottom, block.top].map(z => Point { x: corner.x, y: corner.y, z }.vector())
+  })
+
+  Building {
+    bounds: Ball.around(corners),
+    faces: List.filled_by(solid.face_count(), index => solid.face(index)),
+  }
+}
+
+// Points are lit in batches, each of which only looks at what could shade it.
+const batch_size = 256
+
+pub fn Scene.light_on(self, receivers: [Receiver], sky: Sky) -> List<Light> {
+  parallel.map(receivers.chunks(batch_size).list(), batch => @light_on_batch(batch, sky)).flatten()
+}
+
+fn Scene.light_on_batch(self, batch: [Receiver], sky: Sky) -> List<Light> {
+  bounds = Ball.around(batch.map(receiver => receiver.at.vector()))
+  clumps = batch.map(receiver => clump_of(receiver, @cube_size))
+  var lights = List.filled(batch.size, Light {}), depths = List.filled(batch.size, 0.0)
+  for beam in sky.beams {
+    // The grid has each point's own leaves, so they're taken out again.
+    for at, clump in clumps {
+      depths[at] = -clump.opacity * beam.course.first_length(clump.at)
+    }
+
+    for crown in @crowns {
+      if not crown.bounds.may_shade(bounds, beam.towards) { continue }
+      for at, clump in clumps { depths[at] += crown.foliage.depth(clump.at, beam.course) }
+    }
+
+    for building in @buildings {
+      if not building.bounds.may_shade(bounds, beam.towards) { continue }
+      for at, receiver in batch {
+        if building.blocks(receiver.at, beam.towards) { depths[at] = F64.infinity() }
+      }
+    }
+
+    // Rounding can leave a depth just under 0, where a point's own leaves were all there was.
+    for at, depth in depths {
+      lights[at].add(beam, if depth > 0.0 { (-depth).exp() } else { 1.0 })
+    }
+  }
+
+  lights
+}
+
+// A ray that only touches the surface isn't blocked, so a point on a roof or a wall can be lit.
+fn Building.blocks(self, from: Point, towards: Vec3<F64>) -> Bool {
+  var enters = 0.0, leaves = F64.infinity()
+  for face in @faces {
+    inward = Vec3 { x: F64(face.x), y: F64(face.y), z: F64(face.z) }
+    (depth, rate) = (inward.dot(from.vector() - face.through.vector()), inward.dot(towards))
+    if depth < 0.0 and rate <= 0.0 { return false }
+    if rate > 0.0 { enters = max(enters, -depth / rate) }
+    if rate < 0.0 { leaves = min(leaves, -depth / rate) }
+  }
+
+  enters < leaves
+}
+
+// A sphere around something, in millimetres.
+type Ball { centre: Vec3<F64>, radius: F64 }
+
+fn Ball.around(points: [Vec3<F64>]) -> Ball {
+  require not points.is_empty()
+
+  var low = points[0], high = points[0]
+  for point in points { (low, high) = (low.min(point), high.max(point)) }
+
+  // The extra millimetre is far more than rounding can lose.
+  Ball { centre: (low + high) / 2.0, radius: (high - low).length() / 2.0 + 1.0 }
+}
+
+// Says whether a ray from anywhere in `other` could pass through this ball.
+fn Ball.may_shade(self, other: Ball, towards: Vec3<F64>) -> Bool {
+  offset = @centre - other.centre
+  gap = offset - towards * max(offset.dot(towards), 0.0)
+  gap.length_squared() <= (@radius + other.radius).powi(2)
+}

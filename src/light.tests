@@ -1,0 +1,100 @@
+import random
+import ./samples { cuboid, point, prism, sun }
+
+fn hours_at(scene: Scene, at: Point, suns: [Sun], leaf_area: F64 = 0.0) -> F64 {
+  scene.light_on([Receiver { at, leaf_area }], Sky(suns))[0].hours
+}
+
+// A building 10 m high, with its north wall along y = 0.
+fn street() -> Scene {
+  Scene(500, [Solid(cuboid(point(-5000, -8000, 0), point(5000, 0, 10_000)))], [])
+}
+
+test "a building's shadow ends where geometry says" {
+  noon = [sun(0.0, -1.0, 2.0, 3.0)]
+  expect hours_at(street(), point(0, 4999, 0), noon) == 0.0
+  expect hours_at(street(), point(0, 5001, 0), noon) == 3.0
+  expect hours_at(street(), point(5001, 100, 0), noon) == 3.0
+}
+
+test "a roof and a sunny wall are lit, and the inside and a shaded wall aren't" {
+  noon = [sun(0.0, -1.0, 2.0, 3.0)]
+  spots = [point(0, -10, 10_000), point(0, -8000, 500), point(0, -10, 500), point(0, 0, 500)]
+  expect spots.map(spot => hours_at(street(), spot, noon)) == [3.0, 3.0, 0.0, 0.0]
+}
+
+test "no light gets along the seam between two blocks" {
+  halves = [-5000, 5000].map(x => Solid(cuboid(point(0, -8000, 0), point(i32(x), 0, 10_000))))
+  expect hours_at(Scene(500, halves, []), point(0, 100, 0), [sun(0.0, -1.0, 1.0, 1.0)]) == 0.0
+}
+
+test "leaves dim the sun by Beer's law, but don't shade themselves" {
+  leaves = Receiver { at: point(500, 500, 5500), leaf_area: 2.0 }
+  scene = Scene(1000, [], [[leaves], []])
+  overhead = [sun(0.0, 0.0, 1.0, 10.0)]
+  expect hours_at(scene, point(1, 1, 0), overhead).is_near(10.0 * (-1.0).exp(), 1e-6)
+  expect hours_at(scene, leaves.at, overhead, leaves.leaf_area).is_near(10.0, 1e-6)
+}
+
+test "a sun that has set gives nothing, and any other direction counts" {
+  expect Sky([sun(1.0, 0.0, 0.0, 5.0), sun(0.0, 0.0, -1.0, 5.0)]).open_field().hours == 0.0
+  expect Sky([sun(1e308, 0.0, 1e308, 1.0), sun(0.0, 0.0, 1e-320, 2.0)]).open_field().hours == 3.0
+}
+
+test "a sun with no direction or impossible hours is refused" {
+  bad = each(
+    sun(0.0, 0.0, 0.0, 1.0),
+    sun(F64.nan(), 0.0, 1.0, 1.0),
+    sun(0.0, F64.infinity(), 1.0, 1.0),
+    sun(0.0, 0.0, 1.0, -1.0),
+    sun(0.0, 0.0, 1.0, F64.nan()),
+    sun(0.0, 0.0, 1.0, 1e308),
+  )
+
+  expect Sky([sun(0.0, 0.0, 1.0, 1e308), bad]) fails BadSun { index: 1 }
+}
+
+fn anywhere(edit rng: random.Rng, reach: Int) -> Point {
+  point(i32(rng.between(-reach, reach)), i32(rng.between(-reach, reach)), i32(rng.below(reach)))
+}
+
+// This asks every crown, with no batches or bounds, and uses the exact test for shoots on
+// buildings.
+test "light agrees with asking everything about every ray" (seed: u32) {
+  var rng = random.new(seed)
+  buildings = List.filled_by(3, _ => {
+    Point { x, y, z } = anywhere(edit rng, 9000)
+    Solid(prism([(x, y), (x + 4000, y + 1000), (x - 1000, y + 3000)], z / 2, z + 3000))
+  })
+
+  trees = List.filled_by(4, _ => {
+    Point { x, y, z } = anywhere(edit rng, 9000)
+    List.filled_by(30, _ => {
+      near = anywhere(edit rng, 1500)
+      Receiver { at: point(x + near.x, y + near.y, z + near.z), leaf_area: rng.float() }
+    })
+  })
+
+  scene = Scene(700, buildings, trees)
+  for _ in 0..20 {
+    (spot, way) = (anywhere(edit rng, 9000), anywhere(edit rng, 1000))
+    far = point(spot.x + way.x * 9000, spot.y + way.y * 9000, spot.z + (way.z + 1) * 9000)
+
+    // The two tests differ on purpose about a point on the surface.
+    if buildings.any(solid => not solid.misses(spot, spot)) { continue }
+
+    towards = far.vector() - spot.vector()
+    course = Course(towards.normalize_or_zero())
+    depth = scene.crowns.sum(crown => crown.foliage.depth(spot.vector() / 700.0, course))
+    expected = if buildings.all(solid => solid.misses(spot, far)) { (-depth).exp() } else { 0.0 }
+    hours = hours_at(scene, spot, [Sun { towards, hours: 1.0 }])
+    expect hours.is_near(expected, 1e-6) and 0.0 <= hours <= 1.0
+  }
+}
+
+test "points get the same light together as they do alone" {
+  spots = List.filled_by(600, n => Receiver { at: point(0, i32(n * 10), 0), leaf_area: 0.0 })
+  suns = [sun(0.0, -1.0, 2.0, 3.0), sun(0.0, -1.0, 5.0, 1.0)]
+  together = street().light_on(spots, Sky(suns)).map(light => light.hours)
+  expect together == spots.map(spot => hours_at(street(), spot.at, suns))
+}
