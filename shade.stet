@@ -1,11 +1,16 @@
 // Grows a planting plan branch by branch, and says how much sun reaches chosen spots.
 // Lengths are in millimetres, and z is up. A call that fails changes nothing.
 
-import ./src/geometry { Block, BlockFault, Point, Solid, is_clear }
+import parallel
+import ./src/geometry { Block, BlockFault, Millimetres, Point, Solid, is_clear }
+import ./src/light { Receiver, Scene, Sky, Sun }
 import ./src/skeleton { after_pruning }
-import ./src/tree { Planting, PlantingFault, Tree }
+import ./src/tree { Planting, PlantingFault, Tree, Twig }
 
 pub data Site {
+  // The side of the cubes that light is cast through. It should be about the size of a cluster of
+  // leaves, and 500 is usual.
+  cube_size: Millimetres,
   buildings: List<Block>,   // These stop both light and shoots.
   clearances: List<Block>,  // These stop shoots, and let light through.
 }
@@ -14,9 +19,12 @@ pub data Site {
 pub data BadBlock { index: Int, fault: BlockFault }
 
 pub type Problem =
+  | bad_cube_size
   | bad_building(BadBlock)
   | bad_clearance(BadBlock)
   | bad_planting(PlantingFault)
+  | cubes_too_small
+  | bad_sun(Int)
   | no_such_tree
   | no_such_branch
   | branch_is_dead
@@ -24,12 +32,15 @@ pub type Problem =
 // Says what went wrong, in English.
 export fn describe(problem: Problem) -> Text {
   match problem {
+    :bad_cube_size => "cube_size has to be at least 1 mm"
     :bad_building(bad) => "building {bad.index} {block_advice(bad.fault)}"
     :bad_clearance(bad) => "clearance {bad.index} {block_advice(bad.fault)}"
     :bad_planting(:bad_habit(field)) => "the habit's {field.name} is out of range"
     :bad_planting(:bad_height) => "a tree has to be planted between 1 mm and its habit's height"
     :bad_planting(:off_the_map) => "the tree would outgrow the range of the coordinates"
     :bad_planting(:no_room) => "the tree's stem would touch a building or a clearance"
+    :cubes_too_small => "the tree would be over {max_cubes_across} cubes across, so raise cube_size"
+    :bad_sun(index) => "sun {index} needs a finite direction, and finite hours that aren't negative"
     :no_such_tree => "there's no such tree"
     :no_such_branch => "the tree has no such branch"
     :branch_is_dead => "that branch has already been pruned or shed"
@@ -44,7 +55,9 @@ table block_advice(fault: BlockFault) -> Str {
 
 // A site, and the trees that grow on it.
 pub type Plan {
+  cube_size: Millimetres,
   obstacles: List<Solid>,  // The buildings, and then the clearances.
+  building_count: Size,
   trees: List<Tree> = [],
 }
   // **Kept out.**
@@ -57,9 +70,14 @@ export fn Plan.new(site: Site) -> Plan fails Problem {
     are_made_from(result.obstacles, site.buildings + site.clearances)
   }
 
+  if site.cube_size < 1 { fail :bad_cube_size }
   buildings = solids_of(site.buildings) catch bad { fail :bad_building(bad) }
   clearances = solids_of(site.clearances) catch bad { fail :bad_clearance(bad) }
-  Plan { obstacles: buildings + clearances }
+  Plan {
+    cube_size: site.cube_size,
+    obstacles: buildings + clearances,
+    building_count: buildings.size,
+  }
 }
 
 spec fn are_made_from(solids: [Solid], blocks: [Block]) -> Bool {
@@ -83,6 +101,9 @@ fn solids_of(blocks: [Block]) -> List<Solid> fails BadBlock {
 // Returns a separate plan with the same trees, on which to try something else.
 export fn Plan.duplicate(self) -> Plan { copy self }
 
+// A crown that's this many cubes each way needs half a gigabyte.
+const max_cubes_across = 512
+
 // Plants a tree, in any season, and returns its id. Ids count up from 0.
 export fn Plan.plant(edit self, planting: Planting) -> Int fails Problem {
   claim if fails { identical(self, old self) }
@@ -94,6 +115,10 @@ export fn Plan.plant(edit self, planting: Planting) -> Int fails Problem {
   }
 
   tree = Tree(planting, @obstacles) catch fault { fail :bad_planting(fault) }
+  if max(tree.habit.height, tree.habit.spread) > max_cubes_across * Int(@cube_size) {
+    fail :cubes_too_small
+  }
+
   @trees.push(tree)
   @trees.size - 1
 }
@@ -124,6 +149,20 @@ spec fn Plan.is_living(self, tree: Int, branch: Int) -> Bool {
   0 <= tree < @trees.size
     and @trees[tree].skeleton.branches.get(branch) is some(found)
     and found.fate is :living
+}
+
+// Returns the hours of direct sun at each spot, out of those that `suns` gives. An hour in which
+// leaves let a quarter of the light through counts as a quarter of an hour.
+export fn Plan.sun_hours(self, spots: [Point], suns: [Sun]) -> List<F64> fails Problem {
+  sky = Sky(suns) catch bad { fail :bad_sun(bad.index) }
+  receivers = spots.map(at => Receiver { at, leaf_area: 0.0 })
+  @scene(parallel.map(@trees, Tree.twigs)).light_on(receivers, sky).map(light => light.hours)
+}
+
+// `twigs` has a list for each tree.
+fn Plan.scene(self, twigs: [List<Twig>]) -> Scene {
+  leaves = twigs.map(of_tree => of_tree.map(twig => twig.leaves))
+  Scene(@cube_size, @obstacles[..@building_count], leaves)
 }
 
 // A straight piece of living wood, to draw or to prune.
@@ -165,7 +204,7 @@ export fn Plan.branches(self, tree: Int) -> List<LivingBranch> fails Problem {
   found = @trees.get(tree) else fail :no_such_tree
   radii = found.radii()
   var leaf_areas = List.filled(radii.size, 0.0), living = List<LivingBranch>()
-  for twig in found.twigs() { leaf_areas[twig.id] = twig.leaf_area }
+  for twig in found.twigs() { leaf_areas[twig.id] = twig.leaves.leaf_area }
   for id, branch in found.skeleton.branches {
     invariant lists_the_living(living, found, id)
 

@@ -2,6 +2,7 @@
 
 import ./geometry { Millimetres, Point, Solid }
 import ./habit { Habit, HabitField }
+import ./light { Receiver }
 import ./skeleton { Branch, Skeleton }
 
 pub data Planting {
@@ -54,8 +55,8 @@ pub fn length_of(branch: Branch) -> F64 { (branch.end.vector() - branch.start.ve
 const leafy_age = 2
 const leafy_reach = 1000.0
 
-// The leaves on one branch, in square metres. They're taken to be at its end.
-pub data Twig { id: Size, at: Point, leaf_area: F64 }
+// A branch that has leaves, which are taken to be at its end.
+pub data Twig { id: Size, leaves: Receiver }
 
 // Returns the branches that have leaves, youngest first.
 pub fn Tree.twigs(self) -> List<Twig> {
@@ -66,7 +67,8 @@ pub fn Tree.twigs(self) -> List<Twig> {
     length = length_of(branch)
     if branch.parent is some(parent) { reach[parent] = max(reach[parent], reach[id] + length) }
     if branch.age < leafy_age or reach[id] < leafy_reach {
-      twigs.push(Twig { id, at: branch.end, leaf_area: @habit.leaf_area * length / 1000.0 })
+      leaf_area = @habit.leaf_area * length / 1000.0
+      twigs.push(Twig { id, leaves: Receiver { at: branch.end, leaf_area } })
     }
   }
 

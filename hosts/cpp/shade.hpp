@@ -21,6 +21,7 @@ using Point = shade_Point;
 using Corner = shade_Corner;
 using Habit = shade_Habit;
 using Planting = shade_Planting;
+using Sun = shade_Sun;
 using Branch = shade_LivingBranch;
 
 struct Block {
@@ -30,6 +31,7 @@ struct Block {
 };
 
 struct Site {
+  int32_t cube_size = 500;
   std::vector<Block> buildings = {};
   std::vector<Block> clearances = {};
 };
@@ -84,7 +86,8 @@ class Plan {
  public:
   explicit Plan(const Site &site) {
     auto buildings = detail::lend(site.buildings), clearances = detail::lend(site.clearances);
-    shade_Site lent = {{buildings.data(), buildings.size(), 0},
+    shade_Site lent = {site.cube_size,
+                       {buildings.data(), buildings.size(), 0},
                        {clearances.data(), clearances.size(), 0}};
     shade_PlanOrProblem made;
     detail::check(shade_try_Plan_new(nullptr, &lent, &made));
@@ -131,6 +134,16 @@ class Plan {
     detail::check(shade_try_Plan_branches(nullptr, handle(), tree, &result));
     if (result.kind == shade_LivingBranchListOrProblem_failed) detail::refuse(result.failed);
     return detail::take(result.ok, shade_drop_LivingBranchList);
+  }
+
+  // Returns the hours of direct sun at each spot.
+  std::vector<double> sun_hours(const std::vector<Point> &spots,
+                                const std::vector<Sun> &suns) const {
+    shade_F64ListOrProblem result;
+    detail::check(shade_try_Plan_sun_hours(nullptr, handle(), {spots.data(), spots.size()},
+                                           {suns.data(), suns.size()}, &result));
+    if (result.kind == shade_F64ListOrProblem_failed) detail::refuse(result.failed);
+    return detail::take(result.ok, shade_drop_F64List);
   }
 
  private:

@@ -62,9 +62,18 @@ static void a_stopped_call_throws_and_the_process_goes_on() {
   EXPECT(thrown<shade::Stopped>([&] { plan.plant(cherry_at(0, 0)); }) != "");
 }
 
+static void a_wall_shades_the_morning_only() {
+  shade::Block wall = {{{1000, -9000}, {1300, -9000}, {1300, 9000}, {1000, 9000}}, 0, 3000};
+  shade::Plan plan({.buildings = {wall}});
+  std::vector<shade::Sun> day = {{{1, 0, 1}, 4}, {{-1, 0, 1}, 5}};
+  EXPECT((plan.sun_hours({{0, 0, 0}, {-9000, 0, 0}}, day) == std::vector{5.0, 9.0}));
+  EXPECT(plan.sun_hours({}, {}).empty());
+}
+
 int main() {
   refusals_say_why_and_keep_the_plan();
   a_copy_is_separate_and_a_move_empties();
   a_stopped_call_throws_and_the_process_goes_on();
+  a_wall_shades_the_morning_only();
   std::puts("The C++ tests passed.");
 }
