@@ -3,6 +3,7 @@
 
 import parallel
 import ./src/geometry { Block, BlockFault, Millimetres, Point, Solid, is_clear }
+import ./src/growth { grow_tree, lived_one_season }
 import ./src/light { Receiver, Scene, Sky, Sun }
 import ./src/skeleton { after_pruning }
 import ./src/tree { Planting, PlantingFault, Tree, Twig }
@@ -25,6 +26,7 @@ pub type Problem =
   | bad_planting(PlantingFault)
   | cubes_too_small
   | bad_sun(Int)
+  | no_daylight
   | no_such_tree
   | no_such_branch
   | branch_is_dead
@@ -41,6 +43,7 @@ export fn describe(problem: Problem) -> Text {
     :bad_planting(:no_room) => "the tree's stem would touch a building or a clearance"
     :cubes_too_small => "the tree would be over {max_cubes_across} cubes across, so raise cube_size"
     :bad_sun(index) => "sun {index} needs a finite direction, and finite hours that aren't negative"
+    :no_daylight => "a season needs some hours of sun from above the horizon"
     :no_such_tree => "there's no such tree"
     :no_such_branch => "the tree has no such branch"
     :branch_is_dead => "that branch has already been pruned or shed"
@@ -121,6 +124,31 @@ export fn Plan.plant(edit self, planting: Planting) -> Int fails Problem {
 
   @trees.push(tree)
   @trees.size - 1
+}
+
+// Grows every tree for one season, which is a year's growth. `suns` is the season's light, and may
+// include patches of bright sky. Only the ratios between their hours matter here.
+export fn Plan.grow(edit self, suns: [Sun]) fails Problem {
+  claim if fails { identical(self, old self) }
+
+  // **Patient shedding.**
+  claim @trees.size == old @trees.size
+  claim if succeeds {
+    every id, before in old @trees { lived_one_season(@trees[id].skeleton, before.skeleton) }
+  }
+
+  sky = Sky(suns) catch bad { fail :bad_sun(bad.index) }
+  open_field = sky.open_field()
+  if open_field.hours == 0.0 { fail :no_daylight }
+
+  // All the trees see the shade as it was when the season began, so none gains by going first.
+  twigs = parallel.map(@trees, Tree.twigs)
+  scene = @scene(twigs)
+  obstacles = @obstacles[..]
+  @trees.parallel_each((id, edit tree) => {
+    lights = scene.light_on(twigs[id].map(twig => twig.leaves), sky)
+    grow_tree(edit tree, twigs[id], lights, open_field, obstacles)
+  })
 }
 
 // Cuts off a living branch at its start, with all that grows from it. Branch 0 is the foot of the

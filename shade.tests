@@ -1,4 +1,6 @@
-import ./src/samples { cuboid, planting_at, point, prism, sun }
+import random
+import ./src/habit { Crown, Habit }
+import ./src/samples { cuboid, planting_at, point, prism, rowan, sun }
 
 fn open_site() -> Site { Site { cube_size: 500, buildings: [], clearances: [] } }
 
@@ -64,4 +66,155 @@ test "a tree's shade goes as soon as it's felled" {
   expect 0.0 < plan.sun_hours(spots, suns)[0] < 1.0
   plan.prune(tree, 0)
   expect plan.sun_hours(spots, suns) == [4.0]
+}
+
+// Light from overhead and from all four sides.
+fn even_sky() -> List<Sun> {
+  [(0.0, 0.0), (1.0, 0.1), (-1.0, -0.1), (-0.1, 1.0), (0.1, -1.0)].map(
+    ((x, y)) => sun(x, y, 0.9, 1.0)
+  )
+}
+
+fn Plan.grow_for(edit self, seasons: Int) {
+  for _ in 0..seasons { @grow(even_sky()) }
+}
+
+fn Plan.leaf_area(self, tree: Int, is_counted: fn(Point) -> Bool) -> F64 {
+  @branches(tree).filter(branch => is_counted(branch.end)).sum(branch => branch.leaf_area)
+}
+
+test "a tree in the open grows to its habit's size and no further, and its shade spreads" {
+  var plan = Plan(open_site()), shaded_areas = List<F64>()
+  habit = Habit { ..rowan, crown: each(Crown.all) }
+  tree = plan.plant(Planting { ..planting_at(0, 0), habit })
+
+  // Shade is dappled, so one ray says little. These spots are a quarter of a square metre each.
+  ground = List.filled_by(400, n => point(i32(n % 20 * 500 - 9000), i32(n / 20 * 500 - 5000), 0))
+  for seasons in [0, 5, 25] {
+    plan.grow_for(seasons)
+    hours = plan.sun_hours(ground, [sun(1.0, 0.1, 1.0, 1.0)])
+    shaded_areas.push(hours.sum(lit => (1.0 - lit) / 4.0))
+  }
+
+  branches = plan.branches(tree)
+  expect branches.map(branch => branch.end.z).max() is some(top) and 5700 <= top <= 6000
+  expect branches.map(branch => branch.end.vector().xy().length()).max_by(out => out) is some(out)
+    and 2200.0 <= out <= 2500.0
+  expect branches.all(branch => branch.order == 0 or branch.end.z >= habit.clear_stem)
+  expect shaded_areas[0] < 2.0 < shaded_areas[1] < 10.0 < shaded_areas[2] < 26.0
+}
+
+test "a season with no daylight is refused" {
+  var plan = Plan(open_site())
+  expect plan.grow([]) fails :no_daylight
+  expect plan.grow([sun(0.0, 0.0, -1.0, 9.0), sun(0.0, 0.0, 1.0, 0.0)]) fails :no_daylight
+  expect plan.grow([sun(0.0, 0.0, 1.0, -1.0)]) fails :bad_sun(0)
+}
+
+test "a tree behind a tower dies in its third dark season in a row, and grows in none of them" {
+  tower = cuboid(point(-90_000, -9000, 0), point(90_000, -5000, 90_000))
+  var plan = Plan(Site { ..open_site(), buildings: [tower] })
+  tree = plan.plant(planting_at(0, 0))
+  (south, north) = (sun(0.0, -1.0, 1.0, 1.0), sun(0.0, 1.0, 1.0, 1.0))
+  for light in [south, south, north] { plan.grow([light]) }
+  grown = plan.ids(tree)
+  expect grown.size > 5
+  for _ in 0..2 { plan.grow([south]) }
+  expect plan.ids(tree) == grown
+  plan.grow([south])
+  expect plan.ids(tree).is_empty()
+  plan.grow([north])
+  expect plan.ids(tree).is_empty()
+}
+
+test "a tree has fewer leaves on the side that a neighbour shades" {
+  var alone = Plan(open_site())
+  tree = alone.plant(planting_at(0, 0))
+  var crowded = alone.duplicate()
+  _ = crowded.plant(Planting { ..planting_at(2000, 0), seed: 2 })
+  alone.grow_for(20)
+  crowded.grow_for(20)
+  facing = crowded.leaf_area(tree, end => end.x > 500)
+  expect facing < 0.7 * alone.leaf_area(tree, end => end.x > 500)
+  expect facing < 0.7 * crowded.leaf_area(tree, end => end.x < -500)
+}
+
+test "a crown grows up to a clearance and over it, but not into it" {
+  lane = cuboid(point(500, -9000, 0), point(9000, 9000, 3500))
+  var plan = Plan(Site { ..open_site(), clearances: [lane] })
+  tree = plan.plant(planting_at(0, 0))
+  plan.grow_for(20)
+  expect plan.branches(tree).all(branch => branch.end.x < 500 or branch.end.z > 3500)
+  expect plan.leaf_area(tree, end => end.x > 1500) > 1.0
+}
+
+test "a stump grows a new crown, whose branches have new ids" {
+  var plan = Plan(open_site())
+  tree = plan.plant(planting_at(0, 0))
+  plan.grow_for(4)
+  used = plan.ids(tree)
+  plan.prune(tree, 1)
+  plan.grow_for(10)
+  expect plan.ids(tree).size > 100 and plan.ids(tree).filter(id => used.has(id)) == [0]
+}
+
+test "the order in which trees are listed doesn't change how they grow" {
+  (west, east) = (planting_at(0, 0), Planting { ..planting_at(2000, 0), seed: 2 })
+  var one = Plan(open_site()), other = Plan(open_site())
+  expect one.plant(west) == other.plant(east) and one.plant(east) == other.plant(west)
+  one.grow_for(8)
+  other.grow_for(8)
+  expect one.branches(0) == other.branches(1) and one.branches(1) == other.branches(0)
+}
+
+fn odd_habit(edit rng: random.Rng) -> Habit {
+  height = i32(pick(edit rng, [1, 50, 3000, 9000]))
+  dark_below = pick(edit rng, [0.0, 0.3, 1.0])
+  Habit {
+    height,
+    spread: i32(pick(edit rng, [1, 500, 9000])),
+    clear_stem: i32(pick(edit rng, [0, height / 2, height - 1])),
+    crown: pick(edit rng, Crown.all),
+    growth: i32(pick(edit rng, [10, 700, 2500, 200_000])),
+    twig_spacing: i32(pick(edit rng, [100, 900, 200_000])),
+    branch_angle: pick(edit rng, [0.0, 50.0, 180.0]),
+    lift: pick(edit rng, [-1.0, 0.0, 1.0]),
+    light_seeking: pick(edit rng, [0.0, 1.0]),
+    leaf_area: pick(edit rng, [1e-300, 0.5, 100.0]),
+    dark_below,
+    sprout_above: dark_below,
+    dark_seasons: i32(pick(edit rng, [1, 2, 2_000_000_000])),
+  }
+}
+
+fn pick<T: Copy>(edit rng: random.Rng, choices: [T]) -> T {
+  rng.choice(choices) else panic("there are choices")
+}
+
+test "any habit that's accepted can be grown, under any sun, anywhere" (seed: u32) {
+  var rng = random.new(seed)
+  x = i32(pick(edit rng, [0, -2_147_400_000, 2_147_400_000]))
+  roof = cuboid(point(x - 900, -900, 3100), point(x + 900, 900, 3101))
+  var plan = Plan(Site { ..open_site(), buildings: [roof] })
+  for y in [0, 700] {
+    habit = odd_habit(edit rng)
+    _ = plan.plant(Planting {
+      base: point(x, i32(y), 0),
+      height: min(habit.height, 3000),
+      habit,
+      seed,
+    })
+  }
+
+  for _ in 0..4 {
+    suns = List.filled_by(2, _ => {
+      (east, north) = (pick(edit rng, [0.0, 1.0, -1e-40]), pick(edit rng, [0.0, -1.0]))
+      sun(east, north, pick(edit rng, [1e-300, 1.0]), pick(edit rng, [1e-320, 1.0, 1e300]))
+    })
+
+    plan.grow(suns)
+    expect 0.0 <= plan.sun_hours([point(x, 0, 0)], suns)[0] <= suns[0].hours + suns[1].hours
+  }
+
+  expect plan.branches(0).all(branch => branch.radius > 0.0 and branch.leaf_area >= 0.0)
 }

@@ -12,6 +12,13 @@ pub data Point { x: Millimetres, y: Millimetres, z: Millimetres }
 
 pub fn Point.vector(self) -> Vec3<F64> { Vec3 { x: F64(@x), y: F64(@y), z: F64(@z) } }
 
+// Returns the nearest point, or none if that's outside the range of the coordinates.
+pub fn Point.nearest(position: Vec3<F64>) -> Point? {
+  Point { x: try rounded(position.x), y: try rounded(position.y), z: try rounded(position.z) }
+}
+
+fn rounded(length: F64) -> Millimetres? { i32.of(try length.round().to_int()) }
+
 // A position on the plan, in millimetres.
 pub data Corner { x: Millimetres, y: Millimetres }
 

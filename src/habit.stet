@@ -1,5 +1,6 @@
 // How a kind of tree grows.
 
+import vectors { Vec3 }
 import ./geometry { Millimetres }
 
 // The outline that a crown fills as it matures.
@@ -61,4 +62,50 @@ pub fn Habit.bad_field(self) -> HabitField? {
   if not @dark_below <= @sprout_above <= 1.0 { return :sprout_above }
   if @dark_seasons < 1 { return :dark_seasons }
   none
+}
+
+// In the rest of this file, `offset` is a position measured from the foot of the trunk.
+
+fn Habit.share_out(self, offset: Vec3<F64>) -> F64 { offset.xy().length() / (F64(@spread) / 2.0) }
+
+// Says whether the trunk may reach a position. It's free to lean out of the crown's outline.
+pub fn Habit.has_room_for_trunk(self, offset: Vec3<F64>) -> Bool {
+  0.0 < offset.z <= F64(@height) and @share_out(offset) <= 1.0
+}
+
+// Says whether a position is inside the mature crown.
+pub fn Habit.has_room_for_limb(self, offset: Vec3<F64>) -> Bool {
+  share_up = (offset.z - F64(@clear_stem)) / F64(@height - @clear_stem)
+  widest = @crown.widest_share_up
+  is_above = share_up > widest
+  from_widest = if is_above {
+    (share_up - widest) / (1.0 - widest)
+  } else {
+    1.0 - share_up / widest
+  }
+
+  out = @share_out(offset)
+  if is_above and @crown.is_pointed { return out + from_widest <= 1.0 }
+  out * out + from_widest * from_widest <= 1.0
+}
+
+// A shoot at the full height or spread is this much shorter than a young tree's.
+const slowing = 0.7
+
+// A limb that points straight up grows at this share of the trunk's speed, so it doesn't overtake.
+const upright_limb_speed = 0.8
+
+// A level limb grows this much faster than it would need to for the young crown to have the mature
+// one's proportions, since it starts later than the trunk.
+const level_limb_speed = 1.5
+
+pub fn Habit.trunk_shoot_length(self, offset: Vec3<F64>) -> F64 {
+  F64(@growth) * (1.0 - slowing * max(offset.z / F64(@height), @share_out(offset)))
+}
+
+// `direction` has to be of unit length.
+pub fn Habit.limb_shoot_length(self, offset: Vec3<F64>, direction: Vec3<F64>) -> F64 {
+  level = min(level_limb_speed * F64(@spread) / 2.0 / F64(@height), 1.0)
+  upness = max(direction.z, 0.0).powi(2)
+  @trunk_shoot_length(offset) * (level + (upright_limb_speed - level) * upness)
 }

@@ -1,5 +1,6 @@
 // A planted tree, and the leaves and wood that its skeleton implies.
 
+import random
 import ./geometry { Millimetres, Point, Solid }
 import ./habit { Habit, HabitField }
 import ./light { Receiver }
@@ -14,7 +15,7 @@ pub data Planting {
 
 pub type PlantingFault = bad_habit(HabitField) | bad_height | off_the_map | no_room
 
-pub data Tree { base: Point, habit: Habit, skeleton: Skeleton }
+pub data Tree { base: Point, habit: Habit, skeleton: Skeleton, rng: random.Rng }
 
 // Plants a bare, upright stem.
 pub fn Tree.new(planting: Planting, obstacles: [Solid]) -> Tree fails PlantingFault {
@@ -23,7 +24,7 @@ pub fn Tree.new(planting: Planting, obstacles: [Solid]) -> Tree fails PlantingFa
       and result.skeleton.dark_limit == planting.habit.dark_seasons
   }
 
-  Planting { base, height, habit, .. } = planting
+  Planting { base, height, habit, seed } = planting
   if habit.bad_field() is some(field) { fail :bad_habit(field) }
   if not 1 <= height <= habit.height { fail :bad_height }
   if not fits_the_coordinates(base, habit) { fail :off_the_map }
@@ -39,7 +40,7 @@ pub fn Tree.new(planting: Planting, obstacles: [Solid]) -> Tree fails PlantingFa
     if not skeleton.sprout(id - 1, :leading, end, obstacles) { fail :no_room }
   }
 
-  Tree { base, habit, skeleton }
+  Tree { base, habit, skeleton, rng: random.new(seed) }
 }
 
 fn above(point: Point, height: Int) -> Point { Point { ..point, z: i32(point.z + height) } }

@@ -121,6 +121,13 @@ class Plan {
     return result.ok;
   }
 
+  // Grows every tree for one season under these suns.
+  void grow(const std::vector<Sun> &suns) {
+    shade_NothingOrProblem result;
+    check_edit(shade_try_Plan_grow(nullptr, handle(), {suns.data(), suns.size()}, &result));
+    if (result.kind == shade_NothingOrProblem_failed) detail::refuse(result.failed);
+  }
+
   // Removes a branch and its descendants. Branch 0 is the whole tree.
   void prune(int64_t tree, int64_t branch) {
     shade_NothingOrProblem result;
