@@ -76,8 +76,8 @@ pub fn Tree.twigs(self) -> List<Twig> {
   twigs
 }
 
-// Returns each branch's radius, in millimetres. It follows from all the wood that the branch has
-// ever carried, so a trunk doesn't get thinner when it loses a limb.
+// Returns each branch's radius, in millimetres. Its section is in proportion to all the wood that
+// the branch has ever carried, so a trunk doesn't get thinner when it loses a limb.
 pub fn Tree.radii(self) -> List<F64> {
   branches = @skeleton.branches
   var metres = List.filled(branches.size, 0.0)
@@ -86,5 +86,5 @@ pub fn Tree.radii(self) -> List<F64> {
     if branch.parent is some(parent) { metres[parent] += metres[id] }
   }
 
-  metres.map(carried => 6.5 * carried.pow(0.4))
+  metres.map(carried => 5.5 * carried.sqrt())
 }
