@@ -8,9 +8,13 @@ import ./src/light { Receiver, Scene, Sky, Sun }
 import ./src/skeleton { after_pruning }
 import ./src/tree { Planting, PlantingFault, Tree, Twig }
 
+// A twig's leaves all go in one cube. A smaller cube than this would pack them into a speck that
+// most rays miss, and report far too much sun.
+export const min_cube_size = 400
+
 pub data Site {
-  // The side of the cubes that light is cast through. It should be about the size of a cluster of
-  // leaves, and 500 is usual.
+  // The side of the cubes that light is cast through. It's at least `min_cube_size`, and 500 is
+  // usual.
   cube_size: Millimetres,
   buildings: List<Block>,   // These stop both light and shoots.
   clearances: List<Block>,  // These stop shoots, and let light through.
@@ -24,7 +28,6 @@ pub type Problem =
   | bad_building(BadBlock)
   | bad_clearance(BadBlock)
   | bad_planting(PlantingFault)
-  | cubes_too_small
   | bad_sun(Int)
   | no_daylight
   | no_such_tree
@@ -34,14 +37,13 @@ pub type Problem =
 // Says what went wrong, in English.
 export fn describe(problem: Problem) -> Text {
   match problem {
-    :bad_cube_size => "cube_size has to be at least 1 mm"
+    :bad_cube_size => "cube_size has to be at least {min_cube_size} mm"
     :bad_building(bad) => "building {bad.index} {block_advice(bad.fault)}"
     :bad_clearance(bad) => "clearance {bad.index} {block_advice(bad.fault)}"
     :bad_planting(:bad_habit(field)) => "the habit's {field.name} is out of range"
     :bad_planting(:bad_height) => "a tree has to be planted between 1 mm and its habit's height"
     :bad_planting(:off_the_map) => "the tree would outgrow the range of the coordinates"
     :bad_planting(:no_room) => "the tree's stem would touch a building or a clearance"
-    :cubes_too_small => "the tree would be over {max_cubes_across} cubes across, so raise cube_size"
     :bad_sun(index) => "sun {index} needs a finite direction, and finite hours that aren't negative"
     :no_daylight => "a season needs some hours of sun from above the horizon"
     :no_such_tree => "there's no such tree"
@@ -73,7 +75,7 @@ export fn Plan.new(site: Site) -> Plan fails Problem {
     are_made_from(result.obstacles, site.buildings + site.clearances)
   }
 
-  if site.cube_size < 1 { fail :bad_cube_size }
+  if site.cube_size < min_cube_size { fail :bad_cube_size }
   buildings = solids_of(site.buildings) catch bad { fail :bad_building(bad) }
   clearances = solids_of(site.clearances) catch bad { fail :bad_clearance(bad) }
   Plan {
@@ -104,9 +106,6 @@ fn solids_of(blocks: [Block]) -> List<Solid> fails BadBlock {
 // Returns a separate plan with the same trees, on which to try something else.
 export fn Plan.duplicate(self) -> Plan { copy self }
 
-// A crown that's this many cubes each way needs half a gigabyte.
-const max_cubes_across = 512
-
 // Plants a tree, in any season, and returns its id. Ids count up from 0.
 export fn Plan.plant(edit self, planting: Planting) -> Int fails Problem {
   claim if fails { identical(self, old self) }
@@ -118,10 +117,6 @@ export fn Plan.plant(edit self, planting: Planting) -> Int fails Problem {
   }
 
   tree = Tree(planting, @obstacles) catch fault { fail :bad_planting(fault) }
-  if max(tree.habit.height, tree.habit.spread) > max_cubes_across * Int(@cube_size) {
-    fail :cubes_too_small
-  }
-
   @trees.push(tree)
   @trees.size - 1
 }

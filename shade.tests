@@ -43,12 +43,8 @@ test "only a living branch of a planted tree can be pruned" {
   expect plan.branches(1) fails :no_such_tree
 }
 
-test "cubes that are too small to hold a tree are refused" {
-  expect Plan(Site { ..open_site(), cube_size: 0 }) fails :bad_cube_size
-  var too_fine = Plan(Site { ..open_site(), cube_size: 11 })
-  expect too_fine.plant(planting_at(0, 0)) fails :cubes_too_small
-  var fine = Plan(Site { ..open_site(), cube_size: 12 })
-  expect fine.plant(planting_at(0, 0)) succeeds
+test "cubes that are smaller than a cluster of leaves are refused" {
+  expect Plan(Site { ..open_site(), cube_size: i32(each(0, 399)) }) fails :bad_cube_size
 }
 
 test "a building casts shade, and a clearance doesn't" {
@@ -83,17 +79,31 @@ fn Plan.leaf_area(self, tree: Int, is_counted: fn(Point) -> Bool) -> F64 {
   @branches(tree).filter(branch => is_counted(branch.end)).sum(branch => branch.leaf_area)
 }
 
+// Returns the square metres of shadow from a tree at the origin. Shade is dappled, so one ray says
+// little.
+fn Plan.shaded_area(self) -> F64 {
+  ground = List.filled_by(400, n => point(i32(n % 20 * 500 - 9000), i32(n / 20 * 500 - 5000), 0))
+  @sun_hours(ground, [sun(1.0, 0.1, 1.0, 1.0)]).sum(lit => (1.0 - lit) / 4.0)
+}
+
+test "the size of the cubes changes a mature tree's shadow by less than a fifth" {
+  areas = [400, 500, 1000].map(cube_size => {
+    var plan = Plan(Site { ..open_site(), cube_size: i32(cube_size) })
+    _ = plan.plant(planting_at(0, 0))
+    plan.grow_for(30)
+    plan.shaded_area()
+  })
+
+  expect areas.all(area => area.is_near(areas[1], areas[1] / 5.0))
+}
+
 test "a tree in the open grows to its habit's size and no further, and its shade spreads" {
   var plan = Plan(open_site()), shaded_areas = List<F64>()
   habit = Habit { ..rowan, crown: each(Crown.all) }
   tree = plan.plant(Planting { ..planting_at(0, 0), habit })
-
-  // Shade is dappled, so one ray says little. These spots are a quarter of a square metre each.
-  ground = List.filled_by(400, n => point(i32(n % 20 * 500 - 9000), i32(n / 20 * 500 - 5000), 0))
   for seasons in [0, 5, 25] {
     plan.grow_for(seasons)
-    hours = plan.sun_hours(ground, [sun(1.0, 0.1, 1.0, 1.0)])
-    shaded_areas.push(hours.sum(lit => (1.0 - lit) / 4.0))
+    shaded_areas.push(plan.shaded_area())
   }
 
   branches = plan.branches(tree)
