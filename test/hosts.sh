@@ -13,3 +13,9 @@ compile() {
 
 compile tests
 $out/tests
+
+# The demo's first bench starts out sunny, and ends up with under half of the day's ten hours.
+compile square
+$out/square > $out/square.txt
+awk '/bench by a lime/ { hours[++n] = $NF } END { exit !(n == 3 && hours[1] > 7 && hours[3] < 5) }' \
+  $out/square.txt
