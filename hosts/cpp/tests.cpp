@@ -1,8 +1,14 @@
 // Checks the library as a C++ caller sees it.
+#include <algorithm>
 #include <cstdio>
 #include <cstdlib>
+#include <future>
+#include <map>
+#include <random>
+#include <set>
 
 #include "habits.hpp"
+#include "sun_path.hpp"
 
 #define EXPECT(condition)                                                    \
   do {                                                                       \
@@ -70,10 +76,100 @@ static void a_wall_shades_the_morning_only() {
   EXPECT(plan.sun_hours({}, {}).empty());
 }
 
+// A house at 45 degrees to the axes, and a lane that runs under the crowns.
+static shade::Plan courtyard() {
+  shade::Block house = {{{1000, 0}, {4000, 3000}, {7000, 0}, {4000, -3000}}, 0, 5000};
+  shade::Block lane = {{{-9000, 900}, {9000, 900}, {9000, 4000}, {-9000, 4000}}, 0, 4500};
+  shade::Plan plan({.buildings = {house}, .clearances = {lane}});
+  plan.plant(cherry_at(0, 0));
+  plan.plant({.base = {-3000, -2000, 0}, .height = 3000, .habit = lime, .seed = 2});
+  return plan;
+}
+
+static bool enters_house_or_lane(const shade::Branch &branch) {
+  for (double along = 0; along <= 1; along += 1.0 / 32) {
+    double x = branch.start.x + along * (branch.end.x - branch.start.x);
+    double y = branch.start.y + along * (branch.end.y - branch.start.y);
+    double z = branch.start.z + along * (branch.end.z - branch.start.z);
+    if (std::abs(x - 4000) + std::abs(y) <= 3000 && z <= 5000) return true;
+    if (std::abs(x) <= 9000 && 900 <= y && y <= 4000 && z <= 4500) return true;
+  }
+  return false;
+}
+
+static bool same(shade::Point a, shade::Point b) { return a.x == b.x && a.y == b.y && a.z == b.z; }
+
+static std::map<int64_t, shade::Branch> by_id(const std::vector<shade::Branch> &branches) {
+  std::map<int64_t, shade::Branch> found;
+  for (const shade::Branch &branch : branches) found[branch.id] = branch;
+  return found;
+}
+
+static void the_rules_hold_through_fifty_seasons() {
+  shade::Plan plan = courtyard();
+  std::mt19937 random(1);
+  int shed = 0, pruned = 0;
+  for (int season = 0; season < 50; season++) {
+    auto before = by_id(plan.branches(0));
+    plan.grow(growing_season(51.5));
+    auto grown = plan.branches(0);
+    auto after = by_id(grown);
+
+    for (const auto &[id, branch] : before) {
+      if (after.count(id)) {
+        EXPECT(after[id].dark_seasons == 0 || after[id].dark_seasons == branch.dark_seasons + 1);
+      } else {
+        EXPECT(branch.dark_seasons + 1 == cherry.dark_seasons);
+        shed++;
+      }
+    }
+
+    for (const shade::Branch &branch : grown) {
+      EXPECT(branch.parent.is_some == (branch.id != 0));
+      EXPECT(branch.id == 0 || same(after.at(branch.parent.value).end, branch.start));
+      EXPECT(!enters_house_or_lane(branch));
+    }
+
+    // Cutting the trunk would leave little to test.
+    shade::Branch cut = grown[random() % grown.size()];
+    if (cut.order == 0) continue;
+    std::set<int64_t> doomed = {cut.id};
+    for (const shade::Branch &branch : grown) {
+      if (branch.parent.is_some && doomed.count(branch.parent.value)) doomed.insert(branch.id);
+    }
+    plan.prune(0, cut.id);
+    auto left = by_id(plan.branches(0));
+    for (const shade::Branch &branch : grown) EXPECT(left.count(branch.id) != doomed.count(branch.id));
+    pruned += doomed.size();
+  }
+  EXPECT(shed > 100 && pruned > 100);
+}
+
+static void any_number_of_threads_grows_the_same_trees() {
+  const shade::Plan start = courtyard();
+  auto grow_a_copy = [&](int threads) {
+    shade_limit_threads(threads);
+    shade::Plan plan = start;
+    for (int season = 0; season < 25; season++) plan.grow(growing_season(51.5));
+    return plan.branches(1);
+  };
+
+  auto alone = grow_a_copy(1);
+  std::vector<std::future<std::vector<shade::Branch>>> callers;
+  for (int threads : {0, 2, 3}) callers.push_back(std::async(std::launch::async, grow_a_copy, threads));
+  for (auto &caller : callers) {
+    EXPECT(std::ranges::equal(caller.get(), alone, [](const auto &a, const auto &b) {
+      return a.id == b.id && same(a.end, b.end) && a.dark_seasons == b.dark_seasons;
+    }));
+  }
+}
+
 int main() {
   refusals_say_why_and_keep_the_plan();
   a_copy_is_separate_and_a_move_empties();
   a_stopped_call_throws_and_the_process_goes_on();
   a_wall_shades_the_morning_only();
+  the_rules_hold_through_fifty_seasons();
+  any_number_of_threads_grows_the_same_trees();
   std::puts("The C++ tests passed.");
 }
