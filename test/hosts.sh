@@ -19,3 +19,6 @@ compile square
 $out/square > $out/square.txt
 awk '/bench by a lime/ { hours[++n] = $NF } END { exit !(n == 3 && hours[1] > 7 && hours[3] < 5) }' \
   $out/square.txt
+
+compile park
+$out/park
