@@ -29,6 +29,14 @@ pub fn Course.new(direction: Vec3<F64>) -> Course {
   }
 }
 
+// Returns the steps after which a ray from the origin enters and leaves a box. If it misses, the
+// first is the greater.
+pub inline fn Course.span(self, low: Vec3<F64>, high: Vec3<F64>) -> (F64, F64) {
+  (to_low, to_high) = (low.times(@steps_per_cube), high.times(@steps_per_cube))
+  (enters, leaves) = (to_low.min(to_high), to_low.max(to_high))
+  (max(max(enters.x, enters.y), max(enters.z, 0.0)), min(min(leaves.x, leaves.y), leaves.z))
+}
+
 // Returns how much of its first layer a ray has still to cross.
 fn Course.rest_of_layer(self, from: Vec3<F64>) -> F64 {
   along = from.component(@main)
@@ -95,22 +103,14 @@ pub fn Foliage.depth(self, from: Vec3<F64>, course: Course) -> F64 {
 
   // Step 0 is halfway through the next layer.
   origin = from - @low + course.step * (rest + 0.5)
-  (first, last) = @steps_inside(origin, course)
+
+  // Take the steps that are less than halfway into the border.
+  (enters, leaves) = course.span(0.5 - origin, @high - @low - 0.5 - origin)
+  (first, last) = (enters.ceil(), leaves.floor())
   if first > last { return nearby * course.layer_length }
 
   beyond = @sum_along(origin + course.step * first, course, whole(last - first) + 1)
   (nearby + F64(beyond)) * course.layer_length
-}
-
-// Returns the first and last steps that are less than halfway into the border.
-inline fn Foliage.steps_inside(self, origin: Vec3<F64>, course: Course) -> (F64, F64) {
-  to_low = (0.5 - origin).times(course.steps_per_cube)
-  to_high = (@high - @low - 0.5 - origin).times(course.steps_per_cube)
-  (enters, leaves) = (to_low.min(to_high), to_low.max(to_high))
-  (
-    max(max(enters.x, enters.y), max(enters.z, 0.0)).ceil(),
-    min(min(leaves.x, leaves.y), leaves.z).floor(),
-  )
 }
 
 // While a ray is stepped, its position is in fixed point, with this many bits after the point.

@@ -54,8 +54,8 @@ pub data Receiver { at: Point, leaf_area: F64 }
 // All that casts a shadow.
 pub type Scene { cube_size: F64, buildings: List<Building>, crowns: List<LeafyCrown> }
 
-type Building { bounds: Ball, faces: List<Face> }
-type LeafyCrown { bounds: Ball, foliage: Foliage }
+type Building { bounds: Bounds, faces: List<Face> }
+type LeafyCrown { bounds: Bounds, foliage: Foliage }
 
 // `trees` has a list of leaves for each tree.
 pub fn Scene.new(cube_size: Millimetres, buildings: [Solid], trees: [List<Receiver>]) -> Scene {
@@ -65,7 +65,7 @@ pub fn Scene.new(cube_size: Millimetres, buildings: [Solid], trees: [List<Receiv
   for found in take foliages {
     foliage = take found else continue
     crowns.push(LeafyCrown {
-      bounds: Ball.around([foliage.low * side, foliage.high * side]),
+      bounds: Bounds.around([foliage.low * side, foliage.high * side]),
       foliage,
     })
   }
@@ -86,20 +86,39 @@ fn building_of(solid: Solid) -> Building {
   })
 
   Building {
-    bounds: Ball.around(corners),
+    bounds: Bounds.around(corners),
     faces: List.filled_by(solid.face_count(), index => solid.face(index)),
   }
 }
 
-// Points are lit in batches, each of which only looks at what could shade it.
-const batch_size = 256
+// Points are lit in batches of neighbours, each of which only looks at what could shade it.
+const batch_size = 64
 
 pub fn Scene.light_on(self, receivers: [Receiver], sky: Sky) -> List<Light> {
-  parallel.map(receivers.chunks(batch_size).list(), batch => @light_on_batch(batch, sky)).flatten()
+  var order = List.filled_by(receivers.size, at => at)
+  order.sort_by_int(at => z_order(receivers[at].at))
+  batches = parallel.map(order.chunks(batch_size).list(), batch => {
+    @light_on_batch(batch.map(at => receivers[at]), sky)
+  })
+
+  var lights = List.filled(receivers.size, Light {})
+  for place, light in batches.flatten() { lights[order[place]] = light }
+  lights
+}
+
+// Interleaves the bits of a point's coordinates, from about a metre up to about a kilometre, so
+// that points which sort together are mostly near each other.
+fn z_order(point: Point) -> Int {
+  var key = 0
+  for bit in reverse 10..20 {
+    for part in [point.z, point.y, point.x] { key = key * 2 + ((part >> bit) & 1) }
+  }
+
+  key
 }
 
 fn Scene.light_on_batch(self, batch: [Receiver], sky: Sky) -> List<Light> {
-  bounds = Ball.around(batch.map(receiver => receiver.at.vector()))
+  bounds = Bounds.around(batch.map(receiver => receiver.at.vector()))
   clumps = batch.map(receiver => clump_of(receiver, @cube_size))
   var lights = List.filled(batch.size, Light {}), depths = List.filled(batch.size, 0.0)
   for beam in sky.beams {
@@ -109,12 +128,12 @@ fn Scene.light_on_batch(self, batch: [Receiver], sky: Sky) -> List<Light> {
     }
 
     for crown in @crowns {
-      if not crown.bounds.may_shade(bounds, beam.towards) { continue }
+      if not crown.bounds.may_shade(bounds, beam.course) { continue }
       for at, clump in clumps { depths[at] += crown.foliage.depth(clump.at, beam.course) }
     }
 
     for building in @buildings {
-      if not building.bounds.may_shade(bounds, beam.towards) { continue }
+      if not building.bounds.may_shade(bounds, beam.course) { continue }
       for at, receiver in batch {
         if building.blocks(receiver.at, beam.towards) { depths[at] = F64.infinity() }
       }
@@ -143,22 +162,21 @@ fn Building.blocks(self, from: Point, towards: Vec3<F64>) -> Bool {
   enters < leaves
 }
 
-// A sphere around something, in millimetres.
-type Ball { centre: Vec3<F64>, radius: F64 }
+// A box around something, whose sides run along the axes. It's in millimetres.
+type Bounds { low: Vec3<F64>, high: Vec3<F64> }
 
-fn Ball.around(points: [Vec3<F64>]) -> Ball {
+fn Bounds.around(points: [Vec3<F64>]) -> Bounds {
   require not points.is_empty()
 
   var low = points[0], high = points[0]
   for point in points { (low, high) = (low.min(point), high.max(point)) }
 
   // The extra millimetre is far more than rounding can lose.
-  Ball { centre: (low + high) / 2.0, radius: (high - low).length() / 2.0 + 1.0 }
+  Bounds { low: low - 1.0, high: high + 1.0 }
 }
 
-// Says whether a ray from anywhere in `other` could pass through this ball.
-fn Ball.may_shade(self, other: Ball, towards: Vec3<F64>) -> Bool {
-  offset = @centre - other.centre
-  gap = offset - towards * max(offset.dot(towards), 0.0)
-  gap.length_squared() <= (@radius + other.radius).powi(2)
+// Says whether a ray from anywhere in `other` could pass through this box.
+fn Bounds.may_shade(self, other: Bounds, course: Course) -> Bool {
+  (enters, leaves) = course.span(@low - other.high, @high - other.low)
+  enters <= leaves
 }

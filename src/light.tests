@@ -76,6 +76,10 @@ test "light agrees with asking everything about every ray" (seed: u32) {
   })
 
   scene = Scene(700, buildings, trees)
+  sky = Sky([sun(rng.float() - 0.5, rng.float() - 0.5, rng.float() + 0.01, 1.0)])
+  leaves = trees.flatten()
+  expect scene.light_on(leaves, sky) == leaves.flat_map(leaf => scene.light_on([leaf], sky))
+
   for _ in 0..20 {
     (spot, way) = (anywhere(edit rng, 9000), anywhere(edit rng, 1000))
     far = point(spot.x + way.x * 9000, spot.y + way.y * 9000, spot.z + (way.z + 1) * 9000)
