@@ -69,6 +69,13 @@ pub type Plan {
   claim every tree in @trees { tree.skeleton.stays_out_of(@obstacles) }
   claim every method { @obstacles == old @obstacles }
 
+  // **Patient shedding.** The limit that a skeleton counts to stays the one that its habit set.
+  claim every tree in @trees { tree.skeleton.dark_limit == tree.habit.dark_seasons }
+  claim every method {
+    @trees.size >= old @trees.size
+      and every id, before in old @trees { identical(@trees[id].habit, before.habit) }
+  }
+
 // Begins a plan with no trees.
 export fn Plan.new(site: Site) -> Plan fails Problem {
   claim if succeeds {
@@ -113,7 +120,7 @@ export fn Plan.plant(edit self, planting: Planting) -> Int fails Problem {
     result == old @trees.size
       and @trees.size == result + 1
       and identical(@trees[..result], old @trees)
-      and @trees[result].skeleton.dark_limit == planting.habit.dark_seasons
+      and identical(@trees[result].habit, planting.habit)
   }
 
   tree = Tree(planting, @obstacles) catch fault { fail :bad_planting(fault) }

@@ -25,6 +25,7 @@ pub type DarkLimit = Size where it >= 1
 
 pub type Skeleton { pub readonly branches: List<Branch>, pub readonly dark_limit: DarkLimit }
   claim @branches.size > 0
+  claim every method { @dark_limit == old @dark_limit }
 
   // **Patient shedding.** The branches that were shed are just those that reached the limit.
   claim every branch in @branches {
@@ -160,7 +161,7 @@ pub fn Skeleton.end_season(edit self, is_lit: [Bool]) {
   require is_lit.size == @branches.size
 
   // **Patient shedding.** A dark season adds one to the count, and any other starts it again.
-  claim @branches.size == old @branches.size and @dark_limit == old @dark_limit
+  claim @branches.size == old @branches.size
   claim every id, before in old @branches {
     is_a_season_older(@branches[id], before, is_fed(old @branches, is_lit, id))
   }
