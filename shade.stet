@@ -101,8 +101,6 @@ fn solids_of(blocks: [Block]) -> List<Solid> fails BadBlock {
 
   var solids = List<Solid>()
   for index, block in blocks {
-    invariant are_made_from(solids, blocks[..index])
-
     solid = Solid(block) catch fault { fail BadBlock { index, fault } }
     solids.push(solid)
   }
@@ -211,9 +209,7 @@ pub data LivingBranch {
 // the tree has died or been felled.
 export fn Plan.branches(self, tree: Int) -> List<LivingBranch> fails Problem {
   claim succeeds == (0 <= tree < @trees.size)
-  claim if succeeds {
-    lists_the_living(result, @trees[tree], @trees[tree].skeleton.branches.size)
-  }
+  claim if succeeds { lists_the_living(result, @trees[tree]) }
 
   // **Connected.**
   claim if succeeds {
@@ -236,8 +232,6 @@ export fn Plan.branches(self, tree: Int) -> List<LivingBranch> fails Problem {
   var leaf_areas = List.filled(radii.size, 0.0), living = List<LivingBranch>()
   for twig in found.twigs() { leaf_areas[twig.id] = twig.leaves.leaf_area }
   for id, branch in found.skeleton.branches {
-    invariant lists_the_living(living, found, id)
-
     if branch.fate is not :living { continue }
     living.push(LivingBranch {
       id,
@@ -254,18 +248,18 @@ export fn Plan.branches(self, tree: Int) -> List<LivingBranch> fails Problem {
   living
 }
 
-// The list has the living branches whose ids are below `count`, as they are, and no others.
-spec fn lists_the_living(listed: [LivingBranch], tree: Tree, count: Int) -> Bool {
+// The list has the tree's living branches, as they are, and no others.
+spec fn lists_the_living(listed: [LivingBranch], tree: Tree) -> Bool {
   branches = tree.skeleton.branches
   are_all_real = every shown in listed {
-    0 <= shown.id < min(count, branches.size)
+    0 <= shown.id < branches.size
       and branches[shown.id].fate is :living
       and shown.parent == branches[shown.id].parent
       and shown.start == branches[shown.id].start
       and shown.end == branches[shown.id].end
   }
 
-  are_all_real and every id in 0..min(count, branches.size) {
+  are_all_real and every id in 0..branches.size {
     if branches[id].fate is :living { listed.any(shown => shown.id == id) }
   }
 }

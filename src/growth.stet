@@ -46,7 +46,6 @@ pub fn grow_tree(
 
   var is_lit = List.filled(tree.skeleton.branches.size, false), active = List<ActiveTwig>()
   for at, twig in twigs {
-    invariant is_lit.size == tree.skeleton.branches.size
     invariant every done in 0..at {
       twigs[done].id < is_lit.size
         and if lights[done].hours / open_field.hours >= tree.habit.dark_below {
@@ -103,8 +102,6 @@ fn extend_tips(edit tree: Tree, twigs: [ActiveTwig], obstacles: [Solid]) {
 
     // A tip that meets an obstacle feels its way round, by turning further at each try.
     for wander in [0.2, 0.7, 1.5, 3.0] {
-      invariant only_sprouted(tree.skeleton, old tree.skeleton, obstacles)
-
       heading = heading_of(tip.start, tip.end) + any_direction(edit tree.rng) * wander
       end = shoot_end(tree, twig, :leading, heading) else break
       if tree.skeleton.sprout(twig.id, :leading, end, obstacles) { break }

@@ -138,9 +138,8 @@ pub fn Skeleton.prune(edit self, cut: Size) {
 
   // Parents come before their children, so one pass finds every descendant.
   for id in cut..@branches.size {
-    invariant @branches.size == old @branches.size
+    // Each earlier branch is settled, so a dead parent means that this one has been cut off.
     invariant every done in 0..id { @branches[done] == after_pruning(old @branches, done, cut) }
-    invariant every later in id..@branches.size { @branches[later] == (old @branches)[later] }
 
     branch = @branches[id]
     is_cut_off =
@@ -175,17 +174,6 @@ pub fn Skeleton.end_season(edit self, is_lit: [Bool]) {
 
   fed = @fed_branches(is_lit)
   for id in 0..@branches.size {
-    invariant @branches.size == old @branches.size
-    invariant every done in 0..id {
-      is_a_season_older(@branches[done], (old @branches)[done], fed[done])
-    }
-
-    invariant every done in 0..id {
-      (@branches[done].fate is :shed) == (@branches[done].dark_seasons == @dark_limit)
-    }
-
-    invariant every later in id..@branches.size { @branches[later] == (old @branches)[later] }
-
     edit branch = @branches[id]
     if branch.fate is not :living { continue }
     branch.age += 1

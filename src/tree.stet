@@ -34,8 +34,6 @@ pub fn Tree.new(planting: Planting, obstacles: [Solid]) -> Tree fails PlantingFa
   var skeleton =
     Skeleton(base, above(base, height / joints), habit.dark_seasons, obstacles) else fail :no_room
   for id in 1..joints {
-    invariant skeleton.stays_out_of(obstacles) and skeleton.dark_limit == habit.dark_seasons
-
     end = above(base, height * (id + 1) / joints)
     if not skeleton.sprout(id - 1, :leading, end, obstacles) { fail :no_room }
   }

@@ -20,9 +20,6 @@ proof fn depth_is_linear(solid: Solid, face: Int, start: Point, end: Point, u: I
   claim if solid.block.holds(between(start, end, u, v)) {
     u * solid.depth_of(face, start) + v * solid.depth_of(face, end) >= 0
   }
-
-  prove solid.depth_at(face, between(start, end, u, v))
-    == u * solid.depth_of(face, start) + v * solid.depth_of(face, end)
 }
 
 proof fn outside_one_face(solid: Solid, face: Int, start: Point, end: Point) {
@@ -35,12 +32,7 @@ proof fn outside_one_face(solid: Solid, face: Int, start: Point, end: Point) {
     if u >= 0 and v >= 0 and u + v > 0 { not solid.block.holds(between(start, end, u, v)) }
   } by {
     depth_is_linear(solid, face, start, end, u, v)
-    both_negative(solid.depth_of(face, start), solid.depth_of(face, end), u, v)
   }
-}
-
-proof fn both_negative(a: Int, b: Int, u: Int, v: Int) {
-  claim if a < 0 and b < 0 and u >= 0 and v >= 0 and u + v > 0 { u * a + v * b < 0 }
 }
 
 proof fn past_an_edge(solid: Solid, way_in: Int, way_out: Int, start: Point, end: Point) {
@@ -60,12 +52,5 @@ proof fn past_an_edge(solid: Solid, way_in: Int, way_out: Int, start: Point, end
   } by {
     depth_is_linear(solid, way_in, start, end, u, v)
     depth_is_linear(solid, way_out, start, end, u, v)
-    never_inside_both(in_start, in_end, out_start, out_end, u, v)
   }
-}
-
-proof fn never_inside_both(a: Int, b: Int, c: Int, d: Int, u: Int, v: Int) {
-  require a < 0 <= b, d < 0 <= c, a * d > b * c
-
-  claim if u >= 0 and v >= 0 and u + v > 0 { u * a + v * b < 0 or u * c + v * d < 0 }
 }

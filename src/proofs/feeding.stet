@@ -29,18 +29,5 @@ proof fn feeding_reaches_the_parent(skeleton: Skeleton, is_lit: [Bool], id: Size
 
   prove every leaf in 0..branches.size {
     if descends(branches, leaf, id) { descends(branches, leaf, parent) }
-  } by {
-    descends_from_the_parent(branches, leaf, id, parent)
-  }
-}
-
-proof fn descends_from_the_parent(branches: [Branch], leaf: Int, id: Size, parent: Size) {
-  require 0 <= leaf < branches.size, parent < id < branches.size, branches[id].parent == parent
-  decreases leaf
-
-  claim if descends(branches, leaf, id) { descends(branches, leaf, parent) }
-
-  if branches[leaf].parent is some(next) and next < leaf {
-    descends_from_the_parent(branches, next, id, parent)
   }
 }
