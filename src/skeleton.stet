@@ -139,7 +139,9 @@ pub fn Skeleton.prune(edit self, cut: Size) {
   // Parents come before their children, so one pass finds every descendant.
   for id in cut..@branches.size {
     // Each earlier branch is settled, so a dead parent means that this one has been cut off.
+    invariant @branches.size == old @branches.size
     invariant every done in 0..id { @branches[done] == after_pruning(old @branches, done, cut) }
+    invariant every later in id..@branches.size { @branches[later] == (old @branches)[later] }
 
     branch = @branches[id]
     is_cut_off =
