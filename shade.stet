@@ -209,7 +209,9 @@ pub data LivingBranch {
 // the tree has died or been felled.
 export fn Plan.branches(self, tree: Int) -> List<LivingBranch> fails Problem {
   claim succeeds == (0 <= tree < @trees.size)
-  claim if succeeds { lists_the_living(result, @trees[tree]) }
+  claim if succeeds {
+    lists_the_living(result, @trees[tree]) and is_in_order_of_id(result)
+  }
 
   // **Connected.**
   claim if succeeds {
@@ -257,9 +259,18 @@ spec fn lists_the_living(listed: [LivingBranch], tree: Tree) -> Bool {
       and shown.parent == branches[shown.id].parent
       and shown.start == branches[shown.id].start
       and shown.end == branches[shown.id].end
+      and shown.order == branches[shown.id].order
+      and shown.dark_seasons == branches[shown.id].dark_seasons
   }
 
   are_all_real and every id in 0..branches.size {
     if branches[id].fate is :living { listed.any(shown => shown.id == id) }
+  }
+}
+
+// The ids rise strictly, so no branch is listed twice.
+spec fn is_in_order_of_id(listed: [LivingBranch]) -> Bool {
+  every later in 0..listed.size {
+    every earlier in 0..later { listed[earlier].id < listed[later].id }
   }
 }

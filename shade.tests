@@ -34,6 +34,33 @@ test "pruning changes one tree of one plan" {
   expect before.ids(1) == [0, 1, 2, 3, 4]
 }
 
+test "a skeleton gives each branch its own leaves and thickness, when others are missing" {
+  var plan = Plan(open_site())
+  tree = plan.plant(planting_at(0, 0))
+  plan.prune(tree, 2)
+  plan.grow_for(2)
+
+  // The pruned joints are 600 mm each, and still count towards the wood that carried them.
+  branches = plan.branches(tree)
+  expect branches.size > 3 and branches[2].id == 5
+  for branch in branches {
+    metres = metres_of(branch)
+    carried = branches.filter(other => other.parent == branch.id).sum(other => wood_of(other))
+    pruned = if branch.id == 1 { 1.8 } else { 0.0 }
+    expect wood_of(branch).is_near(metres + carried + pruned, 1e-9)
+
+    // The foot is the only wood that's both old and a metre from a tip.
+    expect branch.leaf_area.is_near(if branch.id == 0 { 0.0 } else { 0.6 * metres }, 1e-9)
+  }
+}
+
+fn metres_of(branch: LivingBranch) -> F64 {
+  (branch.end.vector() - branch.start.vector()).length() / 1000.0
+}
+
+// Returns the metres of wood that a branch's radius says it has carried, including itself.
+fn wood_of(branch: LivingBranch) -> F64 { (branch.radius / 5.5).powi(2) }
+
 test "only a living branch of a planted tree can be pruned" {
   var plan = Plan(open_site())
   plan.prune(plan.plant(planting_at(0, 0)), 2)
