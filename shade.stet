@@ -69,6 +69,18 @@ pub type Plan {
   claim every tree in @trees { tree.skeleton.stays_out_of(@obstacles) }
   claim every method { @obstacles == old @obstacles }
 
+  // **Honest sun.** The same buildings always cast shade, through the same cubes.
+  claim @building_count <= @obstacles.size
+  claim every method {
+    @building_count == old @building_count and @cube_size == old @cube_size
+  }
+
+  // **Connected.** The trunk that branches lead back to stands where the tree was planted.
+  claim every tree in @trees { tree.skeleton.branches[0].start == tree.base }
+  claim every method {
+    every id, before in old @trees { id < @trees.size and @trees[id].base == before.base }
+  }
+
   // **Patient shedding.** The limit that a skeleton counts to stays the one that its habit set.
   claim every tree in @trees { tree.skeleton.dark_limit == tree.habit.dark_seasons }
   claim every method {
@@ -80,6 +92,9 @@ pub type Plan {
 export fn Plan.new(site: Site) -> Plan fails Problem {
   claim if succeeds {
     are_made_from(result.obstacles, site.buildings + site.clearances)
+      and result.building_count == site.buildings.size
+      and result.cube_size == site.cube_size
+      and result.trees.is_empty()
   }
 
   if site.cube_size < min_cube_size { fail :bad_cube_size }
@@ -109,7 +124,11 @@ fn solids_of(blocks: [Block]) -> List<Solid> fails BadBlock {
 }
 
 // Returns a separate plan with the same trees, on which to try something else.
-export fn Plan.duplicate(self) -> Plan { copy self }
+export fn Plan.duplicate(self) -> Plan {
+  claim identical(result, self)
+
+  copy self
+}
 
 // Plants a tree, in any season, and returns its id. Ids count up from 0.
 export fn Plan.plant(edit self, planting: Planting) -> Int fails Problem {
@@ -118,7 +137,7 @@ export fn Plan.plant(edit self, planting: Planting) -> Int fails Problem {
     result == old @trees.size
       and @trees.size == result + 1
       and identical(@trees[..result], old @trees)
-      and identical(@trees[result].habit, planting.habit)
+      and @trees[result].is_newly_planted(planting)
   }
 
   tree = Tree(planting, @obstacles) catch fault { fail :bad_planting(fault) }
@@ -219,7 +238,7 @@ export fn Plan.branches(self, tree: Int) -> List<LivingBranch> fails Problem {
       if branch.parent is some(id) {
         id < branch.id and result.any(parent => parent.id == id and parent.end == branch.start)
       } else {
-        branch.id == 0
+        branch.id == 0 and branch.start == @trees[tree].base
       }
     }
   }

@@ -108,6 +108,10 @@ pub fn Skeleton.sprout(edit self, parent: Size, bud: Bud, end: Point, obstacles:
 
   claim @branches.size == old @branches.size + Int(result)
   claim every id, branch in old @branches { @branches[id] == branch }
+  claim if result {
+    shoot = @branches[@branches.size - 1]
+    shoot.parent == parent and shoot.end == end and shoot.fate is :living and shoot.age == 0
+  }
 
   from = @branches[parent]
   if from.fate is not :living or from.dark_seasons > 0 { return false }

@@ -17,11 +17,31 @@ pub type PlantingFault = bad_habit(HabitField) | bad_height | off_the_map | no_r
 
 pub data Tree { base: Point, habit: Habit, skeleton: Skeleton, rng: random.Rng }
 
+// The tree is a living, upright stem of the height that was asked for, with no seasons counted.
+pub spec fn Tree.is_newly_planted(self, planting: Planting) -> Bool {
+  identical(@habit, planting.habit)
+    and @base == planting.base
+    and is_a_stem(@skeleton.branches, planting.base, planting.height)
+}
+
+spec fn is_a_stem(branches: [Branch], base: Point, height: Int) -> Bool {
+  branches.size > 0
+    and branches[0].start == base
+    and branches[branches.size - 1].end.z == base.z + height
+    and every branch in branches {
+      branch.fate is :living
+        and branch.dark_seasons == 0
+        and branch.end.x == base.x
+        and branch.end.y == base.y
+    }
+}
+
 // Plants a bare, upright stem.
 pub fn Tree.new(planting: Planting, obstacles: [Solid]) -> Tree fails PlantingFault {
   claim if succeeds {
     result.skeleton.stays_out_of(obstacles)
       and result.skeleton.dark_limit == planting.habit.dark_seasons
+      and result.is_newly_planted(planting)
   }
 
   Planting { base, height, habit, seed } = planting
@@ -34,6 +54,8 @@ pub fn Tree.new(planting: Planting, obstacles: [Solid]) -> Tree fails PlantingFa
   var skeleton =
     Skeleton(base, above(base, height / joints), habit.dark_seasons, obstacles) else fail :no_room
   for id in 1..joints {
+    invariant is_a_stem(skeleton.branches, base, height * id / joints)
+
     end = above(base, height * (id + 1) / joints)
     if not skeleton.sprout(id - 1, :leading, end, obstacles) { fail :no_room }
   }
