@@ -1,0 +1,127 @@
+import ./habit { Habit }
+import ./samples { cuboid, planting_at, point, rowan }
+import ./tree { Planting }
+
+// A stem of five joints, with the ids 0 to 4, whose ends are 600 mm apart.
+fn stem(habit: Habit, seed: u64 = 1) -> Tree {
+  Tree(Planting { ..planting_at(0, 0), habit, seed }, [])
+}
+
+const overhead = Light { hours: 8.0, towards: Vec3 { x: 0.0, y: 0.0, z: 8.0 } }
+
+// A share of the open field's light, which comes from this far to the east of overhead.
+fn light(share: F64, east: F64 = 0.0) -> Light {
+  Light { hours: 8.0 * share, towards: vec3(east, 0.0, 1.0) * (8.0 * share) }
+}
+
+// Gives every twig the same light for a season, and returns how each new shoot runs.
+fn Tree.shoots_in(edit self, given: Light, obstacles: [Solid] = []) -> List<Shoot> {
+  (twigs, count) = (@twigs(), @skeleton.branches.size)
+  grow_tree(edit self, twigs, twigs.map(_ => given), overhead, obstacles)
+  @skeleton.branches[count..].map(branch => {
+    Shoot { order: branch.order, run: branch.end.vector() - branch.start.vector() }
+  })
+}
+
+data Shoot { order: Int, run: Vec3<F64> }
+
+fn first_shoots(habit: Habit, given: Light, seed: u64 = 1) -> List<Shoot> {
+  var tree = stem(habit, seed)
+  tree.shoots_in(given)
+}
+
+// The top joint's shoots have room to go any way.
+const roomy = Habit { ..rowan, height: 9000, spread: 9000, clear_stem: 0 }
+
+fn leader(shoots: [Shoot]) -> Vec3<F64> {
+  (shoots.first_where(shoot => shoot.order == 0) else panic("the trunk grew")).run
+}
+
+fn first_limb(shoots: [Shoot]) -> Vec3<F64> {
+  (shoots.first_where(shoot => shoot.order == 1) else panic("the trunk forked")).run
+}
+
+fn slope(run: Vec3<F64>) -> F64 { run.z / run.xy().length() }
+
+test "a shoot turns towards the side that its light comes from" (seed: u32) {
+  east = each(-0.6, 0.6)
+  runs = [0.0, 0.5, 1.0].map(light_seeking => {
+    // A level bud can't lose its space to the leader, so each habit's first limb is the same bud's.
+    habit = Habit { ..roomy, branch_angle: 90.0, light_seeking }
+    shoots = first_shoots(habit, light(0.5, east), seed)
+    [leader(shoots), first_limb(shoots)].map(run => run.normalize_or_zero().x * east)
+  })
+
+  for shoot in 0..2 { expect runs[0][shoot] < runs[1][shoot] < runs[2][shoot] }
+}
+
+test "a tree doesn't turn to a low sun that nothing shades it from" (seed: u32) {
+  var tree = stem(Habit { ..roomy, light_seeking: 1.0 }, seed), under_high_sun = copy tree
+  twigs = tree.twigs()
+  grow_tree(edit tree, twigs, twigs.map(_ => light(1.0, 0.5)), light(1.0, 0.5), [])
+  _ = under_high_sun.shoots_in(overhead)
+  expect tree.skeleton.branches == under_high_sun.skeleton.branches
+}
+
+test "a limb that forks level droops in a weeping habit, and rises in an upright one" (seed: u32) {
+  lift = each(-1.0, -0.5, 0.0, 0.5, 1.0)
+  shoots = first_shoots(Habit { ..roomy, branch_angle: 90.0, lift }, overhead, seed)
+  expect slope(first_limb(shoots)).is_near(0.4 * lift, 0.01)
+
+  // The trunk goes up, whatever its limbs do.
+  expect slope(leader(shoots)) > 10.0
+}
+
+test "a limb leaves the trunk at its habit's angle" (seed: u32) {
+  branch_angle = each(55.0, 90.0, 120.0)
+  limb = first_limb(first_shoots(Habit { ..roomy, branch_angle, lift: 0.0 }, overhead, seed))
+  expect (limb.z / limb.length()).acos().to_degrees().is_near(branch_angle, 0.5)
+}
+
+test "a shoot is shorter in less light" {
+  // A third of the way to its full height, the trunk has slowed from 600 mm to 460 mm.
+  (share, length) = each((1.0, 460.0), (0.5, 345.0), (0.3, 299.0))
+  expect leader(first_shoots(roomy, light(share))).length().is_near(length, 1.0)
+}
+
+test "a twig is dark under dark_below, grows from sprout_above, and rests in between" {
+  (dark_below, sprout_above) = each((0.125, 0.25), (0.5, 0.75))
+  (share, dark_seasons, grows) = each(
+    (0.0, 1, false),
+    (dark_below - 1e-9, 1, false),
+    (dark_below, 0, false),
+    (sprout_above - 1e-9, 0, false),
+    (sprout_above, 0, true),
+  )
+
+  var tree = stem(Habit { ..rowan, dark_below, sprout_above })
+  expect tree.shoots_in(light(share)).is_empty() != grows
+  expect tree.skeleton.branches.all(branch => branch.dark_seasons == dark_seasons)
+}
+
+test "a habit that's never dark still needs some light to grow" {
+  var tree = stem(Habit { ..rowan, dark_below: 0.0, sprout_above: 0.0 })
+  expect tree.shoots_in(light(0.0)).is_empty()
+  expect tree.skeleton.branches.all(branch => branch.dark_seasons == 0)
+}
+
+test "each seed grows its own tree, and the same one every time" {
+  seeds: List<u64> = [0, 1, 2, 1 << 32, u64.max_value()]
+  for one in seeds {
+    for other in seeds {
+      is_alike = first_shoots(rowan, overhead, one) == first_shoots(rowan, overhead, other)
+      expect is_alike == (one == other)
+    }
+  }
+}
+
+test "most leaders feel their way past a beam that's straight above them" {
+  beam = Solid(cuboid(point(-9000, -40, 3300), point(9000, 40, 3350)))
+  var passed = 0
+  for seed in 0..100 {
+    var tree = stem(roomy, u64(seed))
+    if tree.shoots_in(overhead, [beam]).any(shoot => shoot.order == 0) { passed += 1 }
+  }
+
+  expect passed >= 50
+}
