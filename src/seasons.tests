@@ -1,0 +1,232 @@
+// Grows trees in partial shade, and checks each season against a slow, plain model of the light.
+// The model only sees what a caller does: the site, the habits and the skeletons.
+
+import vectors { Vec3, vec3 }
+import ../shade { LivingBranch, Plan, Site }
+import ./geometry { Point, Solid }
+import ./habit { Habit }
+import ./light { Sun }
+import ./samples { cuboid, planting_at, point, rowan, sun }
+import ./tree { Planting }
+
+type Cube = (Int, Int, Int)
+
+// Each cube has the square metres of leaf that are in it.
+data PlainScene { side: F64, buildings: List<Solid>, leaf_areas: Map<Cube, F64> }
+
+fn plain_scene(site: Site, trees: [List<LivingBranch>]) -> PlainScene {
+  side = F64(site.cube_size)
+  var leaf_areas = Map<Cube, F64>()
+  for branch in trees.flatten() {
+    leaf_areas.get_or_insert(cube_at(branch.end.vector() / side), 0.0) += branch.leaf_area
+  }
+
+  PlainScene { side, buildings: site.buildings.map(block => Solid(block)), leaf_areas }
+}
+
+fn cube_at(at: Vec3<F64>) -> Cube { (floor(at.x), floor(at.y), floor(at.z)) }
+fn floor(number: F64) -> Int { number.floor().to_int() else panic("positions are finite") }
+
+// Returns the share of one sun's light that reaches a point, which `own_area` doesn't shade.
+fn PlainScene.share_of(self, light: Sun, at: Point, own_area: F64) -> F64 {
+  if light.towards.z <= 0.0 { return 0.0 }
+  far = Point.nearest(at.vector() + light.towards * 100.0) else panic("the site is small")
+  if @buildings.any(building => not building.misses(at, far)) { return 0.0 }
+
+  (from, direction) = (at.vector() / @side, light.towards.normalize_or_zero())
+  main = direction.dominant_axis()
+  (along, speed) = (from.component(main), direction.component(main))
+  var area_times_cubes = 0.0
+  for layer in -20..20 {
+    (one_face, other_face) = ((F64(layer) - along) / speed, (F64(layer + 1) - along) / speed)
+    (enters, leaves) = (min(one_face, other_face), max(one_face, other_face))
+    if leaves <= 0.0 { continue }
+    if layer == floor(along) {
+      area_times_cubes += (@area_at(from) - own_area) * leaves
+    } else {
+      area_times_cubes += @area_at(from + direction * ((enters + leaves) / 2.0)) * (leaves - enters)
+    }
+  }
+
+  (-0.5 * area_times_cubes / (@side / 1000.0).powi(2)).exp()
+}
+
+fn PlainScene.area_at(self, at: Vec3<F64>) -> F64 { @leaf_areas.get(cube_at(at)) else 0.0 }
+
+fn PlainScene.hours_at(self, suns: [Sun], at: Point, own_area: F64 = 0.0) -> F64 {
+  suns.sum(light => light.hours * @share_of(light, at, own_area))
+}
+
+// A twig's share of the open field's light, and how its average direction differs from that one's.
+data Exposure { share: F64, pull: Vec3<F64> }
+
+fn PlainScene.exposure_of(self, twig: LivingBranch, suns: [Sun]) -> Exposure {
+  var got = 0.0, given = 0.0, got_from = vec3(0.0, 0.0, 0.0), given_from = got_from
+  for light in suns.filter(light => light.towards.z > 0.0) {
+    hours = light.hours * @share_of(light, twig.end, twig.leaf_area)
+    direction = light.towards.normalize_or_zero()
+    (got, got_from) = (got + hours, got_from + direction * hours)
+    (given, given_from) = (given + light.hours, given_from + direction * light.hours)
+  }
+
+  Exposure { share: got / given, pull: got_from / got - given_from / given }
+}
+
+// One tree's season. `exposures` has each branch that had leaves, by its id.
+data Season {
+  planting: Planting,
+  before: List<LivingBranch>,
+  after: List<LivingBranch>,
+  exposures: Map<Int, Exposure>,
+}
+
+// What the checks met, so that they can't pass by having nothing to look at.
+data Tally { shed: Int = 0, recovered: Int = 0, resting: Int = 0, shoots: Int = 0, tips: Int = 0 }
+
+fn with_id(branches: [LivingBranch], id: Int) -> LivingBranch? {
+  branches.first_where(branch => branch.id == id)
+}
+
+fn Season.check_dark_counts(self, edit tally: Tally) {
+  habit = @planting.habit
+  var fed = Set<Int>()
+  for branch in reverse @before {
+    if @exposures.get(branch.id) is some(exposure) and exposure.share >= habit.dark_below {
+      fed.add(branch.id)
+      if exposure.share < habit.sprout_above { tally.resting += 1 }
+    }
+
+    if fed.has(branch.id) and branch.parent is some(parent) { fed.add(parent) }
+    count = if fed.has(branch.id) { 0 } else { branch.dark_seasons + 1 }
+    found = with_id(@after, branch.id)?.dark_seasons
+    if count == habit.dark_seasons {
+      expect found is none
+      tally.shed += 1
+    } else {
+      expect found == count
+      if count < branch.dark_seasons { tally.recovered += 1 }
+    }
+  }
+}
+
+fn Season.shoots(self) -> List<LivingBranch> {
+  @after.filter(branch => with_id(@before, branch.id) is none)
+}
+
+fn Season.offset_of(self, at: Point) -> Vec3<F64> { at.vector() - @planting.base.vector() }
+fn run_of(branch: LivingBranch) -> Vec3<F64> { branch.end.vector() - branch.start.vector() }
+
+// Each shoot comes from a well-lit twig, and is as long as that twig's light allows.
+fn Season.check_shoots(self, edit tally: Tally) {
+  habit = @planting.habit
+  for shoot in @shoots() {
+    exposure = @exposures.get(shoot.parent else -1) else panic("a shoot's parent had leaves")
+    expect exposure.share >= habit.sprout_above and shoot.dark_seasons == 0
+
+    (from, run) = (@offset_of(shoot.start), run_of(shoot))
+    in_full_light = if shoot.order == 0 {
+      habit.trunk_shoot_length(from)
+    } else {
+      habit.limb_shoot_length(from, run.normalize_or_zero())
+    }
+
+    expect run.length().is_near(in_full_light * (1.0 + exposure.share) / 2.0, 2.0)
+    tally.shoots += 1
+  }
+}
+
+// A well-lit tip with room all round it gets one new shoot on its line, which bends to its light.
+fn Season.check_tips(self, edit tally: Tally) {
+  (habit, shoots) = (@planting.habit, @shoots())
+  for tip in @before {
+    exposure = @exposures.get(tip.id) else continue
+    carries_on = @after.filter(branch => branch.parent == tip.id and branch.order == tip.order)
+    expect carries_on.size <= 1
+    if exposure.share < habit.sprout_above or not @has_room_around(tip.end) { continue }
+    [next] = carries_on else panic("a well-lit tip grows")
+    if not shoots.has(next) { continue }
+
+    // Its heading also wanders by 0.2, in any direction, and its end is rounded.
+    lift = vec3(0.0, 0.0, if tip.order == 0 { 2.5 } else { 0.4 * habit.lift })
+    aim = run_of(tip).normalize_or_zero() + lift + exposure.pull * (0.8 * habit.light_seeking)
+    heading = run_of(next).normalize_or_zero()
+    expect aim.dot(heading) > 0.0 and aim.cross(heading).length() < 0.21
+    tally.tips += 1
+  }
+}
+
+// The crown is convex, so it holds a box if it holds its corners. The blocks are outside it.
+fn Season.has_room_around(self, at: Point) -> Bool {
+  (habit, reach) = (@planting.habit, F64(@planting.habit.growth))
+  [-reach, reach].all(x => {
+    [-reach, reach].all(y => {
+      [-reach, reach].all(z => habit.has_room_for_limb(@offset_of(at) + vec3(x, y, z)))
+    })
+  })
+}
+
+// The directions are whole numbers, so that the exact test for shoots can follow them, but awkward
+// ones, so that no ray runs along a cube's face. The wall's shadow comes and goes with the years.
+fn suns_of(year: Int) -> List<Sun> {
+  [
+    sun(137.0, -1009.0, if year % 3 == 2 { 1511.0 } else { 467.0 }, 5.0),
+    sun(-911.0, -353.0, 701.0, 2.0),
+    sun(821.0, 89.0, 593.0, 1.5),
+    sun(-61.0, 173.0, 997.0, 1.0),
+    sun(0.0, 1000.0, -200.0, 7.0),
+  ]
+}
+
+// Its limits are all above the rowan's, so a tree that's judged by its neighbour's habit shows up.
+const birch = Habit {
+  ..rowan,
+  crown: :vase,
+  lift: -0.3,
+  light_seeking: 1.0,
+  leaf_area: 0.9,
+  dark_below: 0.3,
+  sprout_above: 0.42,
+  dark_seasons: 2,
+}
+
+test "each dark count, shoot and hour of sun follows from the light that really got there" {
+  (cube_size, seed) = each((500, 1), (730, 2))
+  site = Site {
+    cube_size: i32(cube_size),
+    buildings: [cuboid(point(-9000, -4000, 0), point(700, -3000, 4500))],
+    clearances: [cuboid(point(-9000, -9000, 7000), point(9000, 9000, 8000))],
+  }
+
+  plantings = [
+    Planting { ..planting_at(30, 70), seed: u64(seed) },
+    Planting { ..planting_at(1310, 420), habit: birch, seed: u64(seed + 10) },
+  ]
+
+  var plan = Plan(site), tallies = [Tally {}, Tally {}]
+  for planting in plantings { _ = plan.plant(planting) }
+  spots = List.filled_by(100, n => point(i32(n % 10 * 613 - 2500), i32(n / 10 * 587 - 2000), 450))
+  for year in 0..12 {
+    (suns, before) = (suns_of(year), [plan.branches(0), plan.branches(1)])
+    scene = plain_scene(site, before)
+    for at, hours in plan.sun_hours(spots, suns) {
+      expect hours.is_near(scene.hours_at(suns, spots[at]), 1e-4)
+    }
+
+    plan.grow(suns)
+    for tree, planting in plantings {
+      twigs = before[tree].filter(branch => branch.leaf_area > 0.0)
+      exposures = Map.of(twigs, twig => (twig.id, scene.exposure_of(twig, suns)))
+      season = Season { planting, before: before[tree], after: plan.branches(tree), exposures }
+      season.check_dark_counts(edit tallies[tree])
+      season.check_shoots(edit tallies[tree])
+      season.check_tips(edit tallies[tree])
+    }
+
+    if year == 6 { plan.prune(0, plan.branches(0)[12].id) }
+  }
+
+  for tally in tallies {
+    expect tally.shed > 0 and tally.recovered > 0 and tally.resting > 0
+    expect tally.shoots > 100 and tally.tips > 50
+  }
+}
