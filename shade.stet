@@ -3,7 +3,7 @@
 
 import parallel
 import ./src/geometry { Block, BlockFault, Millimetres, Point, Solid, is_clear }
-import ./src/growth { grow_tree, lived_one_season }
+import ./src/growth { Exposure, follows_the_light, grow_tree, lived_one_season }
 import ./src/light { Receiver, Scene, Sky, Sun }
 import ./src/skeleton { after_pruning }
 import ./src/tree { Planting, PlantingFault, Tree, Twig }
@@ -154,6 +154,21 @@ export fn Plan.grow(edit self, suns: [Sun]) fails Problem {
   claim @trees.size == old @trees.size
   claim if succeeds {
     every id, before in old @trees { lived_one_season(@trees[id].skeleton, before.skeleton) }
+  }
+
+  // Each tree is judged by its own habit, and by the light on its own leaves as the season began.
+  claim if succeeds {
+    every id, before in old @trees {
+      sky = Sky(suns)
+      scene = (old self).scene((old @trees).map(Tree.twigs))
+      exposure = Exposure {
+        twigs: before.twigs(),
+        lights: scene.light_on(before.twigs().map(twig => twig.leaves), sky),
+        open_field: sky.open_field(),
+      }
+
+      follows_the_light(@trees[id].skeleton, before, exposure)
+    }
   }
 
   sky = Sky(suns) catch bad { fail :bad_sun(bad.index) }

@@ -5,7 +5,7 @@ import random
 import vectors { Vec3, vec3 }
 import ./geometry { Point, Solid }
 import ./light { Light }
-import ./skeleton { Bud, Skeleton, is_a_season_older }
+import ./skeleton { Bud, Skeleton, descends, is_a_season_older, is_fed }
 import ./tree { Tree, Twig }
 
 // Each branch has had just one more season counted, dark or not, and any new one starts from zero.
@@ -21,6 +21,40 @@ pub spec fn lived_one_season(after: Skeleton, before: Skeleton) -> Bool {
     }
 }
 
+// The light on one tree's leaves in one season. `lights` has an item for each of `twigs`.
+pub spec data Exposure { twigs: [Twig], lights: [Light], open_field: Light }
+
+// Some of the leaves on a branch, or on a living branch beyond it, got the light that they need.
+spec fn Exposure.feeds(self, tree: Tree, id: Int) -> Bool {
+  branches = tree.skeleton.branches
+  any at in 0..min(@twigs.size, @lights.size) {
+    leaf = @twigs[at].id
+    @lights[at].hours / @open_field.hours >= tree.habit.dark_below
+      and leaf < branches.size
+      and branches[leaf].fate is :living
+      and descends(branches, leaf, id)
+  }
+}
+
+// A branch's own leaves got some light, and as much as its buds need.
+spec fn Exposure.wakes(self, tree: Tree, id: Int) -> Bool {
+  any at in 0..min(@twigs.size, @lights.size) {
+    share = @lights[at].hours / @open_field.hours
+    @twigs[at].id == id and share >= tree.habit.sprout_above and share > 0.0
+  }
+}
+
+// The season was dark for just the branches that weren't fed, and only woken buds grew.
+pub spec fn follows_the_light(after: Skeleton, before: Tree, exposure: Exposure) -> Bool {
+  every id, branch in after.branches {
+    if id < before.skeleton.branches.size {
+      is_a_season_older(branch, before.skeleton.branches[id], exposure.feeds(before, id))
+    } else {
+      branch.parent is some(parent) and exposure.wakes(before, parent)
+    }
+  }
+}
+
 // `lights` has the light on each of the tree's `twigs`.
 pub fn grow_tree(
   edit tree: Tree,
@@ -32,6 +66,7 @@ pub fn grow_tree(
   require lights.size == twigs.size
 
   claim lived_one_season(tree.skeleton, old tree.skeleton)
+  claim follows_the_light(tree.skeleton, old tree, Exposure { twigs, lights, open_field })
   claim if (old tree.skeleton).stays_out_of(obstacles) { tree.skeleton.stays_out_of(obstacles) }
 
   // **Patient shedding.** A season isn't dark for a twig that got the light that its habit asks
@@ -44,6 +79,7 @@ pub fn grow_tree(
     }
   }
 
+  spec exposure = Exposure { twigs, lights, open_field }
   var is_lit = List.filled(tree.skeleton.branches.size, false), active = List<ActiveTwig>()
   for at, twig in twigs {
     invariant every done in 0..at {
@@ -53,12 +89,26 @@ pub fn grow_tree(
         }
     }
 
+    invariant every id in 0..is_lit.size {
+      if is_lit[id] {
+        any done in 0..at {
+          twigs[done].id == id and lights[done].hours / open_field.hours >= tree.habit.dark_below
+        }
+      }
+    }
+
+    invariant every woken in active { exposure.wakes(tree, woken.id) }
+
     share = lights[at].hours / open_field.hours
     is_lit[twig.id] |= share >= tree.habit.dark_below
     if share >= tree.habit.sprout_above and share > 0.0 {
       pull = lights[at].towards / lights[at].hours - open_field.towards / open_field.hours
       active.push(ActiveTwig { id: twig.id, share, pull })
     }
+  }
+
+  prove every id in 0..is_lit.size {
+    is_fed(tree.skeleton.branches, is_lit, id) == exposure.feeds(tree, id)
   }
 
   tree.skeleton.end_season(is_lit)
@@ -70,7 +120,12 @@ pub fn grow_tree(
 // direction of its light differs from the open field's, so it points away from shade.
 data ActiveTwig { id: Size, share: F64, pull: Vec3<F64> }
 
-spec fn only_sprouted(after: Skeleton, before: Skeleton, obstacles: [Solid]) -> Bool {
+spec fn only_sprouted(
+  after: Skeleton,
+  before: Skeleton,
+  twigs: [ActiveTwig],
+  obstacles: [Solid],
+) -> Bool {
   after.dark_limit == before.dark_limit
     and after.branches.size >= before.branches.size
     and (not before.stays_out_of(obstacles) or after.stays_out_of(obstacles))
@@ -78,14 +133,14 @@ spec fn only_sprouted(after: Skeleton, before: Skeleton, obstacles: [Solid]) -> 
       if id < before.branches.size {
         branch == before.branches[id]
       } else {
-        branch.fate is :living and branch.age == 0
+        branch.fate is :living and branch.age == 0 and twigs.any(twig => branch.parent == twig.id)
       }
     }
 }
 
 // Carries on each twig's line, unless a living shoot already does.
 fn extend_tips(edit tree: Tree, twigs: [ActiveTwig], obstacles: [Solid]) {
-  claim only_sprouted(tree.skeleton, old tree.skeleton, obstacles)
+  claim only_sprouted(tree.skeleton, old tree.skeleton, twigs, obstacles)
 
   var is_carried_on = List.filled(tree.skeleton.branches.size, false)
   for branch in tree.skeleton.branches {
@@ -95,7 +150,7 @@ fn extend_tips(edit tree: Tree, twigs: [ActiveTwig], obstacles: [Solid]) {
   }
 
   for twig in twigs {
-    invariant only_sprouted(tree.skeleton, old tree.skeleton, obstacles)
+    invariant only_sprouted(tree.skeleton, old tree.skeleton, twigs, obstacles)
 
     if is_carried_on[twig.id] { continue }
     tip = tree.skeleton.branches[twig.id]
@@ -115,7 +170,7 @@ const trunk_buds = 3
 // Puts out side shoots, but only towards cells of space that none of the tree's living wood heads
 // into. That's what stops the number of twigs from doubling every season.
 fn fork(edit tree: Tree, twigs: [ActiveTwig], obstacles: [Solid]) {
-  claim only_sprouted(tree.skeleton, old tree.skeleton, obstacles)
+  claim only_sprouted(tree.skeleton, old tree.skeleton, twigs, obstacles)
 
   var taken = Set<Cell>()
   for branch in tree.skeleton.branches {
@@ -123,11 +178,11 @@ fn fork(edit tree: Tree, twigs: [ActiveTwig], obstacles: [Solid]) {
   }
 
   for twig in twigs {
-    invariant only_sprouted(tree.skeleton, old tree.skeleton, obstacles)
+    invariant only_sprouted(tree.skeleton, old tree.skeleton, twigs, obstacles)
 
     parent = tree.skeleton.branches[twig.id]
     for _ in 0..if parent.order == 0 { trunk_buds } else { 1 } {
-      invariant only_sprouted(tree.skeleton, old tree.skeleton, obstacles)
+      invariant only_sprouted(tree.skeleton, old tree.skeleton, twigs, obstacles)
 
       heading = turned(
         heading_of(parent.start, parent.end),
