@@ -79,11 +79,38 @@ const leafy_reach = 1000.0
 // A branch that has leaves, which are taken to be at its end.
 pub data Twig { id: Size, leaves: Receiver }
 
+spec fn is_on_living_wood(twig: Twig, branches: [Branch]) -> Bool {
+  branches.get(twig.id) is some(branch) and branch.fate is :living and twig.leaves.at == branch.end
+}
+
+spec fn is_a_living_tip(branches: [Branch], id: Int) -> Bool {
+  branches.get(id) is some(branch)
+    and branch.fate is :living
+    and every child in branches { child.parent != id or child.fate is not :living }
+}
+
 // Returns the branches that have leaves, youngest first.
 pub fn Tree.twigs(self) -> List<Twig> {
+  // Dead wood has no leaves, and no branch's are counted twice.
+  claim every twig in result { is_on_living_wood(twig, @skeleton.branches) }
+  claim every later in 0..result.size {
+    every earlier in 0..later { result[earlier].id > result[later].id }
+  }
+
+  // **Patient shedding.** No tip is bare, so nothing can starve in full sun for want of leaves.
+  claim every id in 0..@skeleton.branches.size {
+    if is_a_living_tip(@skeleton.branches, id) { result.any(twig => twig.id == id) }
+  }
+
   branches = @skeleton.branches
   var twigs = List<Twig>(), reach = List.filled(branches.size, 0.0)
   for id, branch in reverse branches {
+    invariant every tip in 0..branches.size {
+      if is_a_living_tip(branches, tip) {
+        reach[tip] == 0.0 and (tip < id or twigs.any(twig => twig.id == tip))
+      }
+    }
+
     if branch.fate is not :living { continue }
     length = length_of(branch)
     if branch.parent is some(parent) { reach[parent] = max(reach[parent], reach[id] + length) }
