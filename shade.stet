@@ -4,7 +4,7 @@
 import parallel
 import ./src/geometry { Block, BlockFault, Millimetres, Point, Solid, is_clear }
 import ./src/growth { Exposure, follows_the_light, grow_tree, lived_one_season }
-import ./src/light { Receiver, Scene, Sky, Sun }
+import ./src/light { Receiver, Scene, Sky, Sun, daylight_hours }
 import ./src/skeleton { after_pruning }
 import ./src/tree { Planting, PlantingFault, Tree, Twig }
 
@@ -179,6 +179,10 @@ export fn Plan.grow(edit self, suns: [Sun]) fails Problem {
   twigs = parallel.map(@trees, Tree.twigs)
   scene = @scene(twigs)
   obstacles = @obstacles[..]
+
+  // This ties the claim's scene to the code's, which keeps the proof short.
+  prove identical(scene, (old self).scene((old @trees).map(Tree.twigs)))
+  prove every id, before in old @trees { identical(twigs[id], before.twigs()) }
   @trees.parallel_each((id, edit tree) => {
     lights = scene.light_on(twigs[id].map(twig => twig.leaves), sky)
     grow_tree(edit tree, twigs[id], lights, open_field, obstacles)
@@ -216,6 +220,13 @@ spec fn Plan.is_living(self, tree: Int, branch: Int) -> Bool {
 // Returns the hours of direct sun at each spot, out of those that `suns` gives. An hour in which
 // leaves let a quarter of the light through counts as a quarter of an hour.
 export fn Plan.sun_hours(self, spots: [Point], suns: [Sun]) -> List<F64> fails Problem {
+  claim if succeeds { result.size == spots.size }
+
+  // **Honest sun.**
+  claim if succeeds {
+    every hours in result { 0.0 <= hours <= daylight_hours(suns) }
+  }
+
   sky = Sky(suns) catch bad { fail :bad_sun(bad.index) }
   receivers = spots.map(at => Receiver { at, leaf_area: 0.0 })
   @scene(parallel.map(@trees, Tree.twigs)).light_on(receivers, sky).map(light => light.hours)

@@ -46,6 +46,8 @@ spec fn Exposure.wakes(self, tree: Tree, id: Int) -> Bool {
 
 // The season was dark for just the branches that weren't fed, and only woken buds grew.
 pub spec fn follows_the_light(after: Skeleton, before: Tree, exposure: Exposure) -> Bool {
+  opaque
+
   every id, branch in after.branches {
     if id < before.skeleton.branches.size {
       is_a_season_older(branch, before.skeleton.branches[id], exposure.feeds(before, id))

@@ -1,6 +1,8 @@
 // Works out how much sun gets past buildings and leaves. A building casts its exact shadow, and
 // leaves cast theirs through a grid of cubes.
 
+part proofs/sunlight
+
 import parallel
 import vectors { Vec3 }
 import ./foliage { Clump, Course, Foliage }
@@ -16,15 +18,35 @@ pub data BadSun { index: Int }
 
 // The suns that are above the horizon.
 pub type Sky { beams: List<Beam> }
+  claim every beam in @beams { beam.hours >= 0.0 and beam.hours.is_finite() }
 
 type Beam { towards: Vec3<F64>, course: Course, hours: F64 }
 
+// The hours that the sun gave, which are those of the suns above the horizon, added up in order.
+pub spec fn daylight_hours(suns: [Sun]) -> F64 {
+  last = suns.last() else return 0.0
+  earlier = daylight_hours(suns[..suns.size - 1])
+  if last.towards.z > 0.0 { earlier + last.hours } else { earlier }
+}
+
+spec fn total_hours(beams: [Beam]) -> F64 {
+  last = beams.last() else return 0.0
+  total_hours(beams[..beams.size - 1]) + last.hours
+}
+
+pub spec fn Sky.hours(self) -> F64 { total_hours(@beams) }
+
 pub fn Sky.new(suns: [Sun]) -> Sky fails BadSun {
+  claim if succeeds { result.hours() <= daylight_hours(suns) }
+
   var beams = List<Beam>(), total = 0.0
   for index, sun in suns {
+    invariant 0.0 <= total_hours(beams) <= daylight_hours(suns[..index])
+
     towards = (sun.towards / sun.towards.max_abs_component()).normalize() else fail BadSun { index }
     total += sun.hours
     if not (sun.hours >= 0.0 and total.is_finite()) { fail BadSun { index } }
+    proof adding_a_share(total_hours(beams), daylight_hours(suns[..index]), sun.hours, 1.0)
     if towards.z > 0.0 {
       beams.push(Beam { towards, course: Course(towards), hours: sun.hours })
     }
@@ -43,8 +65,15 @@ fn Light.add(edit self, beam: Beam, share: F64) {
 
 // Returns the light where nothing is in the way.
 pub fn Sky.open_field(self) -> Light {
+  claim result.hours == @hours()
+
   var light = Light {}
-  for beam in @beams { light.add(beam, 1.0) }
+  for done, beam in @beams {
+    invariant 0.0 <= light.hours == total_hours(@beams[..done])
+
+    light.add(beam, 1.0)
+  }
+
   light
 }
 
@@ -95,12 +124,16 @@ fn building_of(solid: Solid) -> Building {
 const batch_size = 64
 
 pub fn Scene.light_on(self, receivers: [Receiver], sky: Sky) -> List<Light> {
+  claim result.size == receivers.size
+  claim every light in result { 0.0 <= light.hours <= sky.hours() }
+
   var order = List.filled_by(receivers.size, at => at)
   order.sort_by_int(at => z_order(receivers[at].at))
   batches = parallel.map(order.chunks(batch_size).list(), batch => {
     @light_on_batch(batch.map(at => receivers[at]), sky)
   })
 
+  proof total_is_not_negative(sky.beams)
   var lights = List.filled(receivers.size, Light {})
   for place, light in batches.flatten() { lights[order[place]] = light }
   lights
@@ -118,10 +151,15 @@ fn z_order(point: Point) -> Int {
 }
 
 fn Scene.light_on_batch(self, batch: [Receiver], sky: Sky) -> List<Light> {
+  claim result.size == batch.size
+  claim every light in result { 0.0 <= light.hours <= sky.hours() }
+
   bounds = Bounds.around(batch.map(receiver => receiver.at.vector()))
   clumps = batch.map(receiver => clump_of(receiver, @cube_size))
   var lights = List.filled(batch.size, Light {}), depths = List.filled(batch.size, 0.0)
-  for beam in sky.beams {
+  for done, beam in sky.beams {
+    invariant every light in lights { 0.0 <= light.hours <= total_hours(sky.beams[..done]) }
+
     // The grid has each point's own leaves, so they're taken out again.
     for at, clump in clumps {
       depths[at] = -clump.opacity * beam.course.first_length(clump.at)
@@ -139,13 +177,34 @@ fn Scene.light_on_batch(self, batch: [Receiver], sky: Sky) -> List<Light> {
       }
     }
 
-    // Rounding can leave a depth just under 0, where a point's own leaves were all there was.
     for at, depth in depths {
-      lights[at].add(beam, if depth > 0.0 { (-depth).exp() } else { 1.0 })
+      invariant every other, light in lights {
+        0.0 <= light.hours <= total_hours(sky.beams[..if other < at { done + 1 } else { done }])
+      }
+
+      proof adding_a_share(
+        lights[at].hours,
+        total_hours(sky.beams[..done]),
+        beam.hours,
+        share_through(depth),
+      )
+      lights[at].add(beam, share_through(depth))
     }
   }
 
   lights
+}
+
+// Returns the share of a ray's light that gets through an optical depth, by Beer's law.
+fn share_through(depth: F64) -> F64 {
+  claim 0.0 <= result <= 1.0
+
+  // Rounding can leave a depth just under 0, where a point's own leaves were all there was.
+  if not depth > 0.0 { return 1.0 }
+
+  // The prover knows no range for `exp`, so the limits that it already keeps to are spelled out.
+  share = (-depth).exp()
+  if share > 0.0 { min(share, 1.0) } else { 0.0 }
 }
 
 // A ray that only touches the surface isn't blocked, so a point on a roof or a wall can be lit.
