@@ -227,6 +227,13 @@ export fn Plan.sun_hours(self, spots: [Point], suns: [Sun]) -> List<F64> fails P
     every hours in result { 0.0 <= hours <= daylight_hours(suns) }
   }
 
+  // Whatever the trees do, a spot gets nothing from a sun that a building hides from it.
+  claim if succeeds {
+    scene = @scene(@trees.map(Tree.twigs))
+    scene.has_just(@obstacles[..@building_count])
+      and every at, hours in result { hours <= scene.hours_in_view(spots[at], Sky(suns)) }
+  }
+
   sky = Sky(suns) catch bad { fail :bad_sun(bad.index) }
   receivers = spots.map(at => Receiver { at, leaf_area: 0.0 })
   @scene(parallel.map(@trees, Tree.twigs)).light_on(receivers, sky).map(light => light.hours)
@@ -234,6 +241,8 @@ export fn Plan.sun_hours(self, spots: [Point], suns: [Sun]) -> List<F64> fails P
 
 // `twigs` has a list for each tree.
 fn Plan.scene(self, twigs: [List<Twig>]) -> Scene {
+  claim result.has_just(@obstacles[..@building_count])
+
   leaves = twigs.map(of_tree => of_tree.map(twig => twig.leaves))
   Scene(@cube_size, @obstacles[..@building_count], leaves)
 }

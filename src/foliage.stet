@@ -2,6 +2,8 @@
 // a site has no edge, and the air between trees costs nothing. Positions here are measured in
 // cubes.
 
+part proofs/spanning
+
 import vectors { Axis, Vec3 }
 
 // A direction, in the form that's needed to step through a grid. A ray goes one layer of cubes at a
@@ -14,6 +16,11 @@ pub type Course {
   steps_per_cube: Vec3<F64>,
   layer_length: F64,
 }
+  claim is_moderate(@steps_per_cube.x)
+    and is_moderate(@steps_per_cube.y)
+    and is_moderate(@steps_per_cube.z)
+
+spec fn is_moderate(number: F64) -> Bool { -2e30 <= number <= 2e30 }
 
 // `direction` has to be of unit length.
 pub fn Course.new(direction: Vec3<F64>) -> Course {

@@ -22,6 +22,8 @@ fn rounded(length: F64) -> Millimetres? { i32.of(try length.round().to_int()) }
 // A position on the plan, in millimetres.
 pub data Corner { x: Millimetres, y: Millimetres }
 
+pub fn Corner.at_height(self, z: Millimetres) -> Vec3<F64> { Point { x: @x, y: @y, z }.vector() }
+
 // A building or a clearance, with upright walls and a flat top and bottom. Its surface is part of
 // it.
 pub data Block {

@@ -1,11 +1,11 @@
 // Works out how much sun gets past buildings and leaves. A building casts its exact shadow, and
 // leaves cast theirs through a grid of cubes.
 
-part proofs/sunlight
+part proofs/culling, proofs/sunlight
 
 import parallel
 import vectors { Vec3 }
-import ./foliage { Clump, Course, Foliage }
+import ./foliage { Clump, Course, Foliage, a_larger_box_has_a_longer_span }
 import ./geometry { Face, Millimetres, Point, Solid }
 
 // One place in the sky that light comes from.
@@ -84,10 +84,49 @@ pub data Receiver { at: Point, leaf_area: F64 }
 pub type Scene { cube_size: F64, buildings: List<Building>, crowns: List<LeafyCrown> }
 
 type Building { bounds: Bounds, faces: List<Face> }
+  claim @bounds.is_in_range()
+
 type LeafyCrown { bounds: Bounds, foliage: Foliage }
+
+// The ray from a point goes through the building's box, and through the building. Whether these two
+// tests match the real geometry is only tested.
+spec fn Building.hides(self, at: Point, beam: Beam) -> Bool {
+  opaque
+
+  @bounds.may_shade(box_at(at.vector()), beam.course) and @blocks(at, beam.towards)
+}
+
+// The hours of the beams that no building hides from a point.
+spec fn hours_in_view(buildings: [Building], at: Point, beams: [Beam]) -> F64 {
+  last = beams.last() else return 0.0
+  earlier = hours_in_view(buildings, at, beams[..beams.size - 1])
+  if buildings.any(building => building.hides(at, last)) { earlier } else { earlier + last.hours }
+}
+
+pub spec fn Scene.hours_in_view(self, at: Point, sky: Sky) -> F64 {
+  hours_in_view(@buildings, at, sky.beams)
+}
+
+// The scene's buildings are these solids, and no others.
+pub spec fn Scene.has_just(self, solids: [Solid]) -> Bool {
+  @buildings.size == solids.size
+    and every at, solid in solids { @buildings[at].is_made_from(solid) }
+}
+
+spec fn Building.is_made_from(self, solid: Solid) -> Bool {
+  block = solid.block
+  @faces.size == solid.face_count()
+    and (every index, face in @faces { face == solid.face(index) })
+    and every corner in block.footprint {
+      @bounds.surrounds(corner.at_height(block.bottom))
+        and @bounds.surrounds(corner.at_height(block.top))
+    }
+}
 
 // `trees` has a list of leaves for each tree.
 pub fn Scene.new(cube_size: Millimetres, buildings: [Solid], trees: [List<Receiver>]) -> Scene {
+  claim result.has_just(buildings)
+
   side = F64(cube_size)
   foliages = parallel.map(trees, leaves => Foliage(leaves.map(leaf => clump_of(leaf, side))))
   var crowns = List<LeafyCrown>()
@@ -109,13 +148,13 @@ fn clump_of(leaves: Receiver, cube_size: F64) -> Clump {
 }
 
 fn building_of(solid: Solid) -> Building {
-  block = solid.block
-  corners = block.footprint.flat_map(corner => {
-    [block.bottom, block.top].map(z => Point { x: corner.x, y: corner.y, z }.vector())
-  })
+  claim result.is_made_from(solid)
 
+  block = solid.block
+  floor = block.footprint.map(corner => corner.at_height(block.bottom))
+  roof = block.footprint.map(corner => corner.at_height(block.top))
   Building {
-    bounds: Bounds.around(corners),
+    bounds: Bounds.around(floor + roof),
     faces: List.filled_by(solid.face_count(), index => solid.face(index)),
   }
 }
@@ -125,17 +164,29 @@ const batch_size = 64
 
 pub fn Scene.light_on(self, receivers: [Receiver], sky: Sky) -> List<Light> {
   claim result.size == receivers.size
-  claim every light in result { 0.0 <= light.hours <= sky.hours() }
+
+  // **Honest sun.**
+  claim every at, light in result {
+    0.0 <= light.hours <= @hours_in_view(receivers[at].at, sky) <= sky.hours()
+  }
 
   var order = List.filled_by(receivers.size, at => at)
   order.sort_by_int(at => z_order(receivers[at].at))
-  batches = parallel.map(order.chunks(batch_size).list(), batch => {
-    @light_on_batch(batch.map(at => receivers[at]), sky)
-  })
+  batches = order.chunks(batch_size).list()
+  lit = parallel.map(batches, batch => @light_on_batch(batch.map(at => receivers[at]), sky))
+  proof batches_line_up(self, receivers, sky, batches, lit)
+  prove identical(batches.flat_map(batch => batch), order)
+  prove every receiver in receivers { 0.0 <= @hours_in_view(receiver.at, sky) <= sky.hours() } by {
+    no_more_is_in_view_than_shines(@buildings, receiver.at, sky.beams)
+  }
 
-  proof total_is_not_negative(sky.beams)
   var lights = List.filled(receivers.size, Light {})
-  for place, light in batches.flatten() { lights[order[place]] = light }
+  for place, light in lit.flatten() {
+    invariant every at, placed in lights { @allows(placed, receivers[at].at, sky.beams) }
+
+    lights[order[place]] = light
+  }
+
   lights
 }
 
@@ -152,13 +203,13 @@ fn z_order(point: Point) -> Int {
 
 fn Scene.light_on_batch(self, batch: [Receiver], sky: Sky) -> List<Light> {
   claim result.size == batch.size
-  claim every light in result { 0.0 <= light.hours <= sky.hours() }
+  claim every at, light in result { @allows(light, batch[at].at, sky.beams) }
 
   bounds = Bounds.around(batch.map(receiver => receiver.at.vector()))
   clumps = batch.map(receiver => clump_of(receiver, @cube_size))
   var lights = List.filled(batch.size, Light {}), depths = List.filled(batch.size, 0.0)
   for done, beam in sky.beams {
-    invariant every light in lights { 0.0 <= light.hours <= total_hours(sky.beams[..done]) }
+    invariant every at, light in lights { @allows(light, batch[at].at, sky.beams[..done]) }
 
     // The grid has each point's own leaves, so they're taken out again.
     for at, clump in clumps {
@@ -170,34 +221,43 @@ fn Scene.light_on_batch(self, batch: [Receiver], sky: Sky) -> List<Light> {
       for at, clump in clumps { depths[at] += crown.foliage.depth(clump.at, beam.course) }
     }
 
-    for building in @buildings {
-      if not building.bounds.may_shade(bounds, beam.course) { continue }
-      for at, receiver in batch {
-        if building.blocks(receiver.at, beam.towards) { depths[at] = F64.infinity() }
-      }
-    }
-
+    @cast_buildings(batch, bounds, beam, edit depths)
     for at, depth in depths {
       invariant every other, light in lights {
-        0.0 <= light.hours <= total_hours(sky.beams[..if other < at { done + 1 } else { done }])
+        @allows(light, batch[other].at, sky.beams[..if other < at { done + 1 } else { done }])
       }
 
-      proof adding_a_share(
-        lights[at].hours,
-        total_hours(sky.beams[..done]),
-        beam.hours,
-        share_through(depth),
-      )
-      lights[at].add(beam, share_through(depth))
+      share = share_through(depth)
+      proof one_more_beam(self, lights[at], batch[at].at, sky.beams[..done + 1], share)
+      lights[at].add(beam, share)
     }
   }
 
   lights
 }
 
+// Makes the depth infinite for each point that's in a building's shadow.
+fn Scene.cast_buildings(self, batch: [Receiver], bounds: Bounds, beam: Beam, edit depths: [F64]) {
+  proved require depths.size == batch.size, bounds.is_in_range()
+  proved require every receiver in batch { bounds.surrounds(receiver.at.vector()) }
+
+  claim are_cast(@buildings, batch, beam, depths)
+
+  for done, building in @buildings {
+    invariant are_cast(@buildings[..done], batch, beam, depths)
+
+    proof culling_loses_no_shadow(building, batch, bounds, beam)
+    if not building.bounds.may_shade(bounds, beam.course) { continue }
+    for at, receiver in batch {
+      if building.blocks(receiver.at, beam.towards) { depths[at] = F64.infinity() }
+    }
+  }
+}
+
 // Returns the share of a ray's light that gets through an optical depth, by Beer's law.
 fn share_through(depth: F64) -> F64 {
   claim 0.0 <= result <= 1.0
+  claim if depth == F64.infinity() { result == 0.0 }
 
   // Rounding can leave a depth just under 0, where a point's own leaves were all there was.
   if not depth > 0.0 { return 1.0 }
@@ -227,8 +287,20 @@ type Bounds { low: Vec3<F64>, high: Vec3<F64> }
 fn Bounds.around(points: [Vec3<F64>]) -> Bounds {
   require not points.is_empty()
 
+  claim if points.all(is_on_the_map) {
+    result.is_in_range() and every point in points { result.surrounds(point) }
+  }
+
   var low = points[0], high = points[0]
-  for point in points { (low, high) = (low.min(point), high.max(point)) }
+  for done, point in points {
+    invariant if points.all(is_on_the_map) {
+      is_on_the_map(low) and is_on_the_map(high) and every earlier in points[..done] {
+        Bounds { low, high }.holds(Bounds { low: earlier, high: earlier })
+      }
+    }
+
+    (low, high) = (low.min(point), high.max(point))
+  }
 
   // The extra millimetre is far more than rounding can lose.
   Bounds { low: low - 1.0, high: high + 1.0 }

@@ -1,4 +1,4 @@
-// Why a point gets no more hours than the sun gave, however the sums round.
+// Why a point gets no more hours than are in view of it, however the sums round.
 
 part of light
 
@@ -12,10 +12,64 @@ proof fn adding_a_share(got: F64, most: F64, hours: F64, share: F64) {
   prove most + hours * share <= most + hours
 }
 
-proof fn total_is_not_negative(beams: [Beam]) {
-  require every beam in beams { beam.hours >= 0.0 }
+proof fn no_more_is_in_view_than_shines(buildings: [Building], at: Point, beams: [Beam]) {
+  require every beam in beams { beam.hours >= 0.0 and beam.hours.is_finite() }
 
-  claim total_hours(beams) >= 0.0
+  claim 0.0 <= hours_in_view(buildings, at, beams) <= total_hours(beams)
 
-  if beams.size > 0 { total_is_not_negative(beams[..beams.size - 1]) }
+  if beams.last() is some(last) {
+    earlier = beams[..beams.size - 1]
+    no_more_is_in_view_than_shines(buildings, at, earlier)
+    adding_a_share(hours_in_view(buildings, at, earlier), total_hours(earlier), last.hours, 1.0)
+  }
+}
+
+spec fn Scene.allows(self, light: Light, at: Point, beams: [Beam]) -> Bool {
+  0.0 <= light.hours <= hours_in_view(@buildings, at, beams)
+}
+
+proof fn one_more_beam(scene: Scene, light: Light, at: Point, beams: [Beam], share: F64) {
+  require beams.size > 0
+
+  spec earlier = beams[..beams.size - 1]
+  spec beam = beams[beams.size - 1]
+
+  require scene.allows(light, at, earlier), beam.hours >= 0.0, beam.hours.is_finite()
+  require 0.0 <= share <= 1.0
+  require share == 0.0 or not scene.buildings.any(building => building.hides(at, beam))
+
+  claim 0.0 <= light.hours + beam.hours * share <= hours_in_view(scene.buildings, at, beams)
+
+  adding_a_share(light.hours, hours_in_view(scene.buildings, at, earlier), beam.hours, share)
+}
+
+// `lights` has an answer for each of the receivers that `order` names.
+spec fn are_lit(
+  scene: Scene,
+  receivers: [Receiver],
+  sky: Sky,
+  order: [Int],
+  lights: [Light],
+) -> Bool {
+  lights.size == order.size and every place, at in order {
+    0 <= at < receivers.size and scene.allows(lights[place], receivers[at].at, sky.beams)
+  }
+}
+
+proof fn batches_line_up(
+  scene: Scene,
+  receivers: [Receiver],
+  sky: Sky,
+  batches: [[Int]],
+  lit: [List<Light>],
+) {
+  require lit.size == batches.size
+  require every at, batch in batches { are_lit(scene, receivers, sky, batch, lit[at]) }
+
+  claim are_lit(scene, receivers, sky, batches.flat_map(batch => batch), lit.flat_map(part => part))
+
+  last = batches.size - 1
+  if last >= 0 {
+    batches_line_up(scene, receivers, sky, batches[..last], lit[..last])
+  }
 }
