@@ -18,6 +18,25 @@ test "a planting with an impossible size or place is refused" {
   expect Tree(planting_at(0, i32.min_value()), []) fails :off_the_map
 }
 
+test "a tree has to be able to reach its full size without leaving the coordinates" {
+  habit = each(rowan, Habit { ..rowan, height: 5000, spread: 6000 })
+  (x, y, z) = each((1, 0, 0), (0, -1, 0), (0, 0, 1))
+  for (room, fits) in [(6000, true), (5999, false)] {
+    out = i32.max_value() - room
+    planting = Planting {
+      ..planting_at(0, 0),
+      habit,
+      base: point(i32(x * out), i32(y * out), i32(z * out)),
+    }
+
+    if fits {
+      expect Tree(planting, []) succeeds
+    } else {
+      expect Tree(planting, []) fails :off_the_map
+    }
+  }
+}
+
 test "a refused habit names the field that's out of range" {
   (field, habit) = each(
     (HabitField.height, Habit { ..rowan, height: 200_001 }),
@@ -45,6 +64,22 @@ test "old wood only has leaves near a tip, and a stub gets them back" {
   expect tree.twigs().map(twig => twig.id) == [4, 3]
   tree.skeleton.prune(2)
   expect tree.twigs().map(twig => twig.id) == [1, 0]
+}
+
+test "wood keeps its leaves through its second season, in the amount that its habit says" {
+  var tree = Tree(Planting { ..planting_at(0, 0), habit: Habit { ..rowan, leaf_area: 2.5 } }, [])
+  tree.skeleton.end_season([true; 5])
+  expect tree.twigs().map(twig => twig.leaves.leaf_area) == [1.5; 5]
+}
+
+test "it's the furthest tip that makes old wood bare, and not the oldest or the newest" {
+  var tree = Tree(planting_at(0, 0), [])
+  for reach in [100, 1000, 200] {
+    expect tree.skeleton.sprout(3, :side, point(i32(reach), 0, 2400), [])
+  }
+
+  for _ in 0..2 { tree.skeleton.end_season([true; 8]) }
+  expect tree.twigs().map(twig => twig.id) == [7, 6, 5, 4]
 }
 
 test "a trunk tapers, and pruning doesn't thin it" {
