@@ -125,3 +125,49 @@ test "most leaders feel their way past a beam that's straight above them" {
 
   expect passed >= 50
 }
+
+test "a tree grows the same shape wherever it stands, even on a roof" (seed: u32) {
+  var at_origin = stem(rowan, seed)
+  var moved = Tree(Planting { ..planting_at(0, 0), base: point(-7310, 1270, 9050), seed }, [])
+  for _ in 0..3 {
+    expect moved.shoots_in(light(0.8, 0.3)) == at_origin.shoots_in(light(0.8, 0.3))
+  }
+}
+
+test "a leader wanders to no side more than another" {
+  drift = List.filled_by(400, seed => leader(first_shoots(rowan, overhead, u64(seed))))
+  expect (drift.sum(run => run.x) / 400.0).abs() < 2.0
+  expect (drift.sum(run => run.y) / 400.0).abs() < 2.0
+  expect drift.count(run => run.xy().length() > 10.0) > 200
+}
+
+// One joint, 3 m tall, whose level buds head for the eight cells of that size around its top.
+fn post(seed: u64) -> Tree {
+  stem(Habit { ..roomy, branch_angle: 90.0, lift: 0.0, twig_spacing: 3000 }, seed)
+}
+
+// Grows for a season in which only the post's own leaves get any light.
+fn Tree.light_the_post(edit self) {
+  twigs = @twigs()
+  lights = twigs.map(twig => light(if twig.id == 0 { 1.0 } else { 0.0 }))
+  grow_tree(edit self, twigs, lights, overhead, [])
+}
+
+test "a joint has at most one living limb for each cell, and a shed limb frees its cell" (
+  seed: u32,
+) {
+  var tree = post(seed)
+  for _ in 0..30 {
+    tree.light_the_post()
+    limbs = tree.skeleton.branches.filter(branch => branch.order == 1 and branch.fate is :living)
+    cells = limbs.map(limb => {
+      way = (limb.end.vector() - limb.start.vector()).normalize_or_zero()
+      (nearest(way.x), nearest(way.y))
+    })
+
+    expect Set.of(cells).size == limbs.size
+  }
+
+  // Its limbs get no light, so they keep dying, and the same cells are filled again.
+  expect tree.skeleton.branches.count(branch => branch.order == 1) > 16
+}

@@ -116,12 +116,15 @@ fn Season.shoots(self) -> List<LivingBranch> {
 fn Season.offset_of(self, at: Point) -> Vec3<F64> { at.vector() - @planting.base.vector() }
 fn run_of(branch: LivingBranch) -> Vec3<F64> { branch.end.vector() - branch.start.vector() }
 
-// Each shoot comes from a well-lit twig, and is as long as that twig's light allows.
+// Each shoot comes from a well-lit twig, ends in the crown, and is as long as its light allows.
 fn Season.check_shoots(self, edit tally: Tally) {
   habit = @planting.habit
   for shoot in @shoots() {
     exposure = @exposures.get(shoot.parent else -1) else panic("a shoot's parent had leaves")
     expect exposure.share >= habit.sprout_above and shoot.dark_seasons == 0
+
+    to = @offset_of(shoot.end)
+    expect if shoot.order == 0 { habit.has_room_for_trunk(to) } else { habit.has_room_for_limb(to) }
 
     (from, run) = (@offset_of(shoot.start), run_of(shoot))
     in_full_light = if shoot.order == 0 {
