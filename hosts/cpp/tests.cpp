@@ -2,6 +2,7 @@
 #include <algorithm>
 #include <cstdio>
 #include <cstdlib>
+#include <functional>
 #include <future>
 #include <map>
 #include <random>
@@ -37,6 +38,8 @@ static void refusals_say_why_and_keep_the_plan() {
   shade::Block line = {{{0, 0}, {5, 5}}, 0, 9};
   EXPECT(thrown<shade::Refused>([&] { shade::Plan({.clearances = {line}}); }) ==
          "clearance 0 has a footprint with no area");
+  EXPECT(thrown<shade::Refused>([&] { shade::Plan({.cube_size = 399}); }) ==
+         "cube_size has to be at least 400 mm");
 
   shade::Plan plan(shade::Site{});
   auto tree = plan.plant(cherry_at(0, 0));
@@ -45,6 +48,11 @@ static void refusals_say_why_and_keep_the_plan() {
   EXPECT(thrown<shade::Refused>([&] { plan.plant(flat); }) == "the habit's spread is out of range");
   EXPECT(thrown<shade::Refused>([&] { plan.prune(tree, 99); }) == "the tree has no such branch");
   EXPECT(thrown<shade::Refused>([&] { plan.branches(-1); }) == "there's no such tree");
+  EXPECT(thrown<shade::Refused>([&] { plan.grow({}); }) ==
+         "a season needs some hours of sun from above the horizon");
+  std::vector<shade::Sun> second_is_bad = {{{0, 0, 1}, 1}, {{0, 0, 0}, 1}};
+  EXPECT(thrown<shade::Refused>([&] { plan.sun_hours({}, second_is_bad); }) ==
+         "sun 1 needs a finite direction, and finite hours that aren't negative");
   EXPECT(plan.branches(tree).back().end.z == 3000);
 }
 
@@ -145,23 +153,59 @@ static void the_rules_hold_through_fifty_seasons() {
   EXPECT(shed > 100 && pruned > 100);
 }
 
+// All that a caller can see of the courtyard. Its floats have to match exactly.
+struct Outcome {
+  std::vector<shade::Branch> branches;
+  std::vector<double> hours;
+
+  bool operator==(const Outcome &other) const {
+    return hours == other.hours &&
+           std::ranges::equal(branches, other.branches, [](const auto &a, const auto &b) {
+             return a.id == b.id && same(a.start, b.start) && same(a.end, b.end) &&
+                    a.order == b.order && a.dark_seasons == b.dark_seasons &&
+                    a.radius == b.radius && a.leaf_area == b.leaf_area;
+           });
+  }
+};
+
+static Outcome outcome_of(const shade::Plan &plan) {
+  std::vector<shade::Point> ground;
+  for (int spot = 0; spot < 2500; spot++) {
+    ground.push_back({spot % 50 * 400 - 10'000, spot / 50 * 400 - 10'000, 0});
+  }
+
+  Outcome outcome = {plan.branches(0), plan.sun_hours(ground, growing_season(51.5))};
+  for (const shade::Branch &branch : plan.branches(1)) outcome.branches.push_back(branch);
+  return outcome;
+}
+
 static void any_number_of_threads_grows_the_same_trees() {
   const shade::Plan start = courtyard();
   auto grow_a_copy = [&](int threads) {
     shade_limit_threads(threads);
     shade::Plan plan = start;
     for (int season = 0; season < 25; season++) plan.grow(growing_season(51.5));
-    return plan.branches(1);
+    return outcome_of(plan);
   };
 
-  auto alone = grow_a_copy(1);
-  std::vector<std::future<std::vector<shade::Branch>>> callers;
+  // Each limit is tried by itself, and then while the other callers are busy too.
+  Outcome alone = grow_a_copy(1);
+  EXPECT(alone.branches.size() > 1000);
+  for (int threads : {2, 3, 0}) EXPECT(grow_a_copy(threads) == alone);
+  std::vector<std::future<Outcome>> callers;
   for (int threads : {0, 2, 3}) callers.push_back(std::async(std::launch::async, grow_a_copy, threads));
-  for (auto &caller : callers) {
-    EXPECT(std::ranges::equal(caller.get(), alone, [](const auto &a, const auto &b) {
-      return a.id == b.id && same(a.end, b.end) && a.dark_seasons == b.dark_seasons;
-    }));
+  for (auto &caller : callers) EXPECT(caller.get() == alone);
+}
+
+static void several_threads_may_read_one_plan() {
+  shade::Plan plan = courtyard();
+  for (int season = 0; season < 15; season++) plan.grow(growing_season(51.5));
+  Outcome alone = outcome_of(plan);
+  std::vector<std::future<Outcome>> readers;
+  for (int reader = 0; reader < 8; reader++) {
+    readers.push_back(std::async(std::launch::async, outcome_of, std::cref(plan)));
   }
+  for (auto &reader : readers) EXPECT(reader.get() == alone);
 }
 
 int main() {
@@ -171,5 +215,6 @@ int main() {
   a_wall_shades_the_morning_only();
   the_rules_hold_through_fifty_seasons();
   any_number_of_threads_grows_the_same_trees();
+  several_threads_may_read_one_plan();
   std::puts("The C++ tests passed.");
 }
