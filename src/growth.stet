@@ -109,6 +109,7 @@ pub fn grow_tree(
     }
   }
 
+  // What the skeleton counts as fed is just what the light fed.
   prove every id in 0..is_lit.size {
     is_fed(tree.skeleton.branches, is_lit, id) == exposure.feeds(tree, id)
   }
@@ -184,8 +185,6 @@ fn fork(edit tree: Tree, twigs: [ActiveTwig], obstacles: [Solid]) {
 
     parent = tree.skeleton.branches[twig.id]
     for _ in 0..if parent.order == 0 { trunk_buds } else { 1 } {
-      invariant only_sprouted(tree.skeleton, old tree.skeleton, twigs, obstacles)
-
       heading = turned(
         heading_of(parent.start, parent.end),
         tree.habit.branch_angle.to_radians(),

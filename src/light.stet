@@ -244,6 +244,7 @@ fn Scene.cast_buildings(self, batch: [Receiver], bounds: Bounds, beam: Beam, edi
   claim are_cast(@buildings, batch, beam, depths)
 
   for done, building in @buildings {
+    // A later building never takes an earlier one's shadow away.
     invariant are_cast(@buildings[..done], batch, beam, depths)
 
     proof culling_loses_no_shadow(building, batch, bounds, beam)

@@ -142,9 +142,13 @@ pub fn Skeleton.prune(edit self, cut: Size) {
 
   // Parents come before their children, so one pass finds every descendant.
   for id in cut..@branches.size {
-    // Each earlier branch is settled, so a dead parent means that this one has been cut off.
+    // The proof needs all three of these on a clean checkout.
     invariant @branches.size == old @branches.size
+
+    // Each earlier branch is settled, so a dead parent means that this one has been cut off.
     invariant every done in 0..id { @branches[done] == after_pruning(old @branches, done, cut) }
+
+    // The later ones are untouched.
     invariant every later in id..@branches.size { @branches[later] == (old @branches)[later] }
 
     branch = @branches[id]
