@@ -171,3 +171,15 @@ test "a joint has at most one living limb for each cell, and a shed limb frees i
   // Its limbs get no light, so they keep dying, and the same cells are filled again.
   expect tree.skeleton.branches.count(branch => branch.order == 1) > 16
 }
+
+test "twigs that are three times as far apart are far fewer" {
+  [close, far] = [400, 1200].map(spacing => {
+    // It's planted with one joint at either spacing.
+    habit = Habit { ..roomy, twig_spacing: i32(spacing) }
+    var tree = Tree(Planting { ..planting_at(0, 0), habit, height: 400 }, [])
+    for _ in 0..10 { _ = tree.shoots_in(overhead) }
+    tree.twigs().size
+  }) else panic("there are two")
+
+  expect close > 3 * far > 0
+}
