@@ -29,11 +29,13 @@
   `sprout_above` are compared with that, so the total hours don't affect growth.
 - A season with no sun above the horizon is refused, and isn't counted as dark.
 - A tree whose trunk starves is dead for good, and its skeleton is empty.
-- Limbs stay inside the habit's mature crown, and the trunk inside its height and spread.
+- Limbs stay inside the habit's mature crown, and the trunk inside its height and spread. A limb may
+  fork from trunk that's outside the crown, if its first shoot ends inside.
 - Trees only compete by shade. Their branches may cross, and two may be planted at one spot.
 - Pruning a branch that's already dead is refused.
 - An hour of partial shade counts in proportion to the light that gets through.
-- A spot on a roof or a sunny wall is lit, and one inside a building isn't.
+- A spot on a roof or a sunny wall is lit, and one inside a building isn't. No light gets along the
+  seam between two blocks that touch.
 - There's no terrain. Give a hill as a building if its shadow matters.
 - Cubes under 400 mm are refused, because they'd report too much sun.
 - A habit's lengths are at most 200 m, and its growth and twig spacing at least 10 mm.

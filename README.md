@@ -59,23 +59,41 @@ buildings for fifty years in about 11 s, in about 100 MB.
 
 ## What's proved
 
-- Every living branch connects to the foot of its trunk through living branches, and a skeleton lists
-  all of the living branches and no dead ones.
+These hold for every call that returns.
+
+- Every living branch connects through living branches to the foot of its trunk, which stays where it
+  was planted. A new tree is an upright stem of the height that was asked for.
+- A skeleton lists each living branch once, in order of id, with its own parent, ends, order and count
+  of dark seasons, and lists no dead ones. Its radii and leaf areas are only tested.
 - Any living branch can be pruned. That removes exactly it and its descendants, and leaves the other
   branches and trees as they were.
 - No point on a branch's centre line is in, or on the surface of, a building or a clearance.
-- A season only kills a branch whose count of dark seasons has reached its habit's number. The count
-  goes up by at most one in a season, and goes back to zero when the branch, or any living branch
-  beyond it, has lit leaves. Finding the leaves and working out their light is only tested.
-- A planting, pruning or season that's refused changes nothing.
+- A season kills just the branches whose count of dark seasons has reached their habit's number. The
+  count goes back to zero if any leaves on the branch or beyond it got the habit's `dark_below` share
+  of the light, and otherwise goes up by one. A shoot only grows from a branch whose own leaves got
+  `sprout_above`. These take the light that was worked out for each twig as given, and working it out
+  is only tested.
+- Only living wood has leaves, and every living tip counts as having some. Which other wood has them,
+  and their area, are only tested.
+- Each spot gets one answer, from zero up to the hours that the suns above the horizon gave, however
+  the sums round.
+- A spot gets nothing from a sun that a building hides from it, whatever the trees and the other spots
+  are. Whether one building hides one sun from one spot is worked out in floating point, and that's
+  only tested. This rule and the last are ceilings, so they don't show that a spot gets all the sun
+  that it should.
+- A planting, pruning or season that's refused changes nothing, and a copy of a plan starts out the
+  same as the original.
 
 ## What's only tested
 
-- The light, and so the hours of sun. It's compared with plain versions, with Beer's law and with
-  shadows worked out by hand. A spot gets no more hours than the sun gave, and none through a building.
-- That trees do grow, to their habit's size, around obstacles and away from their neighbours.
-- That the same plan gives the same trees on any number of cores.
-- Which input is accepted, and the C++ wrapper.
+- How much light gets through. It's compared with plain versions, with Beer's law, with shadows worked
+  out by hand and with exact geometry. A ray that just grazes a building's edge may round either way.
+- Whole seasons in partial shade, against a separate model of the light: each dark count, each shoot's
+  length, each tip's direction and the hours on the ground.
+- That well-lit buds do grow, and how. That covers each field of a habit, the seed, and growing around
+  obstacles and away from neighbours.
+- That the same plan gives the same trees and hours on any number of cores.
+- Which sites, plantings and suns are accepted, and the C++ wrapper.
 
 Indexes and arithmetic are checked at run time. If a check fails or memory runs out, the call throws
 `shade::Stopped`, and a plan that it was changing is lost.
@@ -88,4 +106,6 @@ Indexes and arithmetic are checked at run time. If a check fails or memory runs 
 | src/skeleton.stet, src/geometry.stet | The rules for branches and obstacles |
 | src/light.stet, src/foliage.stet | Shadows, and the grid of cubes |
 | src/habit.stet, src/tree.stet, src/growth.stet | How a tree is planted and grows |
+| src/proofs/ | The lemmas that the claims in those files need |
+| src/seasons.tests | The plain model that whole seasons are checked against |
 | hosts/cpp/ | The wrapper, the demo and the C++ tests, which test/hosts.sh builds and runs |
