@@ -30,6 +30,16 @@ test "a trunk may lean out of the crown, but not past its spread, its height or 
   expect outside.all(offset => not oak.has_room_for_trunk(offset))
 }
 
+test "a shoot's length is in proportion to the habit's growth, and falls as the tree fills out" {
+  growth = each(100.0, 1000.0)
+  habit = Habit { ..oak, growth: i32(growth.to_int() else panic("it's whole")) }
+  (foot, halfway) = (vec3(0.0, 0.0, 0.0), each(vec3(0.0, 0.0, 6000.0), vec3(2000.0, 0.0, 9.0)))
+  expect habit.trunk_shoot_length(foot) == growth
+  expect habit.trunk_shoot_length(halfway).is_near(0.65 * growth, 1e-9)
+  expect habit.limb_shoot_length(foot, vec3(0.0, 0.0, 1.0)).is_near(0.8 * growth, 1e-9)
+  expect habit.limb_shoot_length(foot, vec3(1.0, 0.0, 0.0)).is_near(0.5 * growth, 1e-9)
+}
+
 fn with_field(field: HabitField, value: F64) -> Habit {
   whole = i32(value.to_int() else 0)
   match field {
