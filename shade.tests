@@ -141,6 +141,19 @@ test "a tree in the open grows to its habit's size and no further, and its shade
   expect shaded_areas[0] < 2.0 < shaded_areas[1] < 10.0 < shaded_areas[2] < 26.0
 }
 
+// Grows one tree in an open field.
+fn grown_alone(planting: Planting, seasons: Int) -> Plan {
+  var plan = Plan(open_site())
+  _ = plan.plant(planting)
+  plan.grow_for(seasons)
+  plan
+}
+
+test "an upright tree with narrow forks grows a crown, and casts shade" {
+  upright = Habit { ..rowan, branch_angle: 20.0, lift: 0.4 }
+  expect grown_alone(Planting { ..planting_at(0, 0), habit: upright }, 20).shaded_area() > 5.0
+}
+
 test "a season with no daylight is refused" {
   var plan = Plan(open_site())
   expect plan.grow([]) fails :no_daylight
