@@ -78,6 +78,27 @@ test "a limb leaves the trunk at its habit's angle" (seed: u32) {
   expect (limb.z / limb.length()).acos().to_degrees().is_near(branch_angle, 0.5)
 }
 
+// A fork that's within 5 degrees of a straight line has no side to go to.
+type ForkDegrees = Int where 5 <= it <= 175
+type LiftPercent = Int where -100 <= it <= 100
+type Spacing = i32 where 200 <= it <= 1500
+
+test "a well-lit stem puts out limbs all round, whatever its angle, lift and spacing" (
+  degrees: ForkDegrees,
+  lift: LiftPercent,
+  twig_spacing: Spacing,
+  seed: u32,
+) {
+  habit = Habit { ..roomy, branch_angle: F64(degrees), lift: F64(lift) / 100.0, twig_spacing }
+  seeds = List.filled_by(20, stem => u64(seed) + u64(stem))
+  shoots = seeds.flat_map(its_seed => first_shoots(habit, overhead, its_seed))
+  limbs = shoots.filter(shoot => shoot.order == 1)
+  expect limbs.size >= 2 * seeds.size
+  for side in [-1.0, 1.0] {
+    expect limbs.any(limb => limb.run.x * side > 0.0) and limbs.any(limb => limb.run.y * side > 0.0)
+  }
+}
+
 test "a shoot is shorter in less light" {
   // A third of the way to its full height, the trunk has slowed from 600 mm to 460 mm.
   (share, length) = each((1.0, 460.0), (0.5, 345.0), (0.3, 299.0))
