@@ -31,6 +31,7 @@
 - A tree whose trunk starves is dead for good, and its skeleton is empty.
 - Limbs stay inside the habit's mature crown, and the trunk inside its height and spread. A limb may
   fork from trunk that's outside the crown, if its first shoot ends inside.
+- A habit whose `branch_angle` is within 5 degrees of 0 or 180 may never fork, and grow as a pole.
 - Trees only compete by shade. Their branches may cross, and two may be planted at one spot.
 - Pruning a branch that's already dead is refused.
 - An hour of partial shade counts in proportion to the light that gets through.

@@ -4,6 +4,7 @@ import math { tau }
 import random
 import vectors { Vec3, vec3 }
 import ./geometry { Point, Solid }
+import ./habit { Habit }
 import ./light { Light }
 import ./skeleton { Bud, Skeleton, descends, is_a_season_older, is_fed }
 import ./tree { Tree, Twig }
@@ -175,9 +176,10 @@ const trunk_buds = 3
 fn fork(edit tree: Tree, twigs: [ActiveTwig], obstacles: [Solid]) {
   claim only_sprouted(tree.skeleton, old tree.skeleton, twigs, obstacles)
 
+  reach = look_ahead(tree.habit)
   var taken = Set<Cell>()
   for branch in tree.skeleton.branches {
-    if branch.fate is :living { taken.add(cell_ahead(tree, branch.start, branch.end)) }
+    if branch.fate is :living { taken.add(cell_ahead(tree, branch.start, branch.end, reach)) }
   }
 
   for twig in twigs {
@@ -191,7 +193,7 @@ fn fork(edit tree: Tree, twigs: [ActiveTwig], obstacles: [Solid]) {
         edit tree.rng,
       )
       end = shoot_end(tree, twig, :side, heading) else continue
-      cell = cell_ahead(tree, parent.end, end)
+      cell = cell_ahead(tree, parent.end, end, reach)
       if not taken.has(cell) and tree.skeleton.sprout(twig.id, :side, end, obstacles) {
         taken.add(cell)
       }
@@ -201,11 +203,26 @@ fn fork(edit tree: Tree, twigs: [ActiveTwig], obstacles: [Solid]) {
 
 type Cell = (Int, Int, Int)
 
-// Returns the cell that's one cell's width along a line. A shoot may take several seasons to get
+// A side shoot has to get this many cells from its parent's line to head for a cell of its own.
+const parting = 2.0 / 3.0
+
+// The further ahead shoots look, the more cells there are to fill. This is enough for a fork of 5
+// degrees, and keeps the number of twigs in bounds for a narrower one.
+const max_look_ahead = 10.0
+
+// Returns how many cells along their lines a habit's shoots are compared. A narrow fork takes more
+// than one to part from the trunk, and `lift` can make it narrower still.
+fn look_ahead(habit: Habit) -> F64 {
+  angle = habit.branch_angle.to_radians()
+  bent_angle = angle.sin().atan2(angle.cos() + limb_lift * habit.lift)
+  (parting / bent_angle.sin().abs()).clamp(1.0, max_look_ahead)
+}
+
+// Returns the cell that's `reach` cells along a line. A shoot may take several seasons to get
 // there.
-fn cell_ahead(tree: Tree, start: Point, end: Point) -> Cell {
+fn cell_ahead(tree: Tree, start: Point, end: Point, reach: F64) -> Cell {
   from = (start.vector() - tree.base.vector()) / F64(tree.habit.twig_spacing)
-  ahead = from + heading_of(start, end)
+  ahead = from + heading_of(start, end) * reach
 
   // Rounding puts the trunk in the middle of a column of cells, so no side of it is favoured.
   (nearest(ahead.x), nearest(ahead.y), nearest(ahead.z))

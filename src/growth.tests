@@ -193,6 +193,16 @@ test "a joint has at most one living limb for each cell, and a shed limb frees i
   expect tree.skeleton.branches.count(branch => branch.order == 1) > 16
 }
 
+test "twig spacing still limits a crown whose forks are straight, and that nothing shades" {
+  [straight, wide] = [each(0.0, 180.0), 55.0].map(branch_angle => {
+    var tree = stem(Habit { ..rowan, branch_angle })
+    for _ in 0..20 { _ = tree.shoots_in(overhead) }
+    tree.twigs().size
+  }) else panic("there are two")
+
+  expect straight < 10 * wide
+}
+
 test "twigs that are three times as far apart are far fewer" {
   [close, far] = [400, 1200].map(spacing => {
     // It's planted with one joint at either spacing.

@@ -18,7 +18,9 @@ pub data Habit {
   crown: Crown,
   growth: Millimetres,  // How much taller a young tree gets in a good season. It's at least 10.
   twig_spacing: Millimetres,  // About how far apart twigs end. It's at least 10, and 500 is usual.
-  branch_angle: F64,  // The degrees between a side shoot and its parent, from 0 to 180.
+  // The degrees between a side shoot and its parent, from 0 to 180. Within 5 of either, the tree
+  // may never fork.
+  branch_angle: F64,
   lift: F64,  // How much shoots bend, from -1 (weeping) to 1 (upright).
   light_seeking: F64,  // How much shoots turn away from shade, from 0 to 1.
   leaf_area: F64,  // The square metres of leaf on each metre of twig. It's above 0, and up to 100.
