@@ -154,6 +154,38 @@ test "an upright tree with narrow forks grows a crown, and casts shade" {
   expect grown_alone(Planting { ..planting_at(0, 0), habit: upright }, 20).shaded_area() > 5.0
 }
 
+test "a dense shrub in an open field lives and grows, however high its ground is" {
+  habit = Habit {
+    ..rowan,
+    height: 2500,
+    spread: 2500,
+    clear_stem: 0,
+    growth: 250,
+    twig_spacing: 200,
+    leaf_area: 2.0,
+    dark_below: 0.35,
+    sprout_above: 0.45,
+    dark_seasons: 2,
+  }
+
+  base = point(250, 250, i32(each(0..10) * 50))
+  branches = grown_alone(Planting { base, height: 750, habit, seed: 1 }, 20).branches(0)
+  expect branches.any(branch => branch.end.z > base.z + 2000)
+}
+
+test "a tree with four times as much leaf on its twigs doesn't lose its shade" {
+  usual = Habit { ..rowan, dark_below: 0.35, sprout_above: 0.45 }
+  leafy = Habit { ..usual, leaf_area: 4.0 * usual.leaf_area }
+  area = grown_alone(Planting { ..planting_at(0, 0), habit: usual }, 25).shaded_area()
+  expect grown_alone(Planting { ..planting_at(0, 0), habit: leafy }, 25).shaded_area() > 0.75 * area
+}
+
+test "a single twig in an open field isn't dark, even if it needs all of the light" {
+  habit = Habit { ..rowan, dark_below: 1.0, sprout_above: 1.0, dark_seasons: 1 }
+  planting = Planting { ..planting_at(130, 170), height: i32(each(1..=6) * 100), habit }
+  expect not grown_alone(planting, 1).branches(0).is_empty()
+}
+
 test "a season with no daylight is refused" {
   var plan = Plan(open_site())
   expect plan.grow([]) fails :no_daylight
