@@ -58,6 +58,25 @@ fn anywhere(edit rng: random.Rng, reach: Int) -> Point {
   point(i32(rng.between(-reach, reach)), i32(rng.between(-reach, reach)), i32(rng.below(reach)))
 }
 
+// A lower sun's ray also crosses the cubes beside its first, whose leaves count at any height.
+test "the highest leaves get all of a high sun, however dense the rest are" (seed: u32) {
+  var rng = random.new(seed)
+  trees = List.filled_by(2, _ => {
+    List.filled_by(rng.between(1, 20), _ => {
+      Receiver { at: anywhere(edit rng, 700), leaf_area: 5.0 * rng.float() }
+    })
+  })
+
+  scene = Scene(i32(rng.between(400, 2000)), [], trees)
+  leaves = trees.flatten()
+  top = leaves.max_by(leaf => leaf.at.z) else panic("there are leaves")
+  high = [sun(1.9 * (rng.float() - 0.5), 1.9 * (rng.float() - 0.5), 1.0, 3.0)]
+  expect hours_at(scene, top.at, high, top.leaf_area) == 3.0
+
+  // So does a spot that's level with them.
+  expect hours_at(scene, Point { ..anywhere(edit rng, 700), z: top.at.z }, high) == 3.0
+}
+
 // This asks every crown, with no batches or bounds, and uses the exact test for shoots on
 // buildings.
 test "light agrees with asking everything about every ray" (seed: u32) {
