@@ -27,6 +27,8 @@
   Only that wood has buds, so a stump sprouts again but a limb cut from an old trunk isn't replaced.
 - A twig's light is a share of what an open field gets from the same suns. A habit's `dark_below` and
   `sprout_above` are compared with that, so the total hours don't affect growth.
+- Within its own cube, a twig or a spot is only shaded by leaves that are higher than it. Any other
+  cube's leaves fill that cube.
 - A season with no sun above the horizon is refused, and isn't counted as dark.
 - A tree whose trunk starves is dead for good, and its skeleton is empty.
 - Limbs stay inside the habit's mature crown, and the trunk inside its height and spread. A limb may

@@ -14,7 +14,7 @@ pub type Course {
   step: Vec3<F64>,  // How the ray moves in one layer.
   fixed_step: [Int; 3],
   steps_per_cube: Vec3<F64>,
-  layer_length: F64,
+  pub readonly layer_length: F64,
 }
   claim is_moderate(@steps_per_cube.x)
     and is_moderate(@steps_per_cube.y)
@@ -50,9 +50,6 @@ fn Course.rest_of_layer(self, from: Vec3<F64>) -> F64 {
   if @step.component(@main) > 0.0 { along.floor() + 1.0 - along } else { along - along.floor() }
 }
 
-// Returns the depth that a ray gets from the cube that it starts in, for each unit of its opacity.
-pub fn Course.first_length(self, from: Vec3<F64>) -> F64 { @rest_of_layer(from) * @layer_length }
-
 // Some leaves. Their opacity is the area of shadow that they'd cast if none overlapped, in cube
 // faces.
 pub data Clump { at: Vec3<F64>, opacity: F64 }
@@ -64,7 +61,11 @@ pub type Foliage {
   row_size: Int,
   layer_size: Int,
   opacities: List<F32>,
+  levels: List<Level>,  // One for each clump, in order of cube and then from the highest down.
 }
+
+// A clump's place. `opacity` adds up its own and that of the clumps before it in its cube.
+data Level { cube: Int, height: F64, opacity: F32 }
 
 // Returns none if there are no leaves.
 pub fn Foliage.new(clumps: [Clump]) -> Foliage? {
@@ -78,10 +79,14 @@ pub fn Foliage.new(clumps: [Clump]) -> Foliage? {
     row_size: whole(size.x),
     layer_size: whole(size.x * size.y),
     opacities: List.filled(whole(size.x * size.y * size.z), F32(0)),
+    levels: [],
   }
 
-  for clump in clumps {
-    foliage.opacities[foliage.index_of(clump.at)] += F32(clump.opacity)
+  var placed = clumps.map(clump => (foliage.index_of(clump.at), clump))
+  placed.sort_by(((cube, clump)) => (cube, -clump.at.z))
+  for (cube, clump) in placed {
+    foliage.opacities[cube] += F32(clump.opacity)
+    foliage.levels.push(Level { cube, height: clump.at.z, opacity: foliage.opacities[cube] })
   }
 
   foliage
@@ -103,21 +108,28 @@ fn Foliage.covers(self, position: Vec3<F64>) -> Bool {
     and @low.z <= position.z < @high.z
 }
 
-// Returns the optical depth of these leaves along a ray. They let e^-depth of its light through.
-pub fn Foliage.depth(self, from: Vec3<F64>, course: Course) -> F64 {
-  rest = course.rest_of_layer(from)
-  nearby = if @covers(from) { F64(@opacities[@index_of(from)]) * rest } else { 0.0 }
+// Returns the opacity of the leaves that share a point's cube, and are higher than it. Light comes
+// from above, so the others can't shade it.
+pub fn Foliage.opacity_above(self, at: Vec3<F64>) -> F64 {
+  if not @covers(at) { return 0.0 }
+  cube = @index_of(at)
+  end = @levels.partition_point(level => (level.cube, -level.height) < (cube, -at.z))
+  if @levels.get(end - 1) is some(level) and level.cube == cube { F64(level.opacity) } else { 0.0 }
+}
 
+// Returns the optical depth of these leaves along a ray, beyond the layer that it starts in. They
+// let e^-depth of its light through.
+pub fn Foliage.depth_beyond(self, from: Vec3<F64>, course: Course) -> F64 {
   // Step 0 is halfway through the next layer.
-  origin = from - @low + course.step * (rest + 0.5)
+  origin = from - @low + course.step * (course.rest_of_layer(from) + 0.5)
 
   // Take the steps that are less than halfway into the border.
   (enters, leaves) = course.span(0.5 - origin, @high - @low - 0.5 - origin)
   (first, last) = (enters.ceil(), leaves.floor())
-  if first > last { return nearby * course.layer_length }
+  if first > last { return 0.0 }
 
   beyond = @sum_along(origin + course.step * first, course, whole(last - first) + 1)
-  (nearby + F64(beyond)) * course.layer_length
+  F64(beyond) * course.layer_length
 }
 
 // While a ray is stepped, its position is in fixed point, with this many bits after the point.

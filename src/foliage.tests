@@ -5,16 +5,30 @@ fn course(x: F64, y: F64, z: F64) -> Course { Course(vec3(x, y, z).normalize_or_
 
 fn foliage_of(clumps: [Clump]) -> Foliage { Foliage(clumps) else panic("there are leaves") }
 
+fn Foliage.depth(self, from: Vec3<F64>, course: Course) -> F64 {
+  @opacity_above(from) * course.layer_length + @depth_beyond(from, course)
+}
+
 test "a cube shades only what's behind it" {
   foliage = foliage_of([Clump { at: vec3(-0.5, 0.5, 3.5), opacity: 2.0 }])
   up = course(0.0, 0.0, 1.0)
   expect foliage.depth(vec3(-0.1, 0.9, -50.0), up) == 2.0
   expect foliage.depth(vec3(-1.0, 0.0, 0.0), up) == 2.0
-  expect foliage.depth(vec3(-0.1, 0.9, 3.75), up) == 0.5
   expect foliage.depth(vec3(-0.1, 0.9, 4.0), up) == 0.0
   expect foliage.depth(vec3(0.0, 0.9, 0.0), up) == 0.0
   expect foliage.depth(vec3(9.0, 0.9, 3.1), course(-1.0, 0.0, 0.0)) == 2.0
   expect foliage.depth(vec3(9.0, 0.9, 3.1), course(1.0, 0.0, 0.0)) == 0.0
+}
+
+test "within a cube, a point is shaded by just the leaves that are higher" {
+  foliage = foliage_of(
+    [(0.5, 3.5, 2.0), (0.9, 3.75, 4.0), (0.1, 3.5, 1.0), (1.5, 3.9, 8.0), (-0.5, 3.9, 16.0)].map(
+      ((x, z, opacity)) => Clump { at: vec3(x, 0.5, z), opacity }
+    )
+  )
+
+  above = [3.0, 3.49, 3.5, 3.74, 3.75, 3.99].map(z => foliage.opacity_above(vec3(0.2, 0.2, z)))
+  expect above == [7.0, 7.0, 4.0, 4.0, 0.0, 0.0]
 }
 
 test "an even roof of leaves is as deep as the ray's path through it" {
@@ -44,7 +58,7 @@ fn plain_depth(clumps: [Clump], from: Vec3<F64>, direction: Vec3<F64>) -> F64 {
       if every axis in 0..3 {
         clump.at.component(axis).floor() == sample.component(axis).floor()
       } {
-        depth += clump.opacity * (leaves - max(enters, 0.0))
+        if enters > 0.0 or clump.at.z > from.z { depth += clump.opacity * (leaves - enters) }
       }
     }
   }

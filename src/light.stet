@@ -207,18 +207,17 @@ fn Scene.light_on_batch(self, batch: [Receiver], sky: Sky) -> List<Light> {
 
   bounds = Bounds.around(batch.map(receiver => receiver.at.vector()))
   clumps = batch.map(receiver => clump_of(receiver, @cube_size))
+  above = @opacities_above(clumps, bounds)
   var lights = List.filled(batch.size, Light {}), depths = List.filled(batch.size, 0.0)
   for done, beam in sky.beams {
     invariant every at, light in lights { @allows(light, batch[at].at, sky.beams[..done]) }
 
-    // The grid has each point's own leaves, so they're taken out again.
-    for at, clump in clumps {
-      depths[at] = -clump.opacity * beam.course.first_length(clump.at)
-    }
-
+    for at, opacity in above { depths[at] = opacity * beam.course.layer_length }
     for crown in @crowns {
       if not crown.bounds.may_shade(bounds, beam.course) { continue }
-      for at, clump in clumps { depths[at] += crown.foliage.depth(clump.at, beam.course) }
+      for at, clump in clumps {
+        depths[at] += crown.foliage.depth_beyond(clump.at, beam.course)
+      }
     }
 
     @cast_buildings(batch, bounds, beam, edit depths)
@@ -235,6 +234,19 @@ fn Scene.light_on_batch(self, batch: [Receiver], sky: Sky) -> List<Light> {
 
   lights
 }
+
+// Returns the opacity that's above each clump in its own cube, which is the same for every sun.
+fn Scene.opacities_above(self, clumps: [Clump], bounds: Bounds) -> List<F64> {
+  var above = List.filled(clumps.size, 0.0)
+  for crown in @crowns {
+    if not crown.bounds.may_shade(bounds, straight_up) { continue }
+    for at, clump in clumps { above[at] += crown.foliage.opacity_above(clump.at) }
+  }
+
+  above
+}
+
+const straight_up = Course(Vec3 { x: 0.0, y: 0.0, z: 1.0 })
 
 // Makes the depth infinite for each point that's in a building's shadow.
 fn Scene.cast_buildings(self, batch: [Receiver], bounds: Bounds, beam: Beam, edit depths: [F64]) {
@@ -260,7 +272,7 @@ fn share_through(depth: F64) -> F64 {
   claim 0.0 <= result <= 1.0
   claim if depth == F64.infinity() { result == 0.0 }
 
-  // Rounding can leave a depth just under 0, where a point's own leaves were all there was.
+  // A clear ray loses nothing, and needs no `exp`.
   if not depth > 0.0 { return 1.0 }
 
   // The prover knows no range for `exp`, so the limits that it already keeps to are spelled out.

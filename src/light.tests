@@ -108,7 +108,12 @@ test "light agrees with asking everything about every ray" (seed: u32) {
 
     towards = far.vector() - spot.vector()
     course = Course(towards.normalize_or_zero())
-    depth = scene.crowns.sum(crown => crown.foliage.depth(spot.vector() / 700.0, course))
+    from = spot.vector() / 700.0
+    depth = scene.crowns.sum(crown => {
+      crown.foliage.opacity_above(from) * course.layer_length
+        + crown.foliage.depth_beyond(from, course)
+    })
+
     expected = if buildings.all(solid => solid.misses(spot, far)) { (-depth).exp() } else { 0.0 }
     hours = hours_at(scene, spot, [Sun { towards, hours: 1.0 }])
     expect hours.is_near(expected, 1e-6) and 0.0 <= hours <= 1.0

@@ -11,24 +11,24 @@ import ./tree { Planting }
 
 type Cube = (Int, Int, Int)
 
-// Each cube has the square metres of leaf that are in it.
-data PlainScene { side: F64, buildings: List<Solid>, leaf_areas: Map<Cube, F64> }
+// Each cube has the branches that end in it.
+data PlainScene { side: F64, buildings: List<Solid>, cubes: Map<Cube, List<LivingBranch>> }
 
 fn plain_scene(site: Site, trees: [List<LivingBranch>]) -> PlainScene {
   side = F64(site.cube_size)
-  var leaf_areas = Map<Cube, F64>()
+  var cubes = Map<Cube, List<LivingBranch>>()
   for branch in trees.flatten() {
-    leaf_areas.get_or_insert(cube_at(branch.end.vector() / side), 0.0) += branch.leaf_area
+    cubes.get_or_insert(cube_at(branch.end.vector() / side), []).push(branch)
   }
 
-  PlainScene { side, buildings: site.buildings.map(block => Solid(block)), leaf_areas }
+  PlainScene { side, buildings: site.buildings.map(block => Solid(block)), cubes }
 }
 
 fn cube_at(at: Vec3<F64>) -> Cube { (floor(at.x), floor(at.y), floor(at.z)) }
 fn floor(number: F64) -> Int { number.floor().to_int() else panic("positions are finite") }
 
-// Returns the share of one sun's light that reaches a point, which `own_area` doesn't shade.
-fn PlainScene.share_of(self, light: Sun, at: Point, own_area: F64) -> F64 {
+// Returns the share of one sun's light that reaches a point.
+fn PlainScene.share_of(self, light: Sun, at: Point) -> F64 {
   if light.towards.z <= 0.0 { return 0.0 }
   far = Point.nearest(at.vector() + light.towards * 100.0) else panic("the site is small")
   if @buildings.any(building => not building.misses(at, far)) { return 0.0 }
@@ -41,20 +41,25 @@ fn PlainScene.share_of(self, light: Sun, at: Point, own_area: F64) -> F64 {
     (one_face, other_face) = ((F64(layer) - along) / speed, (F64(layer + 1) - along) / speed)
     (enters, leaves) = (min(one_face, other_face), max(one_face, other_face))
     if leaves <= 0.0 { continue }
-    if layer == floor(along) {
-      area_times_cubes += (@area_at(from) - own_area) * leaves
+    area = if layer == floor(along) {
+      @area_at(from, end => end.z > at.z)
     } else {
-      area_times_cubes += @area_at(from + direction * ((enters + leaves) / 2.0)) * (leaves - enters)
+      @area_at(from + direction * ((enters + leaves) / 2.0), _ => true)
     }
+
+    area_times_cubes += area * (leaves - enters)
   }
 
   (-0.5 * area_times_cubes / (@side / 1000.0).powi(2)).exp()
 }
 
-fn PlainScene.area_at(self, at: Vec3<F64>) -> F64 { @leaf_areas.get(cube_at(at)) else 0.0 }
+fn PlainScene.area_at(self, at: Vec3<F64>, is_counted: fn(Point) -> Bool) -> F64 {
+  branches = @cubes.get(cube_at(at)) else return 0.0
+  branches.sum(branch => if is_counted(branch.end) { branch.leaf_area } else { 0.0 })
+}
 
-fn PlainScene.hours_at(self, suns: [Sun], at: Point, own_area: F64 = 0.0) -> F64 {
-  suns.sum(light => light.hours * @share_of(light, at, own_area))
+fn PlainScene.hours_at(self, suns: [Sun], at: Point) -> F64 {
+  suns.sum(light => light.hours * @share_of(light, at))
 }
 
 // A twig's share of the open field's light, and how its average direction differs from that one's.
@@ -63,7 +68,7 @@ data Exposure { share: F64, pull: Vec3<F64> }
 fn PlainScene.exposure_of(self, twig: LivingBranch, suns: [Sun]) -> Exposure {
   var got = 0.0, given = 0.0, got_from = vec3(0.0, 0.0, 0.0), given_from = got_from
   for light in suns.filter(light => light.towards.z > 0.0) {
-    hours = light.hours * @share_of(light, twig.end, twig.leaf_area)
+    hours = light.hours * @share_of(light, twig.end)
     direction = light.towards.normalize_or_zero()
     (got, got_from) = (got + hours, got_from + direction * hours)
     (given, given_from) = (given + light.hours, given_from + direction * light.hours)
