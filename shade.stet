@@ -4,7 +4,7 @@
 import parallel
 import ./src/geometry { Block, BlockFault, Millimetres, Point, Solid, is_clear }
 import ./src/growth { Exposure, follows_the_light, grow_tree, lived_one_season }
-import ./src/light { Receiver, Scene, Sky, Sun, daylight_hours }
+import ./src/light { Scene, Sky, Sun, daylight_hours }
 import ./src/skeleton { after_pruning }
 import ./src/tree { Planting, PlantingFault, Tree, Twig }
 
@@ -163,7 +163,7 @@ export fn Plan.grow(edit self, suns: [Sun]) fails Problem {
       scene = (old self).scene((old @trees).map(Tree.twigs))
       exposure = Exposure {
         twigs: before.twigs(),
-        lights: scene.light_on(before.twigs().map(twig => twig.leaves), sky),
+        lights: scene.light_on(before.twigs().map(twig => twig.leaves.at), sky),
         open_field: sky.open_field(),
       }
 
@@ -184,7 +184,7 @@ export fn Plan.grow(edit self, suns: [Sun]) fails Problem {
   prove identical(scene, (old self).scene((old @trees).map(Tree.twigs)))
   prove every id, before in old @trees { identical(twigs[id], before.twigs()) }
   @trees.parallel_each((id, edit tree) => {
-    lights = scene.light_on(twigs[id].map(twig => twig.leaves), sky)
+    lights = scene.light_on(twigs[id].map(twig => twig.leaves.at), sky)
     grow_tree(edit tree, twigs[id], lights, open_field, obstacles)
   })
 }
@@ -235,8 +235,7 @@ export fn Plan.sun_hours(self, spots: [Point], suns: [Sun]) -> List<F64> fails P
   }
 
   sky = Sky(suns) catch bad { fail :bad_sun(bad.index) }
-  receivers = spots.map(at => Receiver { at, leaf_area: 0.0 })
-  @scene(parallel.map(@trees, Tree.twigs)).light_on(receivers, sky).map(light => light.hours)
+  @scene(parallel.map(@trees, Tree.twigs)).light_on(spots, sky).map(light => light.hours)
 }
 
 // `twigs` has a list for each tree.

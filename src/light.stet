@@ -77,8 +77,8 @@ pub fn Sky.open_field(self) -> Light {
   light
 }
 
-// A point, and the square metres of leaf that it has. Those shade other points, but not this one.
-pub data Receiver { at: Point, leaf_area: F64 }
+// Some square metres of leaf, which are taken to be at one point.
+pub data Leaves { at: Point, leaf_area: F64 }
 
 // All that casts a shadow.
 pub type Scene { cube_size: F64, buildings: List<Building>, crowns: List<LeafyCrown> }
@@ -124,7 +124,7 @@ spec fn Building.is_made_from(self, solid: Solid) -> Bool {
 }
 
 // `trees` has a list of leaves for each tree.
-pub fn Scene.new(cube_size: Millimetres, buildings: [Solid], trees: [List<Receiver>]) -> Scene {
+pub fn Scene.new(cube_size: Millimetres, buildings: [Solid], trees: [List<Leaves>]) -> Scene {
   claim result.has_just(buildings)
 
   side = F64(cube_size)
@@ -142,7 +142,7 @@ pub fn Scene.new(cube_size: Millimetres, buildings: [Solid], trees: [List<Receiv
 }
 
 // Leaves face every way, so on average each casts a shadow of half its area.
-fn clump_of(leaves: Receiver, cube_size: F64) -> Clump {
+fn clump_of(leaves: Leaves, cube_size: F64) -> Clump {
   face_area = (cube_size / 1000.0).powi(2)
   Clump { at: leaves.at.vector() / cube_size, opacity: 0.5 * leaves.leaf_area / face_area }
 }
@@ -162,27 +162,27 @@ fn building_of(solid: Solid) -> Building {
 // Points are lit in batches of neighbours, each of which only looks at what could shade it.
 const batch_size = 64
 
-pub fn Scene.light_on(self, receivers: [Receiver], sky: Sky) -> List<Light> {
-  claim result.size == receivers.size
+pub fn Scene.light_on(self, points: [Point], sky: Sky) -> List<Light> {
+  claim result.size == points.size
 
   // **Honest sun.**
   claim every at, light in result {
-    0.0 <= light.hours <= @hours_in_view(receivers[at].at, sky) <= sky.hours()
+    0.0 <= light.hours <= @hours_in_view(points[at], sky) <= sky.hours()
   }
 
-  var order = List.filled_by(receivers.size, at => at)
-  order.sort_by_int(at => z_order(receivers[at].at))
+  var order = List.filled_by(points.size, at => at)
+  order.sort_by_int(at => z_order(points[at]))
   batches = order.chunks(batch_size).list()
-  lit = parallel.map(batches, batch => @light_on_batch(batch.map(at => receivers[at]), sky))
-  proof batches_line_up(self, receivers, sky, batches, lit)
+  lit = parallel.map(batches, batch => @light_on_batch(batch.map(at => points[at]), sky))
+  proof batches_line_up(self, points, sky, batches, lit)
   prove identical(batches.flat_map(batch => batch), order)
-  prove every receiver in receivers { 0.0 <= @hours_in_view(receiver.at, sky) <= sky.hours() } by {
-    no_more_is_in_view_than_shines(@buildings, receiver.at, sky.beams)
+  prove every point in points { 0.0 <= @hours_in_view(point, sky) <= sky.hours() } by {
+    no_more_is_in_view_than_shines(@buildings, point, sky.beams)
   }
 
-  var lights = List.filled(receivers.size, Light {})
+  var lights = List.filled(points.size, Light {})
   for place, light in lit.flatten() {
-    invariant every at, placed in lights { @allows(placed, receivers[at].at, sky.beams) }
+    invariant every at, placed in lights { @allows(placed, points[at], sky.beams) }
 
     lights[order[place]] = light
   }
@@ -201,33 +201,31 @@ fn z_order(point: Point) -> Int {
   key
 }
 
-fn Scene.light_on_batch(self, batch: [Receiver], sky: Sky) -> List<Light> {
+fn Scene.light_on_batch(self, batch: [Point], sky: Sky) -> List<Light> {
   claim result.size == batch.size
-  claim every at, light in result { @allows(light, batch[at].at, sky.beams) }
+  claim every at, light in result { @allows(light, batch[at], sky.beams) }
 
-  bounds = Bounds.around(batch.map(receiver => receiver.at.vector()))
-  clumps = batch.map(receiver => clump_of(receiver, @cube_size))
-  above = @opacities_above(clumps, bounds)
+  bounds = Bounds.around(batch.map(point => point.vector()))
+  in_cubes = batch.map(point => point.vector() / @cube_size)
+  above = @opacities_above(in_cubes, bounds)
   var lights = List.filled(batch.size, Light {}), depths = List.filled(batch.size, 0.0)
   for done, beam in sky.beams {
-    invariant every at, light in lights { @allows(light, batch[at].at, sky.beams[..done]) }
+    invariant every at, light in lights { @allows(light, batch[at], sky.beams[..done]) }
 
     for at, opacity in above { depths[at] = opacity * beam.course.layer_length }
     for crown in @crowns {
       if not crown.bounds.may_shade(bounds, beam.course) { continue }
-      for at, clump in clumps {
-        depths[at] += crown.foliage.depth_beyond(clump.at, beam.course)
-      }
+      for at, from in in_cubes { depths[at] += crown.foliage.depth_beyond(from, beam.course) }
     }
 
     @cast_buildings(batch, bounds, beam, edit depths)
     for at, depth in depths {
       invariant every other, light in lights {
-        @allows(light, batch[other].at, sky.beams[..if other < at { done + 1 } else { done }])
+        @allows(light, batch[other], sky.beams[..if other < at { done + 1 } else { done }])
       }
 
       share = share_through(depth)
-      proof one_more_beam(self, lights[at], batch[at].at, sky.beams[..done + 1], share)
+      proof one_more_beam(self, lights[at], batch[at], sky.beams[..done + 1], share)
       lights[at].add(beam, share)
     }
   }
@@ -235,12 +233,12 @@ fn Scene.light_on_batch(self, batch: [Receiver], sky: Sky) -> List<Light> {
   lights
 }
 
-// Returns the opacity that's above each clump in its own cube, which is the same for every sun.
-fn Scene.opacities_above(self, clumps: [Clump], bounds: Bounds) -> List<F64> {
-  var above = List.filled(clumps.size, 0.0)
+// Returns the opacity that's above each point in its own cube, which is the same for every sun.
+fn Scene.opacities_above(self, in_cubes: [Vec3<F64>], bounds: Bounds) -> List<F64> {
+  var above = List.filled(in_cubes.size, 0.0)
   for crown in @crowns {
     if not crown.bounds.may_shade(bounds, straight_up) { continue }
-    for at, clump in clumps { above[at] += crown.foliage.opacity_above(clump.at) }
+    for at, from in in_cubes { above[at] += crown.foliage.opacity_above(from) }
   }
 
   above
@@ -249,9 +247,9 @@ fn Scene.opacities_above(self, clumps: [Clump], bounds: Bounds) -> List<F64> {
 const straight_up = Course(Vec3 { x: 0.0, y: 0.0, z: 1.0 })
 
 // Makes the depth infinite for each point that's in a building's shadow.
-fn Scene.cast_buildings(self, batch: [Receiver], bounds: Bounds, beam: Beam, edit depths: [F64]) {
+fn Scene.cast_buildings(self, batch: [Point], bounds: Bounds, beam: Beam, edit depths: [F64]) {
   proved require depths.size == batch.size, bounds.is_in_range()
-  proved require every receiver in batch { bounds.surrounds(receiver.at.vector()) }
+  proved require every point in batch { bounds.surrounds(point.vector()) }
 
   claim are_cast(@buildings, batch, beam, depths)
 
@@ -261,8 +259,8 @@ fn Scene.cast_buildings(self, batch: [Receiver], bounds: Bounds, beam: Beam, edi
 
     proof culling_loses_no_shadow(building, batch, bounds, beam)
     if not building.bounds.may_shade(bounds, beam.course) { continue }
-    for at, receiver in batch {
-      if building.blocks(receiver.at, beam.towards) { depths[at] = F64.infinity() }
+    for at, point in batch {
+      if building.blocks(point, beam.towards) { depths[at] = F64.infinity() }
     }
   }
 }

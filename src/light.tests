@@ -1,8 +1,8 @@
 import random
 import ./samples { cuboid, point, prism, sun }
 
-fn hours_at(scene: Scene, at: Point, suns: [Sun], leaf_area: F64 = 0.0) -> F64 {
-  scene.light_on([Receiver { at, leaf_area }], Sky(suns))[0].hours
+fn hours_at(scene: Scene, at: Point, suns: [Sun]) -> F64 {
+  scene.light_on([at], Sky(suns))[0].hours
 }
 
 // A building 10 m high, with its north wall along y = 0.
@@ -29,11 +29,11 @@ test "no light gets along the seam between two blocks" {
 }
 
 test "leaves dim the sun by Beer's law, but don't shade themselves" {
-  leaves = Receiver { at: point(500, 500, 5500), leaf_area: 2.0 }
+  leaves = Leaves { at: point(500, 500, 5500), leaf_area: 2.0 }
   scene = Scene(1000, [], [[leaves], []])
   overhead = [sun(0.0, 0.0, 1.0, 10.0)]
   expect hours_at(scene, point(1, 1, 0), overhead).is_near(10.0 * (-1.0).exp(), 1e-6)
-  expect hours_at(scene, leaves.at, overhead, leaves.leaf_area).is_near(10.0, 1e-6)
+  expect hours_at(scene, leaves.at, overhead).is_near(10.0, 1e-6)
 }
 
 test "a sun that has set gives nothing, and any other direction counts" {
@@ -63,7 +63,7 @@ test "the highest leaves get all of a high sun, however dense the rest are" (see
   var rng = random.new(seed)
   trees = List.filled_by(2, _ => {
     List.filled_by(rng.between(1, 20), _ => {
-      Receiver { at: anywhere(edit rng, 700), leaf_area: 5.0 * rng.float() }
+      Leaves { at: anywhere(edit rng, 700), leaf_area: 5.0 * rng.float() }
     })
   })
 
@@ -71,7 +71,7 @@ test "the highest leaves get all of a high sun, however dense the rest are" (see
   leaves = trees.flatten()
   top = leaves.max_by(leaf => leaf.at.z) else panic("there are leaves")
   high = [sun(1.9 * (rng.float() - 0.5), 1.9 * (rng.float() - 0.5), 1.0, 3.0)]
-  expect hours_at(scene, top.at, high, top.leaf_area) == 3.0
+  expect hours_at(scene, top.at, high) == 3.0
 
   // So does a spot that's level with them.
   expect hours_at(scene, Point { ..anywhere(edit rng, 700), z: top.at.z }, high) == 3.0
@@ -90,14 +90,14 @@ test "light agrees with asking everything about every ray" (seed: u32) {
     Point { x, y, z } = anywhere(edit rng, 9000)
     List.filled_by(30, _ => {
       near = anywhere(edit rng, 1500)
-      Receiver { at: point(x + near.x, y + near.y, z + near.z), leaf_area: rng.float() }
+      Leaves { at: point(x + near.x, y + near.y, z + near.z), leaf_area: rng.float() }
     })
   })
 
   scene = Scene(700, buildings, trees)
   sky = Sky([sun(rng.float() - 0.5, rng.float() - 0.5, rng.float() + 0.01, 1.0)])
-  leaves = trees.flatten()
-  expect scene.light_on(leaves, sky) == leaves.flat_map(leaf => scene.light_on([leaf], sky))
+  twigs = trees.flatten().map(leaves => leaves.at)
+  expect scene.light_on(twigs, sky) == twigs.flat_map(twig => scene.light_on([twig], sky))
 
   for _ in 0..20 {
     (spot, way) = (anywhere(edit rng, 9000), anywhere(edit rng, 1000))
@@ -121,10 +121,10 @@ test "light agrees with asking everything about every ray" (seed: u32) {
 }
 
 test "points get the same light together as they do alone" {
-  spots = List.filled_by(600, n => Receiver { at: point(0, i32(n * 10), 0), leaf_area: 0.0 })
+  spots = List.filled_by(600, n => point(0, i32(n * 10), 0))
   suns = [sun(0.0, -1.0, 2.0, 3.0), sun(0.0, -1.0, 5.0, 1.0)]
   together = street().light_on(spots, Sky(suns)).map(light => light.hours)
-  expect together == spots.map(spot => hours_at(street(), spot.at, suns))
+  expect together == spots.map(spot => hours_at(street(), spot, suns))
 }
 
 // The proofs take `Building.hides` at its word, so the rest of these check it against geometry.

@@ -3,7 +3,7 @@
 import random
 import ./geometry { Millimetres, Point, Solid }
 import ./habit { Habit, HabitField }
-import ./light { Receiver }
+import ./light { Leaves }
 import ./skeleton { Branch, Skeleton }
 
 pub data Planting {
@@ -77,7 +77,7 @@ const leafy_age = 2
 const leafy_reach = 1000.0
 
 // A branch that has leaves, which are taken to be at its end.
-pub data Twig { id: Size, leaves: Receiver }
+pub data Twig { id: Size, leaves: Leaves }
 
 spec fn is_on_living_wood(twig: Twig, branches: [Branch]) -> Bool {
   branches.get(twig.id) is some(branch) and branch.fate is :living and twig.leaves.at == branch.end
@@ -116,7 +116,7 @@ pub fn Tree.twigs(self) -> List<Twig> {
     if branch.parent is some(parent) { reach[parent] = max(reach[parent], reach[id] + length) }
     if branch.age < leafy_age or reach[id] < leafy_reach {
       leaf_area = @habit.leaf_area * length / 1000.0
-      twigs.push(Twig { id, leaves: Receiver { at: branch.end, leaf_area } })
+      twigs.push(Twig { id, leaves: Leaves { at: branch.end, leaf_area } })
     }
   }
 

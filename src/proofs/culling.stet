@@ -22,9 +22,9 @@ spec fn Bounds.holds(self, inner: Bounds) -> Bool {
 spec fn box_at(point: Vec3<F64>) -> Bounds { Bounds { low: point - 1.0, high: point + 1.0 } }
 spec fn Bounds.surrounds(self, point: Vec3<F64>) -> Bool { @holds(box_at(point)) }
 
-spec fn are_cast(buildings: [Building], batch: [Receiver], beam: Beam, depths: [F64]) -> Bool {
-  depths.size == batch.size and every at, receiver in batch {
-    if buildings.any(building => building.hides(receiver.at, beam)) { depths[at] == F64.infinity() }
+spec fn are_cast(buildings: [Building], batch: [Point], beam: Beam, depths: [F64]) -> Bool {
+  depths.size == batch.size and every at, point in batch {
+    if buildings.any(building => building.hides(point, beam)) { depths[at] == F64.infinity() }
   }
 }
 
@@ -39,19 +39,14 @@ proof fn a_larger_box_is_shaded_too(caster: Bounds, inner: Bounds, outer: Bounds
   a_larger_box_has_a_longer_span(course, near.low, near.high, wide.low, wide.high)
 }
 
-proof fn culling_loses_no_shadow(
-  building: Building,
-  batch: [Receiver],
-  bounds: Bounds,
-  beam: Beam,
-) {
-  require bounds.is_in_range(), every receiver in batch { bounds.surrounds(receiver.at.vector()) }
+proof fn culling_loses_no_shadow(building: Building, batch: [Point], bounds: Bounds, beam: Beam) {
+  require bounds.is_in_range(), every point in batch { bounds.surrounds(point.vector()) }
 
-  claim every receiver in batch {
-    if building.hides(receiver.at, beam) {
-      building.bounds.may_shade(bounds, beam.course) and building.blocks(receiver.at, beam.towards)
+  claim every point in batch {
+    if building.hides(point, beam) {
+      building.bounds.may_shade(bounds, beam.course) and building.blocks(point, beam.towards)
     }
   } by {
-    a_larger_box_is_shaded_too(building.bounds, box_at(receiver.at.vector()), bounds, beam.course)
+    a_larger_box_is_shaded_too(building.bounds, box_at(point.vector()), bounds, beam.course)
   }
 }

@@ -43,33 +43,27 @@ proof fn one_more_beam(scene: Scene, light: Light, at: Point, beams: [Beam], sha
   adding_a_share(light.hours, hours_in_view(scene.buildings, at, earlier), beam.hours, share)
 }
 
-// `lights` has an answer for each of the receivers that `order` names.
-spec fn are_lit(
-  scene: Scene,
-  receivers: [Receiver],
-  sky: Sky,
-  order: [Int],
-  lights: [Light],
-) -> Bool {
+// `lights` has an answer for each of the points that `order` names.
+spec fn are_lit(scene: Scene, points: [Point], sky: Sky, order: [Int], lights: [Light]) -> Bool {
   lights.size == order.size and every place, at in order {
-    0 <= at < receivers.size and scene.allows(lights[place], receivers[at].at, sky.beams)
+    0 <= at < points.size and scene.allows(lights[place], points[at], sky.beams)
   }
 }
 
 proof fn batches_line_up(
   scene: Scene,
-  receivers: [Receiver],
+  points: [Point],
   sky: Sky,
   batches: [[Int]],
   lit: [List<Light>],
 ) {
   require lit.size == batches.size
-  require every at, batch in batches { are_lit(scene, receivers, sky, batch, lit[at]) }
+  require every at, batch in batches { are_lit(scene, points, sky, batch, lit[at]) }
 
-  claim are_lit(scene, receivers, sky, batches.flat_map(batch => batch), lit.flat_map(part => part))
+  claim are_lit(scene, points, sky, batches.flat_map(batch => batch), lit.flat_map(part => part))
 
   last = batches.size - 1
   if last >= 0 {
-    batches_line_up(scene, receivers, sky, batches[..last], lit[..last])
+    batches_line_up(scene, points, sky, batches[..last], lit[..last])
   }
 }
