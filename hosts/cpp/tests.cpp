@@ -1,5 +1,6 @@
 // Checks the library as a C++ caller sees it.
 #include <algorithm>
+#include <atomic>
 #include <cstdio>
 #include <cstdlib>
 #include <functional>
@@ -68,11 +69,19 @@ static void a_copy_is_separate_and_a_move_empties() {
   EXPECT(thrown<shade::Stopped>([&] { plan.branches(tree); }) != "");
 }
 
+static std::atomic<bool> has_memory = true;
+
+static const shade_Allocator fallible_allocator = {
+    [](size_t size) { return has_memory ? std::malloc(size) : nullptr; },
+    [](size_t size) { return has_memory ? std::calloc(size, 1) : nullptr; },
+    [](void *block, size_t size) { return has_memory ? std::realloc(block, size) : nullptr; },
+    std::free};
+
 static void a_stopped_call_throws_and_the_process_goes_on() {
   shade::Plan plan(shade::Site{});
-  auto garbled = cherry_at(0, 0);
-  garbled.habit.crown = 99;
-  EXPECT(thrown<shade::Stopped>([&] { plan.plant(garbled); }) != "");
+  has_memory = false;
+  EXPECT(thrown<shade::Stopped>([&] { plan.plant(cherry_at(0, 0)); }) != "");
+  has_memory = true;
   EXPECT(thrown<shade::Stopped>([&] { plan.plant(cherry_at(0, 0)); }) != "");
 }
 
@@ -209,6 +218,7 @@ static void several_threads_may_read_one_plan() {
 }
 
 int main() {
+  shade_use_allocator(&fallible_allocator);
   refusals_say_why_and_keep_the_plan();
   a_copy_is_separate_and_a_move_empties();
   a_stopped_call_throws_and_the_process_goes_on();
