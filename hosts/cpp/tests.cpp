@@ -57,6 +57,15 @@ static void refusals_say_why_and_keep_the_plan() {
   EXPECT(plan.branches(tree).back().end.z == 3000);
 }
 
+static void an_unknown_crown_is_refused_and_keeps_the_plan() {
+  shade::Plan plan(shade::Site{});
+  auto tree = plan.plant(cherry_at(0, 0));
+  auto unknown = cherry_at(9000, 0);
+  unknown.habit.crown = shade_Crown_vase + 1;
+  EXPECT(thrown<shade::Refused>([&] { plan.plant(unknown); }) == "the habit's crown is out of range");
+  EXPECT(plan.branches(tree).size() == 6);
+}
+
 static void a_copy_is_separate_and_a_move_empties() {
   shade::Plan plan(shade::Site{});
   auto tree = plan.plant(cherry_at(0, 0));
@@ -220,6 +229,7 @@ static void several_threads_may_read_one_plan() {
 int main() {
   shade_use_allocator(&fallible_allocator);
   refusals_say_why_and_keep_the_plan();
+  an_unknown_crown_is_refused_and_keeps_the_plan();
   a_copy_is_separate_and_a_move_empties();
   a_stopped_call_throws_and_the_process_goes_on();
   a_wall_shades_the_morning_only();
