@@ -66,6 +66,35 @@ static void an_unknown_crown_is_refused_and_keeps_the_plan() {
   EXPECT(plan.branches(tree).size() == 6);
 }
 
+// Calls `use` with each value that differs from `good` in one byte.
+template <class Value, class Use>
+static void with_each_byte_changed(const Value &good, Use use) {
+  for (size_t at = 0; at < sizeof good; at++) {
+    for (int byte = 0; byte < 256; byte++) {
+      Value changed = good;
+      reinterpret_cast<unsigned char *>(&changed)[at] = byte;
+      use(changed);
+    }
+  }
+}
+
+static void any_planting_or_sun_is_accepted_or_refused() {
+  shade::Plan start(shade::Site{});
+  auto tree = start.plant(cherry_at(0, 0));
+  auto try_on_a_copy = [&](auto change) {
+    shade::Plan plan = start;
+    bool was_refused = thrown<shade::Refused>([&] { change(plan); }) != "";
+    EXPECT(!was_refused || plan.branches(tree).size() == 6);
+  };
+
+  with_each_byte_changed(cherry_at(9000, 0), [&](const shade::Planting &planting) {
+    try_on_a_copy([&](shade::Plan &plan) { plan.plant(planting); });
+  });
+  with_each_byte_changed(shade::Sun{{1, -1, 1}, 1}, [&](const shade::Sun &sun) {
+    try_on_a_copy([&](shade::Plan &plan) { plan.grow({sun}); });
+  });
+}
+
 static void a_copy_is_separate_and_a_move_empties() {
   shade::Plan plan(shade::Site{});
   auto tree = plan.plant(cherry_at(0, 0));
@@ -229,6 +258,7 @@ static void several_threads_may_read_one_plan() {
 int main() {
   shade_use_allocator(&fallible_allocator);
   refusals_say_why_and_keep_the_plan();
+  any_planting_or_sun_is_accepted_or_refused();
   an_unknown_crown_is_refused_and_keeps_the_plan();
   a_copy_is_separate_and_a_move_empties();
   a_stopped_call_throws_and_the_process_goes_on();
