@@ -10,6 +10,9 @@ pub table Crown | widest_share_up: F64 | is_pointed: Bool {
   vase          | 0.7                  | false
 }
 
+// A crown is a number below this. Any other stops the call that it's passed to.
+export const crown_count = Crown.all.size
+
 // How a kind of tree grows. Lengths are in millimetres, and at most 200 m.
 pub data Habit {
   height: Millimetres,      // The mature height.
@@ -42,6 +45,7 @@ pub type HabitField =
   | dark_below
   | sprout_above
   | dark_seasons
+  | crown  // Only a host can make a bad one, so it's the host's wrapper that reports this.
 
 // No tree comes near this, so a longer length is a mistake.
 const max_length = 200_000

@@ -55,6 +55,7 @@ fn with_field(field: HabitField, value: F64) -> Habit {
     :dark_below => Habit { ..oak, sprout_above: 1.0, dark_below: value }
     :sprout_above => Habit { ..oak, sprout_above: value }
     :dark_seasons => Habit { ..oak, dark_seasons: whole }
+    :crown => panic("a crown is only a number in C++, which has its own test")
   }
 }
 

@@ -61,6 +61,16 @@ inline void check(shade_TryStatus status) {
   throw Refused(problem, std::string(text.data, text.size));
 }
 
+// The library would stop at a crown that it doesn't know, and that would lose the plan.
+inline void check_crown(shade_Crown crown) {
+  if (crown < shade_crown_count) return;
+  shade_Problem problem = {};
+  problem.kind = shade_Problem_bad_planting;
+  problem.bad_planting.kind = shade_PlantingFault_bad_habit;
+  problem.bad_planting.bad_habit = shade_HabitField_crown;
+  refuse(problem);
+}
+
 // Copies one of the library's lists, and frees it.
 template <class List>
 auto take(List &list, void (*drop)(List *)) {
@@ -115,6 +125,7 @@ class Plan {
 
   // Returns the new tree's id.
   int64_t plant(const Planting &planting) {
+    detail::check_crown(planting.habit.crown);
     shade_IntOrProblem result;
     check_edit(shade_try_Plan_plant(nullptr, handle(), &planting, &result));
     if (result.kind == shade_IntOrProblem_failed) detail::refuse(result.failed);
