@@ -48,6 +48,8 @@ int main() {
 - **To compare options,** copy a plan and treat the copies differently.
 - **Buildings and clearances** are upright blocks with convex footprints, at any angle. Give an
   L-shaped building as two.
+- **Put a spot 2 mm in front of a slanting wall,** or rounding may put it inside, with no sun.
+- **Keep `cube_size` from 400 to 1000 mm.** Larger cubes are accepted, but make shadows too wide.
 - **Give `grow` some patches of sky** as well as the sun, or a tree north of a building will starve.
 - **Shade is dappled.** One spot under one sun may fall in a gap, so use many suns or several spots,
   and try more than one seed.
@@ -55,7 +57,10 @@ int main() {
   measured trees. Only leaves and buildings cast shade, and the leaves never fall.
 
 On four cores, the demo takes under a second. [park.cpp](hosts/cpp/park.cpp) grows 100 trees among 200
-buildings for fifty years in about 11 s, in about 100 MB.
+buildings for fifty years in about 15 s, in about 125 MB. The time grows with the number of trees
+times the number of buildings and other trees, however far off they are, so leave out what can't
+shade the site. Ten trees take 1 s alone and 24 s with 10,000 buildings, and 8,000 trees take over a
+minute for their first eight years.
 
 ## What's proved
 
@@ -77,10 +82,10 @@ These hold for every call that returns.
   and their area, are only tested.
 - Each spot gets one answer, from zero up to the hours that the suns above the horizon gave, however
   the sums round.
-- A spot gets nothing from a sun that a building hides from it, whatever the trees and the other spots
-  are. Whether one building hides one sun from one spot is worked out in floating point, and that's
-  only tested. This rule and the last are ceilings, so they don't show that a spot gets all the sun
-  that it should.
+- A spot never gets more than the hours of the suns that no building hides from it, whatever the trees
+  and the other spots are. Whether one building hides one sun from one spot is worked out in floating
+  point, and that's only tested. This rule and the last are ceilings, so they don't show that a spot
+  gets all the sun that it should.
 - A planting, pruning or season that's refused changes nothing, and a copy of a plan starts out the
   same as the original.
 

@@ -14,7 +14,7 @@ export const min_cube_size = 400
 
 pub data Site {
   // The side of the cubes that light is cast through. It's at least `min_cube_size`, and 500 is
-  // usual.
+  // usual. Over 1000, shadows come out too wide.
   cube_size: Millimetres,
   buildings: List<Block>,   // These stop both light and shoots.
   clearances: List<Block>,  // These stop shoots, and let light through.

@@ -278,7 +278,8 @@ fn share_through(depth: F64) -> F64 {
   if share > 0.0 { min(share, 1.0) } else { 0.0 }
 }
 
-// A ray that only touches the surface isn't blocked, so a point on a roof or a wall can be lit.
+// A ray that only leaves the surface isn't blocked, so a point on a roof or a wall can be lit. One
+// that runs along a wall is, so no light gets between two blocks that touch.
 fn Building.blocks(self, from: Point, towards: Vec3<F64>) -> Bool {
   var enters = 0.0, leaves = F64.infinity()
   for face in @faces {
