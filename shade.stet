@@ -2,6 +2,7 @@
 // Lengths are in millimetres, and z is up. A call that fails changes nothing.
 
 import parallel
+import ./src/calendar { days_in_year }
 import ./src/geometry { Block, BlockFault, Millimetres, Point, Solid, is_clear }
 import ./src/growth { Exposure, follows_the_light, grow_tree, lived_one_season }
 import ./src/light { Scene, Sky, Sun, daylight_hours }
@@ -44,6 +45,9 @@ export fn describe(problem: Problem) -> Text {
     :bad_planting(:bad_height) => "a tree has to be planted between 1 mm and its habit's height"
     :bad_planting(:off_the_map) => "the tree would outgrow the range of the coordinates"
     :bad_planting(:no_room) => "the tree's stem would touch a building or a clearance"
+    :bad_planting(:bad_calendar) =>
+      "the habit's calendar needs four different days from 1 to {days_in_year}, in order, "
+        + "and a kept share from 0 to 1"
     :bad_sun(index) => "sun {index} needs a finite direction, and finite hours that aren't negative"
     :no_daylight => "a season needs some hours of sun from above the horizon"
     :no_such_tree => "there's no such tree"

@@ -1,6 +1,7 @@
 // How a kind of tree grows.
 
 import vectors { Vec3 }
+import ./calendar { Calendar }
 import ./geometry { Millimetres }
 
 // The outline that a crown fills as it matures.
@@ -30,6 +31,8 @@ pub data Habit {
   dark_below: F64,  // Leaves with less than this share of the open field's light are dark.
   sprout_above: F64,  // A bud needs this share to grow. It's from `dark_below` to 1.
   dark_seasons: i32,  // How many dark seasons in a row kill a branch. It's at least 1.
+  // When it's in leaf, or none for an evergreen. This has no effect on growth.
+  calendar: Calendar? = none,
 }
 
 pub type HabitField =
@@ -53,7 +56,8 @@ const max_length = 200_000
 // A shorter shoot would lose its direction when its end is rounded to a millimetre.
 const min_step = 10
 
-// Returns the first field that's out of its range. A NaN is out of every range.
+// Returns the first number that's out of its range, leaving aside the calendar. A NaN is out of
+// every range.
 pub fn Habit.bad_field(self) -> HabitField? {
   if not 1 <= @height <= max_length { return :height }
   if not 1 <= @spread <= max_length { return :spread }

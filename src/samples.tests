@@ -1,6 +1,7 @@
 // Values that several modules' tests use.
 
 import vectors { vec3 }
+import ./calendar { Calendar }
 import ./geometry { Block, Corner, Point }
 import ./habit { Habit }
 import ./light { Sun }
@@ -32,6 +33,17 @@ pub const rowan = Habit {
   dark_below: 0.15,
   sprout_above: 0.3,
   dark_seasons: 3,
+}
+
+// A calendar that keeps no leaves through the winter.
+pub fn calendar_of(first_leaf: Int, full_leaf: Int, first_fall: Int, bare: Int) -> Calendar {
+  Calendar {
+    first_leaf: i32(first_leaf),
+    full_leaf: i32(full_leaf),
+    first_fall: i32(first_fall),
+    bare: i32(bare),
+    kept: 0.0,
+  }
 }
 
 pub fn planting_at(x: i32, y: i32) -> Planting {

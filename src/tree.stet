@@ -13,7 +13,7 @@ pub data Planting {
   seed: u64,  // Trees with the same seed, habit and light grow alike.
 }
 
-pub type PlantingFault = bad_habit(HabitField) | bad_height | off_the_map | no_room
+pub type PlantingFault = bad_habit(HabitField) | bad_height | off_the_map | no_room | bad_calendar
 
 pub data Tree { base: Point, habit: Habit, skeleton: Skeleton, rng: random.Rng }
 
@@ -46,6 +46,7 @@ pub fn Tree.new(planting: Planting, obstacles: [Solid]) -> Tree fails PlantingFa
 
   Planting { base, height, habit, seed } = planting
   if habit.bad_field() is some(field) { fail :bad_habit(field) }
+  if habit.calendar is some(calendar) and not calendar.is_valid() { fail :bad_calendar }
   if not 1 <= height <= habit.height { fail :bad_height }
   if not fits_the_coordinates(base, habit) { fail :off_the_map }
 

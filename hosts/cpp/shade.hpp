@@ -4,6 +4,7 @@
 
 #include <cstdint>
 #include <memory>
+#include <optional>
 #include <stdexcept>
 #include <string>
 #include <utility>
@@ -19,10 +20,34 @@ namespace shade {
 
 using Point = shade_Point;
 using Corner = shade_Corner;
-using Habit = shade_Habit;
-using Planting = shade_Planting;
+using Calendar = shade_Calendar;
 using Sun = shade_Sun;
 using Branch = shade_LivingBranch;
+
+// This isn't shade_Habit itself, since -Wextra would object to leaving the calendar out of that.
+struct Habit {
+  int32_t height;
+  int32_t spread;
+  int32_t clear_stem;
+  shade_Crown crown;
+  int32_t growth;
+  int32_t twig_spacing;
+  double branch_angle;
+  double lift;
+  double light_seeking;
+  double leaf_area;
+  double dark_below;
+  double sprout_above;
+  int32_t dark_seasons;
+  std::optional<Calendar> calendar = std::nullopt;
+};
+
+struct Planting {
+  Point base;
+  int32_t height;
+  Habit habit;
+  uint64_t seed;
+};
 
 struct Block {
   std::vector<Corner> footprint;
@@ -78,6 +103,13 @@ auto take(List &list, void (*drop)(List *)) {
   return std::vector(list.data, list.data + list.size);
 }
 
+inline shade_Habit lend(const Habit &habit) {
+  return {habit.height, habit.spread, habit.clear_stem, habit.crown,
+          habit.growth, habit.twig_spacing, habit.branch_angle, habit.lift, habit.light_seeking,
+          habit.leaf_area, habit.dark_below, habit.sprout_above, habit.dark_seasons,
+          {habit.calendar.has_value(), habit.calendar.value_or(Calendar{})}};
+}
+
 // A capacity of 0 tells the library only to read a list.
 inline std::vector<shade_Block> lend(const std::vector<Block> &blocks) {
   std::vector<shade_Block> lent;
@@ -126,8 +158,10 @@ class Plan {
   // Returns the new tree's id.
   int64_t plant(const Planting &planting) {
     detail::check_crown(planting.habit.crown);
+    shade_Planting lent = {planting.base, planting.height, detail::lend(planting.habit),
+                           planting.seed};
     shade_IntOrProblem result;
-    check_edit(shade_try_Plan_plant(nullptr, handle(), &planting, &result));
+    check_edit(shade_try_Plan_plant(nullptr, handle(), &lent, &result));
     if (result.kind == shade_IntOrProblem_failed) detail::refuse(result.failed);
     return result.ok;
   }

@@ -66,6 +66,27 @@ static void an_unknown_crown_is_refused_and_keeps_the_plan() {
   EXPECT(plan.branches(tree).size() == 6);
 }
 
+static void a_bad_calendar_is_refused_and_keeps_the_plan() {
+  shade::Plan plan(shade::Site{});
+  auto planting = cherry_at(0, 0);
+  for (shade::Calendar bad : {shade::Calendar{100, 280, 120, 320, 0}, shade::Calendar{}}) {
+    planting.habit.calendar = bad;
+    EXPECT(thrown<shade::Refused>([&] { plan.plant(planting); }) ==
+           "the habit's calendar needs four different days from 1 to 365, in order, "
+           "and a kept share from 0 to 1");
+  }
+  EXPECT(plan.plant(cherry_at(0, 0)) == 0);
+}
+
+// The wrapper copies a habit field by field, and the compiler wouldn't notice two being swapped.
+static void a_habit_reaches_the_library_as_it_was_given() {
+  shade_Habit lent = shade::detail::lend(shade::Habit{1, 2, 3, 4, 5, 6, 7, 8, 9, 10, 11, 12, 13});
+  EXPECT(lent.height == 1 && lent.spread == 2 && lent.clear_stem == 3 && lent.crown == 4);
+  EXPECT(lent.growth == 5 && lent.twig_spacing == 6 && lent.branch_angle == 7 && lent.lift == 8);
+  EXPECT(lent.light_seeking == 9 && lent.leaf_area == 10 && lent.dark_below == 11);
+  EXPECT(lent.sprout_above == 12 && lent.dark_seasons == 13 && !lent.calendar.is_some);
+}
+
 // Calls `use` with each value that differs from `good` in one byte.
 template <class Value, class Use>
 static void with_each_byte_changed(const Value &good, Use use) {
@@ -87,7 +108,14 @@ static void any_planting_or_sun_is_accepted_or_refused() {
     EXPECT(!was_refused || plan.branches(tree).size() == 6);
   };
 
-  with_each_byte_changed(cherry_at(9000, 0), [&](const shade::Planting &planting) {
+  with_each_byte_changed(cherry_at(9000, 0), [&](shade::Planting planting) {
+    // A std::optional's flag can't hold just any byte, so the calendar has its own turn below.
+    planting.habit.calendar = cherry.calendar;
+    try_on_a_copy([&](shade::Plan &plan) { plan.plant(planting); });
+  });
+  with_each_byte_changed(*cherry.calendar, [&](const shade::Calendar &calendar) {
+    auto planting = cherry_at(9000, 0);
+    planting.habit.calendar = calendar;
     try_on_a_copy([&](shade::Plan &plan) { plan.plant(planting); });
   });
   with_each_byte_changed(shade::Sun{{1, -1, 1}, 1}, [&](const shade::Sun &sun) {
@@ -260,6 +288,8 @@ int main() {
   refusals_say_why_and_keep_the_plan();
   any_planting_or_sun_is_accepted_or_refused();
   an_unknown_crown_is_refused_and_keeps_the_plan();
+  a_bad_calendar_is_refused_and_keeps_the_plan();
+  a_habit_reaches_the_library_as_it_was_given();
   a_copy_is_separate_and_a_move_empties();
   a_stopped_call_throws_and_the_process_goes_on();
   a_wall_shades_the_morning_only();
