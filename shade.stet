@@ -2,7 +2,7 @@
 // Lengths are in millimetres, and z is up. A call that fails changes nothing.
 
 import parallel
-import ./src/calendar { days_in_year }
+import ./src/calendar { days_in_year, is_day_of_year }
 import ./src/geometry { Block, BlockFault, Millimetres, Point, Solid, is_clear }
 import ./src/growth { Exposure, follows_the_light, grow_tree, lived_one_season }
 import ./src/light { Scene, Sky, Sun, daylight_hours }
@@ -24,6 +24,9 @@ pub data Site {
 // `index` counts from 0, in the list that was given.
 pub data BadBlock { index: Int, fault: BlockFault }
 
+// `entry` counts from 0 in the list of days, and `sun` from 0 in that day's suns.
+pub data BadSunOnDay { entry: Int, sun: Int }
+
 pub type Problem =
   | bad_cube_size
   | bad_building(BadBlock)
@@ -34,6 +37,8 @@ pub type Problem =
   | no_such_tree
   | no_such_branch
   | branch_is_dead
+  | bad_day(Int)  // Its place in the list of days, from 0.
+  | bad_sun_on_day(BadSunOnDay)
 
 // Says what went wrong, in English.
 export fn describe(problem: Problem) -> Text {
@@ -48,13 +53,17 @@ export fn describe(problem: Problem) -> Text {
     :bad_planting(:bad_calendar) =>
       "the habit's calendar needs four different days from 1 to {days_in_year}, in order, "
         + "and a kept share from 0 to 1"
-    :bad_sun(index) => "sun {index} needs a finite direction, and finite hours that aren't negative"
+    :bad_sun(index) => "sun {index} {sun_advice}"
     :no_daylight => "a season needs some hours of sun from above the horizon"
     :no_such_tree => "there's no such tree"
     :no_such_branch => "the tree has no such branch"
     :branch_is_dead => "that branch has already been pruned or shed"
+    :bad_day(entry) => "entry {entry} needs a day of the year from 1 to {days_in_year}"
+    :bad_sun_on_day(bad) => "sun {bad.sun} of entry {bad.entry} {sun_advice}"
   }
 }
+
+const sun_advice = "needs a finite direction, and finite hours that aren't negative"
 
 table block_advice(fault: BlockFault) -> Str {
   :no_height  => "needs a top that's above its bottom"
@@ -240,6 +249,35 @@ export fn Plan.sun_hours(self, spots: [Point], suns: [Sun]) -> List<F64> fails P
 
   sky = Sky(suns) catch bad { fail :bad_sun(bad.index) }
   @scene(parallel.map(@trees, Tree.twigs)).light_on(spots, sky).map(light => light.hours)
+}
+
+// A date, and the suns that shine on it.
+pub data Day {
+  day_of_year: i32,  // From 1 to 365. There's no leap day.
+  suns: List<Sun>,
+}
+
+// Returns a list for each of `days`, with the hours of direct sun at each spot on that day. Each
+// tree has the share of its leaves that its calendar gives.
+export fn Plan.sun_hours_by_date(self, spots: [Point], days: [Day]) -> List<List<F64>>
+    fails Problem {
+  skies = skies_of(days)
+  scene = @scene(parallel.map(@trees, Tree.twigs))
+  parallel.filled_by(days.size, entry => {
+    in_leaf = @trees.map(tree => tree.habit.share_in_leaf(days[entry].day_of_year))
+    scene.light_on(spots, skies[entry], in_leaf).map(light => light.hours)
+  })
+}
+
+fn skies_of(days: [Day]) -> List<Sky> fails Problem {
+  var skies = List<Sky>()
+  for entry, day in days {
+    if not is_day_of_year(day.day_of_year) { fail :bad_day(entry) }
+    sky = Sky(day.suns) catch bad { fail :bad_sun_on_day(BadSunOnDay { entry, sun: bad.index }) }
+    skies.push(sky)
+  }
+
+  skies
 }
 
 // `twigs` has a list for each tree.

@@ -23,3 +23,17 @@ pub fn Calendar.is_valid(self) -> Bool {
 
 // Counts on from the day of first leaf, through the new year if need be.
 fn Calendar.days_until(self, day: i32) -> Int { (Int(day) - @first_leaf).floor_mod(days_in_year) }
+
+// Returns the share of its leaves that a tree has on a day. The calendar has to be valid.
+pub fn Calendar.share_in_leaf(self, day: i32) -> F64 {
+  (now, full_leaf) = (@days_until(day), @days_until(@full_leaf))
+  (first_fall, bare) = (@days_until(@first_fall), @days_until(@bare))
+  if now < full_leaf { return @part_way(now, full_leaf) }
+  if now <= first_fall { return 1.0 }
+  if now < bare { @part_way(bare - now, bare - first_fall) } else { @kept }
+}
+
+// Returns the share that's some days along an even slope from the kept share up to 1.
+fn Calendar.part_way(self, days: Int, slope_days: Int) -> F64 {
+  @kept + (1.0 - @kept) * (F64(days) / F64(slope_days))
+}

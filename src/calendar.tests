@@ -1,3 +1,4 @@
+import random
 import ./samples { calendar_of }
 
 test "a calendar's days have to differ, and come in order" {
@@ -17,4 +18,31 @@ test "the kept share is from 0 to 1" {
   usual = calendar_of(100, 120, 280, 320)
   for kept in [0.0, 1.0] { expect Calendar { ..usual, kept }.is_valid() }
   for kept in [-1e-9, 1.0 + 1e-9, F64.nan()] { expect not Calendar { ..usual, kept }.is_valid() }
+}
+
+// This walks round the year a day at a time, and does no arithmetic on dates.
+test "the share in leaf moves evenly from each of the four days to the next" (seed: u32) {
+  var rng = random.new(seed), days = List.filled_by(365, n => n + 1)
+  if rng.below(4) == 0 { days = [1, 2, 3, 363, 364, 365] }
+  rng.shuffle(edit days)
+  in_order = days[..4].sorted()
+  turn = rng.below(4)
+  marks = List.filled_by(5, n => in_order[(turn + n) % 4])
+  kept = [0.0, 1.0, rng.float(), rng.float()][rng.below(4)]
+  calendar = Calendar { ..calendar_of(marks[0], marks[1], marks[2], marks[3]), kept }
+  expect calendar.is_valid()
+
+  for stretch, (from, to) in [(kept, 1.0), (1.0, 1.0), (1.0, kept), (kept, kept)] {
+    var walked = List<Int>(), day = marks[stretch]
+    while day != marks[stretch + 1] {
+      walked.push(day)
+      day = if day == 365 { 1 } else { day + 1 }
+    }
+
+    shares = walked.map(passed => calendar.share_in_leaf(i32(passed)))
+    expect shares[0] == from and shares.all(share => kept <= share <= 1.0)
+    for gone, share in shares {
+      expect share.is_near(from + (to - from) * F64(gone) / F64(walked.size), 1e-12)
+    }
+  }
 }

@@ -1,9 +1,11 @@
 // Checks leaf calendars and the sun by date, as a caller sees them.
 
-import ../shade { Plan, Site }
+import ../shade { BadSunOnDay, Day, Plan, Site }
 import ./calendar { Calendar }
+import ./geometry { Point }
 import ./habit { Habit }
-import ./samples { calendar_of, planting_at, point, rowan, sun }
+import ./light { Sun }
+import ./samples { calendar_of, cuboid, planting_at, point, rowan, sun }
 import ./tree { Planting }
 
 const open_site = Site { cube_size: 500, buildings: [], clearances: [] }
@@ -31,6 +33,97 @@ test "a planting with a bad calendar is refused, and uses up no id" {
   expect plan.plant(sapling(northern)) == 0
   expect plan.plant(sapling(bad)) fails :bad_planting(:bad_calendar)
   expect plan.plant(sapling(southern)) == 1
+}
+
+fn plan_of(site: Site, plantings: [Planting]) -> Plan {
+  var plan = Plan(site)
+  for planting in plantings { _ = plan.plant(planting) }
+  plan
+}
+
+const overhead = sun(0.0, 0.0, 1.0, 1.0)
+const under_the_leaves = point(100, 100, 0)
+
+fn on_day(day: Int, suns: [Sun] = [overhead]) -> Day { Day { day_of_year: i32(day), suns } }
+
+// Returns one spot's hours on each day, to four places.
+fn hours_on(
+  plan: Plan,
+  days: [Int],
+  spot: Point = under_the_leaves,
+  light: Sun = overhead,
+) -> Text {
+  by_day = plan.sun_hours_by_date([spot], days.map(day => on_day(day, [light])))
+  by_day.map(hours => hours[0].to_fixed(4)).join(" ")
+}
+
+test "a tree's shade follows its calendar, on days in any order" {
+  plan = plan_of(open_site, [sapling(northern)])
+  expect hours_on(plan, [355, 100, 110, 120, 280, 310, 320, 110])
+    == "1.0000 1.0000 0.6126 0.3753 0.3753 0.7827 1.0000 0.6126"
+  expect plan.sun_hours([under_the_leaves], [overhead])[0].to_fixed(4) == "0.3753"
+}
+
+test "a calendar may cross the new year, or keep some leaves" {
+  expect hours_on(plan_of(open_site, [sapling(southern)]), [365, 60, 200]) == "0.6126 0.3753 1.0000"
+  beech = sapling(Calendar { ..northern, kept: 0.25 })
+  expect hours_on(plan_of(open_site, [beech]), [355, 110, 200]) == "0.7827 0.5420 0.3753"
+}
+
+test "the leaves in a spot's own cube follow the calendar too" {
+  plan = plan_of(open_site, [sapling(northern)])
+  expect hours_on(plan, [355, 110, 200], point(100, 100, 600)) == "1.0000 0.6126 0.3753"
+}
+
+test "two trees at one place each have their own leaves, until they're felled" {
+  var plan = plan_of(open_site, [sapling(northern), sapling(none)])
+  expect hours_on(plan, [200, 355]) == "0.1409 0.3753"
+  plan.prune(1, 0)
+  expect hours_on(plan, [200, 355]) == "0.3753 1.0000"
+  plan.prune(0, 0)
+  expect hours_on(plan, [200, 355], point(254, 250, 0)) == "1.0000 1.0000"
+}
+
+test "a tree doesn't take the calendar of a felled one before it" {
+  var plan = plan_of(open_site, [sapling(northern), sapling(southern)])
+  plan.prune(0, 0)
+  expect hours_on(plan, [200, 60]) == "1.0000 0.3753"
+}
+
+test "by date, a building casts shade, and a clearance doesn't" {
+  blocks = [cuboid(point(0, 0, 5000), point(500, 500, 6000))]
+  built = plan_of(Site { ..open_site, buildings: blocks }, [sapling(northern)])
+  cleared = plan_of(Site { ..open_site, clearances: blocks }, [sapling(northern)])
+  expect hours_on(built, [200, 355]) == "0.0000 0.0000"
+  expect hours_on(cleared, [200, 355]) == "0.3753 1.0000"
+}
+
+test "each day has its own suns, and there may be no daylight, no days or no spots" {
+  plan = plan_of(open_site, [sapling(northern)])
+  spots = [under_the_leaves, point(9000, 0, 0)]
+  days = [
+    on_day(1, [overhead, sun(1.0, 0.0, 1.0, 2.0)]),
+    on_day(365, [sun(1.0, 0.0, -1.0, 1.0)]),
+    on_day(1, []),
+  ]
+
+  expect plan.sun_hours_by_date(spots, days) == [[3.0, 3.0], [0.0, 0.0], [0.0, 0.0]]
+  expect plan.sun_hours_by_date(spots, []).is_empty()
+  expect plan.sun_hours_by_date([], days).map(hours => hours.size) == [0, 0, 0]
+}
+
+test "a bad day or sun refuses the whole call, and the first one is named" {
+  plan = plan_of(open_site, [sapling(northern)])
+  spots = List.filled(each(0, 1), under_the_leaves)
+  bad = sun(0.0, 0.0, 1.0, -1.0)
+  expect plan.sun_hours_by_date(spots, [on_day(200), on_day(each(366, 0))]) fails :bad_day(1)
+  expect plan.sun_hours_by_date(spots, [on_day(200), on_day(355, [bad])]) fails :bad_sun_on_day(
+    BadSunOnDay { entry: 1, sun: 0 }
+  )
+  expect plan.sun_hours_by_date(spots, [
+    on_day(9, [overhead, bad, bad]),
+    on_day(366),
+  ]) fails :bad_sun_on_day(BadSunOnDay { entry: 0, sun: 1 })
 }
 
 // Two trees that shade each other, one of which is pruned halfway through.

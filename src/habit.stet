@@ -74,6 +74,10 @@ pub fn Habit.bad_field(self) -> HabitField? {
   none
 }
 
+pub fn Habit.share_in_leaf(self, day: i32) -> F64 {
+  if @calendar is some(calendar) { calendar.share_in_leaf(day) } else { 1.0 }
+}
+
 // In the rest of this file, `offset` is a position measured from the foot of the trunk.
 
 fn Habit.share_out(self, offset: Vec3<F64>) -> F64 { offset.xy().length() / (F64(@spread) / 2.0) }

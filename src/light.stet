@@ -86,7 +86,13 @@ pub type Scene { cube_size: F64, buildings: List<Building>, crowns: List<LeafyCr
 type Building { bounds: Bounds, faces: List<Face> }
   claim @bounds.is_in_range()
 
-type LeafyCrown { bounds: Bounds, foliage: Foliage }
+// `tree` is its place among all the trees, including those that have no leaves.
+type LeafyCrown { tree: Size, bounds: Bounds, foliage: Foliage }
+
+// Optical depth is in proportion to leaf area, so one grid serves for any share in leaf.
+fn LeafyCrown.share_in_leaf(self, in_leaf: [F64]?) -> F64 {
+  if in_leaf is some(shares) { shares[@tree] } else { 1.0 }
+}
 
 // The ray from a point goes through the building's box, and through the building. Whether these two
 // tests match the real geometry is only tested.
@@ -130,9 +136,10 @@ pub fn Scene.new(cube_size: Millimetres, buildings: [Solid], trees: [List<Leaves
   side = F64(cube_size)
   foliages = parallel.map(trees, leaves => Foliage(leaves.map(leaf => clump_of(leaf, side))))
   var crowns = List<LeafyCrown>()
-  for found in take foliages {
+  for tree, found in take foliages {
     foliage = take found else continue
     crowns.push(LeafyCrown {
+      tree,
       bounds: Bounds.around([foliage.low * side, foliage.high * side]),
       foliage,
     })
@@ -162,7 +169,8 @@ fn building_of(solid: Solid) -> Building {
 // Points are lit in batches of neighbours, each of which only looks at what could shade it.
 const batch_size = 64
 
-pub fn Scene.light_on(self, points: [Point], sky: Sky) -> List<Light> {
+// `in_leaf` has each tree's share in leaf. Without it, they're all in full leaf.
+pub fn Scene.light_on(self, points: [Point], sky: Sky, in_leaf: [F64]? = none) -> List<Light> {
   claim result.size == points.size
 
   // **Honest sun.**
@@ -173,7 +181,7 @@ pub fn Scene.light_on(self, points: [Point], sky: Sky) -> List<Light> {
   var order = List.filled_by(points.size, at => at)
   order.sort_by_int(at => z_order(points[at]))
   batches = order.chunks(batch_size).list()
-  lit = parallel.map(batches, batch => @light_on_batch(batch.map(at => points[at]), sky))
+  lit = parallel.map(batches, batch => @light_on_batch(batch.map(at => points[at]), sky, in_leaf))
   proof batches_line_up(self, points, sky, batches, lit)
   prove identical(batches.flat_map(batch => batch), order)
   prove every point in points { 0.0 <= @hours_in_view(point, sky) <= sky.hours() } by {
@@ -201,13 +209,13 @@ fn z_order(point: Point) -> Int {
   key
 }
 
-fn Scene.light_on_batch(self, batch: [Point], sky: Sky) -> List<Light> {
+fn Scene.light_on_batch(self, batch: [Point], sky: Sky, in_leaf: [F64]?) -> List<Light> {
   claim result.size == batch.size
   claim every at, light in result { @allows(light, batch[at], sky.beams) }
 
   bounds = Bounds.around(batch.map(point => point.vector()))
   in_cubes = batch.map(point => point.vector() / @cube_size)
-  above = @opacities_above(in_cubes, bounds)
+  above = @opacities_above(in_cubes, bounds, in_leaf)
   var lights = List.filled(batch.size, Light {}), depths = List.filled(batch.size, 0.0)
   for done, beam in sky.beams {
     invariant every at, light in lights { @allows(light, batch[at], sky.beams[..done]) }
@@ -215,7 +223,10 @@ fn Scene.light_on_batch(self, batch: [Point], sky: Sky) -> List<Light> {
     for at, opacity in above { depths[at] = opacity * beam.course.layer_length }
     for crown in @crowns {
       if not crown.bounds.may_shade(bounds, beam.course) { continue }
-      for at, from in in_cubes { depths[at] += crown.foliage.depth_beyond(from, beam.course) }
+      leafiness = crown.share_in_leaf(in_leaf)
+      for at, from in in_cubes {
+        depths[at] += leafiness * crown.foliage.depth_beyond(from, beam.course)
+      }
     }
 
     @cast_buildings(batch, bounds, beam, edit depths)
@@ -234,11 +245,17 @@ fn Scene.light_on_batch(self, batch: [Point], sky: Sky) -> List<Light> {
 }
 
 // Returns the opacity that's above each point in its own cube, which is the same for every sun.
-fn Scene.opacities_above(self, in_cubes: [Vec3<F64>], bounds: Bounds) -> List<F64> {
+fn Scene.opacities_above(
+  self,
+  in_cubes: [Vec3<F64>],
+  bounds: Bounds,
+  in_leaf: [F64]?,
+) -> List<F64> {
   var above = List.filled(in_cubes.size, 0.0)
   for crown in @crowns {
     if not crown.bounds.may_shade(bounds, straight_up) { continue }
-    for at, from in in_cubes { above[at] += crown.foliage.opacity_above(from) }
+    leafiness = crown.share_in_leaf(in_leaf)
+    for at, from in in_cubes { above[at] += leafiness * crown.foliage.opacity_above(from) }
   }
 
   above

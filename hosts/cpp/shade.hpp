@@ -61,6 +61,11 @@ struct Site {
   std::vector<Block> clearances = {};
 };
 
+struct Day {
+  int32_t day_of_year = 0;
+  std::vector<Sun> suns = {};
+};
+
 // The input was refused, and the plan is as it was.
 struct Refused : std::invalid_argument {
   Refused(const shade_Problem &problem, const std::string &message)
@@ -103,6 +108,17 @@ auto take(List &list, void (*drop)(List *)) {
   return std::vector(list.data, list.data + list.size);
 }
 
+// Copies each of a list's lists, and frees them all.
+inline std::vector<std::vector<double>> take_rows(shade_F64ListList &list) {
+  std::unique_ptr<shade_F64ListList, void (*)(shade_F64ListList *)> owner(&list,
+                                                                         shade_drop_F64ListList);
+  std::vector<std::vector<double>> rows;
+  for (size_t row = 0; row < list.size; row++) {
+    rows.emplace_back(list.data[row].data, list.data[row].data + list.data[row].size);
+  }
+  return rows;
+}
+
 inline shade_Habit lend(const Habit &habit) {
   return {habit.height, habit.spread, habit.clear_stem, habit.crown,
           habit.growth, habit.twig_spacing, habit.branch_angle, habit.lift, habit.light_seeking,
@@ -116,6 +132,14 @@ inline std::vector<shade_Block> lend(const std::vector<Block> &blocks) {
   for (const Block &block : blocks) {
     Corner *corners = const_cast<Corner *>(block.footprint.data());
     lent.push_back({{corners, block.footprint.size(), 0}, block.bottom, block.top});
+  }
+  return lent;
+}
+
+inline std::vector<shade_Day> lend(const std::vector<Day> &days) {
+  std::vector<shade_Day> lent;
+  for (const Day &day : days) {
+    lent.push_back({day.day_of_year, {const_cast<Sun *>(day.suns.data()), day.suns.size(), 0}});
   }
   return lent;
 }
@@ -196,6 +220,18 @@ class Plan {
                                            {suns.data(), suns.size()}, &result));
     if (result.kind == shade_F64ListOrProblem_failed) detail::refuse(result.failed);
     return detail::take(result.ok, shade_drop_F64List);
+  }
+
+  // Returns the hours of direct sun on each day at each spot, as hours[day][spot]. Each tree has
+  // the share of its leaves that its calendar gives.
+  std::vector<std::vector<double>> sun_hours_by_date(const std::vector<Point> &spots,
+                                                     const std::vector<Day> &days) const {
+    auto lent = detail::lend(days);
+    shade_F64ListListOrProblem result;
+    detail::check(shade_try_Plan_sun_hours_by_date(nullptr, handle(), {spots.data(), spots.size()},
+                                                   {lent.data(), lent.size()}, &result));
+    if (result.kind == shade_F64ListListOrProblem_failed) detail::refuse(result.failed);
+    return detail::take_rows(result.ok);
   }
 
  private:

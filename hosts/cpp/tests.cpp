@@ -159,6 +159,23 @@ static void a_wall_shades_the_morning_only() {
   EXPECT(plan.sun_hours({}, {}).empty());
 }
 
+static void the_sun_by_date_comes_back_by_day_and_then_by_spot() {
+  shade::Plan plan(shade::Site{});
+  plan.plant({.base = {250, 250, 0}, .height = 700, .habit = lime, .seed = 1});
+  std::vector<shade::Point> spots = {{100, 100, 0}, {9000, 0, 0}};
+  shade::Sun hour = {{0, 0, 1}, 1}, bad = {{0, 0, 1}, -1};
+  auto hours = plan.sun_hours_by_date(spots, {{110, {hour}}, {355, {hour, hour}}, {200, {}}});
+  EXPECT(hours.size() == 3 && std::abs(hours[0][0] - 0.6126) < 5e-5 && hours[0][1] == 1);
+  EXPECT((hours[1] == std::vector{2.0, 2.0} && hours[2] == std::vector{0.0, 0.0}));
+  EXPECT(plan.sun_hours_by_date(spots, {}).empty());
+  EXPECT(plan.sun_hours_by_date({}, {{200, {hour}}}).at(0).empty());
+
+  EXPECT(thrown<shade::Refused>([&] { plan.sun_hours_by_date(spots, {{200}, {366}}); }) ==
+         "entry 1 needs a day of the year from 1 to 365");
+  EXPECT(thrown<shade::Refused>([&] { plan.sun_hours_by_date(spots, {{200}, {355, {bad}}}); }) ==
+         "sun 0 of entry 1 needs a finite direction, and finite hours that aren't negative");
+}
+
 // A house at 45 degrees to the axes, and a lane that runs under the crowns.
 static shade::Plan courtyard() {
   shade::Block house = {{{1000, 0}, {4000, 3000}, {7000, 0}, {4000, -3000}}, 0, 5000};
@@ -250,6 +267,11 @@ static Outcome outcome_of(const shade::Plan &plan) {
   }
 
   Outcome outcome = {plan.branches(0), plan.sun_hours(ground, growing_season(51.5))};
+  std::vector<shade::Day> days = {{110, sun_path(51.5, 11, 8, 16, 4)},
+                                  {355, sun_path(51.5, -23.4, 8, 16, 4)}};
+  for (const auto &hours : plan.sun_hours_by_date(ground, days)) {
+    outcome.hours.insert(outcome.hours.end(), hours.begin(), hours.end());
+  }
   for (const shade::Branch &branch : plan.branches(1)) outcome.branches.push_back(branch);
   return outcome;
 }
@@ -293,6 +315,7 @@ int main() {
   a_copy_is_separate_and_a_move_empties();
   a_stopped_call_throws_and_the_process_goes_on();
   a_wall_shades_the_morning_only();
+  the_sun_by_date_comes_back_by_day_and_then_by_spot();
   the_rules_hold_through_fifty_seasons();
   any_number_of_threads_grows_the_same_trees();
   several_threads_may_read_one_plan();
