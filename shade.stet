@@ -5,7 +5,7 @@ import parallel
 import ./src/calendar { days_in_year, is_day_of_year }
 import ./src/geometry { Block, BlockFault, Millimetres, Point, Solid, is_clear }
 import ./src/growth { Exposure, follows_the_light, grow_tree, lived_one_season }
-import ./src/light { Scene, Sky, Sun, daylight_hours }
+import ./src/light { Rod, Scene, Sky, Sun, daylight_hours }
 import ./src/skeleton { after_pruning }
 import ./src/tree { Planting, PlantingFault, Tree, Twig }
 
@@ -231,7 +231,8 @@ spec fn Plan.is_living(self, tree: Int, branch: Int) -> Bool {
 }
 
 // Returns the hours of direct sun at each spot, out of those that `suns` gives. An hour in which
-// leaves let a quarter of the light through counts as a quarter of an hour.
+// leaves let a quarter of the light through counts as a quarter of an hour. Every tree is in full
+// leaf and wood casts no shade, so for a particular day, use `sun_hours_by_date`.
 export fn Plan.sun_hours(self, spots: [Point], suns: [Sun]) -> List<F64> fails Problem {
   claim if succeeds { result.size == spots.size }
 
@@ -258,11 +259,11 @@ pub data Day {
 }
 
 // Returns a list for each of `days`, with the hours of direct sun at each spot on that day. Each
-// tree has the share of its leaves that its calendar gives.
+// tree has the share of its leaves that its calendar gives, and living wood casts shade too.
 export fn Plan.sun_hours_by_date(self, spots: [Point], days: [Day]) -> List<List<F64>>
     fails Problem {
   skies = skies_of(days)
-  scene = @scene(parallel.map(@trees, Tree.twigs))
+  scene = @scene(parallel.map(@trees, Tree.twigs), parallel.map(@trees, Tree.rods).flatten())
   parallel.filled_by(days.size, entry => {
     in_leaf = @trees.map(tree => tree.habit.share_in_leaf(days[entry].day_of_year))
     scene.light_on(spots, skies[entry], in_leaf).map(light => light.hours)
@@ -280,12 +281,12 @@ fn skies_of(days: [Day]) -> List<Sky> fails Problem {
   skies
 }
 
-// `twigs` has a list for each tree.
-fn Plan.scene(self, twigs: [List<Twig>]) -> Scene {
+// `twigs` has a list for each tree, and `rods` has any wood that's to cast shade.
+fn Plan.scene(self, twigs: [List<Twig>], take rods: List<Rod> = []) -> Scene {
   claim result.has_just(@obstacles[..@building_count])
 
   leaves = twigs.map(of_tree => of_tree.map(twig => twig.leaves))
-  Scene(@cube_size, @obstacles[..@building_count], leaves)
+  Scene(@cube_size, @obstacles[..@building_count], leaves, rods)
 }
 
 // A straight piece of living wood, to draw or to prune.
@@ -294,7 +295,7 @@ pub data LivingBranch {
   parent: Int?,  // The id of the branch at whose end it starts. The foot of the trunk has none.
   start: Point,
   end: Point,
-  radius: F64,        // In millimetres. It's for drawing, and has no effect on light or clearances.
+  radius: F64,        // In millimetres. It casts shade by date, and has no effect on clearances.
   order: Int,         // This is 0 along the trunk, and one more after each fork to the side.
   leaf_area: F64,     // The square metres of leaf around its end, or 0 for bare wood.
   dark_seasons: Int,  // How many dark seasons in a row it has just had.

@@ -75,6 +75,43 @@ test "the leaves in a spot's own cube follow the calendar too" {
   expect hours_on(plan, [355, 110, 200], point(100, 100, 600)) == "1.0000 0.6126 0.3753"
 }
 
+test "a spot inside a trunk gets no sun by date, whatever the cubes, but does in full leaf" {
+  plan = plan_of(open_site, [sapling(northern)])
+  (inside, outside) = (point(254, 250, 0), point(255, 250, 0))
+  expect hours_on(plan, [200, 355], inside) == "0.0000 0.0000"
+  expect hours_on(plan, [200, 355], outside) == "0.3753 1.0000"
+  expect plan.sun_hours([inside, outside], [overhead]).all(hours => hours.to_fixed(4) == "0.3753")
+
+  other = plan_of(Site { ..open_site, cube_size: i32(each(400, 5000)) }, [sapling(northern)])
+  expect hours_on(other, [355], inside) == "0.0000" and hours_on(other, [355], outside) == "1.0000"
+}
+
+test "a stem hides a sun that's behind it, for an evergreen too" {
+  (plan, spot) = (plan_of(open_site, [sapling(northern)]), point(250, 1250, 100))
+  (low, high, away) = (sun(0.0, -4.0, 1.0, 1.0), sun(0.0, -1.0, 1.0, 1.0), sun(0.0, 4.0, 1.0, 1.0))
+  expect [low, high, away].map(light => hours_on(plan, [355], spot, light))
+    == ["0.0000", "1.0000", "1.0000"]
+  expect hours_on(plan_of(open_site, [sapling(none)]), [355], spot, low) == "0.0000"
+}
+
+test "pruned and shed wood casts nothing" {
+  var plan = plan_of(open_site, [Planting { ..planting_at(0, 0), habit: sapling(northern).habit }])
+  (foot, top, low) = (point(0, 1000, 0), point(0, 1000, 2000), sun(0.0, -4.0, 1.0, 1.0))
+  expect hours_on(plan, [355], top, low) == "0.0000"
+  plan.prune(0, 2)
+  expect hours_on(plan, [355], top, low) == "1.0000"
+    and hours_on(plan, [355], foot, low) == "0.0000"
+
+  tower = cuboid(point(5000, -9000, 0), point(9000, 9000, 90_000))
+  var starved = plan_of(Site { ..open_site, buildings: [tower] }, [planting_at(0, 0)])
+  for _ in 0..rowan.dark_seasons {
+    expect hours_on(starved, [355], foot, low) == "0.0000"
+    starved.grow([sun(1.0, 0.0, 1.0, 1.0)])
+  }
+
+  expect hours_on(starved, [355], foot, low) == "1.0000"
+}
+
 test "two trees at one place each have their own leaves, until they're felled" {
   var plan = plan_of(open_site, [sapling(northern), sapling(none)])
   expect hours_on(plan, [200, 355]) == "0.1409 0.3753"

@@ -1,7 +1,7 @@
-// Works out how much sun gets past buildings and leaves. A building casts its exact shadow, and
-// leaves cast theirs through a grid of cubes.
+// Works out how much sun gets past buildings, wood and leaves. Buildings and wood cast their exact
+// shadows, and leaves cast theirs through a grid of cubes.
 
-part proofs/culling, proofs/sunlight
+part wood, proofs/culling, proofs/sunlight
 
 import parallel
 import vectors { Vec3 }
@@ -81,7 +81,12 @@ pub fn Sky.open_field(self) -> Light {
 pub data Leaves { at: Point, leaf_area: F64 }
 
 // All that casts a shadow.
-pub type Scene { cube_size: F64, buildings: List<Building>, crowns: List<LeafyCrown> }
+pub type Scene {
+  cube_size: F64,
+  buildings: List<Building>,
+  crowns: List<LeafyCrown>,
+  wood: List<Rod>,
+}
 
 type Building { bounds: Bounds, faces: List<Face> }
   claim @bounds.is_in_range()
@@ -129,8 +134,13 @@ spec fn Building.is_made_from(self, solid: Solid) -> Bool {
     }
 }
 
-// `trees` has a list of leaves for each tree.
-pub fn Scene.new(cube_size: Millimetres, buildings: [Solid], trees: [List<Leaves>]) -> Scene {
+// `trees` has a list of leaves for each tree, and `rods` has any wood that's to cast shade.
+pub fn Scene.new(
+  cube_size: Millimetres,
+  buildings: [Solid],
+  trees: [List<Leaves>],
+  take rods: List<Rod> = [],
+) -> Scene {
   claim result.has_just(buildings)
 
   side = F64(cube_size)
@@ -145,7 +155,7 @@ pub fn Scene.new(cube_size: Millimetres, buildings: [Solid], trees: [List<Leaves
     })
   }
 
-  Scene { cube_size: side, buildings: buildings.map(building_of), crowns }
+  Scene { cube_size: side, buildings: buildings.map(building_of), crowns, wood: rods }
 }
 
 // Leaves face every way, so on average each casts a shadow of half its area.
@@ -235,7 +245,8 @@ fn Scene.light_on_batch(self, batch: [Point], sky: Sky, in_leaf: [F64]?) -> List
         @allows(light, batch[other], sky.beams[..if other < at { done + 1 } else { done }])
       }
 
-      share = share_through(depth)
+      is_behind_wood = @wood.any(rod => rod.blocks(batch[at], beam.towards))
+      share = if is_behind_wood { 0.0 } else { share_through(depth) }
       proof one_more_beam(self, lights[at], batch[at], sky.beams[..done + 1], share)
       lights[at].add(beam, share)
     }

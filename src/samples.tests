@@ -1,6 +1,6 @@
 // Values that several modules' tests use.
 
-import vectors { vec3 }
+import vectors { Vec3, vec3 }
 import ./calendar { Calendar }
 import ./geometry { Block, Corner, Point }
 import ./habit { Habit }
@@ -51,3 +51,19 @@ pub fn planting_at(x: i32, y: i32) -> Planting {
 }
 
 pub fn sun(x: F64, y: F64, z: F64, hours: F64) -> Sun { Sun { towards: vec3(x, y, z), hours } }
+
+// Returns how close a ray comes to a line, by a slow search that shares nothing with the library's
+// formula. The gap only falls and then rises along the line, so each step can drop a third of it.
+pub fn gap_between(from: Point, towards: Vec3<F64>, start: Point, end: Point) -> F64 {
+  var low = start.vector() - from.vector(), high = end.vector() - from.vector()
+  for _ in 0..50 {
+    (early, late) = (low.mix(high, 1.0 / 3.0), low.mix(high, 2.0 / 3.0))
+    if gap_to(early, towards) < gap_to(late, towards) { high = late } else { low = early }
+  }
+
+  gap_to(low, towards)
+}
+
+fn gap_to(at: Vec3<F64>, towards: Vec3<F64>) -> F64 {
+  (at - towards * max(at.dot(towards) / towards.length_squared(), 0.0)).length()
+}

@@ -3,7 +3,7 @@
 import random
 import ./geometry { Millimetres, Point, Solid }
 import ./habit { Habit, HabitField }
-import ./light { Leaves }
+import ./light { Leaves, Rod }
 import ./skeleton { Branch, Skeleton }
 
 pub data Planting {
@@ -135,4 +135,17 @@ pub fn Tree.radii(self) -> List<F64> {
   }
 
   metres.map(carried => 5.5 * carried.sqrt())
+}
+
+// Returns the living branches, as they cast shade.
+pub fn Tree.rods(self) -> List<Rod> {
+  radii = @radii()
+  var rods = List<Rod>()
+  for id, branch in @skeleton.branches {
+    if branch.fate is :living {
+      rods.push(Rod { start: branch.start, end: branch.end, radius: radii[id] })
+    }
+  }
+
+  rods
 }

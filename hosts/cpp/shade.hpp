@@ -212,7 +212,7 @@ class Plan {
     return detail::take(result.ok, shade_drop_LivingBranchList);
   }
 
-  // Returns the hours of direct sun at each spot.
+  // Returns the hours of direct sun at each spot, with every tree in full leaf and no shade from wood.
   std::vector<double> sun_hours(const std::vector<Point> &spots,
                                 const std::vector<Sun> &suns) const {
     shade_F64ListOrProblem result;
@@ -223,7 +223,7 @@ class Plan {
   }
 
   // Returns the hours of direct sun on each day at each spot, as hours[day][spot]. Each tree has
-  // the share of its leaves that its calendar gives.
+  // the share of its leaves that its calendar gives, and living wood casts shade too.
   std::vector<std::vector<double>> sun_hours_by_date(const std::vector<Point> &spots,
                                                      const std::vector<Day> &days) const {
     auto lent = detail::lend(days);
