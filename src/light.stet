@@ -81,12 +81,7 @@ pub fn Sky.open_field(self) -> Light {
 pub data Leaves { at: Point, leaf_area: F64 }
 
 // All that casts a shadow.
-pub type Scene {
-  cube_size: F64,
-  buildings: List<Building>,
-  crowns: List<LeafyCrown>,
-  wood: List<Rod>,
-}
+pub type Scene { cube_size: F64, buildings: List<Building>, crowns: List<LeafyCrown>, wood: Wood }
 
 type Building { bounds: Bounds, faces: List<Face> }
   claim @bounds.is_in_range()
@@ -155,7 +150,7 @@ pub fn Scene.new(
     })
   }
 
-  Scene { cube_size: side, buildings: buildings.map(building_of), crowns, wood: rods }
+  Scene { cube_size: side, buildings: buildings.map(building_of), crowns, wood: Wood(rods) }
 }
 
 // Leaves face every way, so on average each casts a shadow of half its area.
@@ -189,7 +184,9 @@ pub fn Scene.light_on(self, points: [Point], sky: Sky, in_leaf: [F64]? = none) -
   }
 
   var order = List.filled_by(points.size, at => at)
-  order.sort_by_int(at => z_order(points[at]))
+
+  // These bits are from about a metre up to about a kilometre.
+  order.sort_by_int(at => z_order(points[at], 10, 20))
   batches = order.chunks(batch_size).list()
   lit = parallel.map(batches, batch => @light_on_batch(batch.map(at => points[at]), sky, in_leaf))
   proof batches_line_up(self, points, sky, batches, lit)
@@ -208,11 +205,11 @@ pub fn Scene.light_on(self, points: [Point], sky: Sky, in_leaf: [F64]? = none) -
   lights
 }
 
-// Interleaves the bits of a point's coordinates, from about a metre up to about a kilometre, so
-// that points which sort together are mostly near each other.
-fn z_order(point: Point) -> Int {
+// Interleaves a range of the bits of a point's coordinates, so that points which sort together are
+// mostly near each other.
+fn z_order(point: Point, from_bit: Int, to_bit: Int) -> Int {
   var key = 0
-  for bit in reverse 10..20 {
+  for bit in reverse from_bit..to_bit {
     for part in [point.z, point.y, point.x] { key = key * 2 + ((part >> bit) & 1) }
   }
 
@@ -245,8 +242,8 @@ fn Scene.light_on_batch(self, batch: [Point], sky: Sky, in_leaf: [F64]?) -> List
         @allows(light, batch[other], sky.beams[..if other < at { done + 1 } else { done }])
       }
 
-      is_behind_wood = @wood.any(rod => rod.blocks(batch[at], beam.towards))
-      share = if is_behind_wood { 0.0 } else { share_through(depth) }
+      var share = share_through(depth)
+      if share > 0.0 and @wood.blocks(batch[at], beam) { share = 0.0 }
       proof one_more_beam(self, lights[at], batch[at], sky.beams[..done + 1], share)
       lights[at].add(beam, share)
     }
@@ -344,6 +341,12 @@ fn Bounds.around(points: [Vec3<F64>]) -> Bounds {
 
   // The extra millimetre is far more than rounding can lose.
   Bounds { low: low - 1.0, high: high + 1.0 }
+}
+
+fn box_at(point: Vec3<F64>) -> Bounds { Bounds { low: point - 1.0, high: point + 1.0 } }
+
+fn Bounds.joined(self, other: Bounds) -> Bounds {
+  Bounds { low: @low.min(other.low), high: @high.max(other.high) }
 }
 
 // Says whether a ray from anywhere in `other` could pass through this box.

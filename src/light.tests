@@ -229,6 +229,23 @@ test "wood hides a sun just when it's thicker than the gap to the ray" (seed: u3
   }
 }
 
+test "the boxes round the wood lose none of its shadows" (seed: u32) {
+  var rng = random.new(seed)
+  rods = List.filled_by(rng.below(60), _ => {
+    (start, run) = (anywhere(edit rng, 2000), anywhere(edit rng, 500))
+    end = point(start.x + run.x, start.y + run.y, start.z + run.z)
+    Rod { start, end, radius: 400.0 * rng.float().powi(2) }
+  })
+
+  spots = List.filled_by(70, _ => anywhere(edit rng, 2500))
+  (x, y) = (F64(rng.between(-1, 1)) * rng.float(), F64(rng.between(-1, 1)) * rng.float())
+  sky = Sky([sun(x, y, [1e-300, rng.float() + 0.01][rng.below(2)], 1.0)])
+  for at, light in Scene(500, [], [], rods).light_on(spots, sky) {
+    is_hidden = rods.any(rod => rod.blocks(spots[at], sky.beams[0].towards))
+    expect light.hours == if is_hidden { 0.0 } else { 1.0 }
+  }
+}
+
 test "a twig hides a low sun from the far side of the map" {
   edge = i32.max_value()
   twig = Rod { start: point(edge, 0, 0), end: point(edge, 0, 5000), radius: 1.5 }

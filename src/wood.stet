@@ -30,3 +30,53 @@ fn nearest_share(start: Vec3<F64>, run: Vec3<F64>) -> F64 {
 fn distance_from_ray(at: Vec3<F64>, towards: Vec3<F64>) -> F64 {
   if at.dot(towards) > 0.0 { at.cross(towards).length() } else { at.length() }
 }
+
+// A scene's rods, in nested boxes, so that a ray only looks at those that it passes near. They're
+// sorted so that neighbours in the list are mostly neighbours on the site.
+type Wood { rods: List<Rod>, bundle: Bundle? }
+
+// A box round a run of rods. A long run has a bundle for each of its halves, and a short one has
+// none.
+type Bundle { bounds: Bounds, halves: List<Bundle> }
+
+const max_short_run = 4
+
+fn Wood.new(take rods: List<Rod>) -> Wood {
+  if rods.is_empty() { return Wood { rods, bundle: none } }
+
+  // Twigs can be 10 mm apart, and a site some kilometres across.
+  rods.sort_by_int(rod => z_order(rod.end, 4, 24))
+  bundle = Bundle(rods)
+  Wood { rods, bundle }
+}
+
+fn Wood.blocks(self, from: Point, beam: Beam) -> Bool {
+  @bundle is some(bundle) and bundle.blocks(@rods, from, beam)
+}
+
+fn Bundle.new(rods: [Rod]) -> Bundle {
+  require not rods.is_empty()
+
+  if rods.size <= max_short_run {
+    var bounds = rods[0].bounds()
+    for rod in rods { bounds = bounds.joined(rod.bounds()) }
+    return Bundle { bounds, halves: [] }
+  }
+
+  (first, second) = (Bundle(rods[..rods.size / 2]), Bundle(rods[rods.size / 2..]))
+  Bundle { bounds: first.bounds.joined(second.bounds), halves: [first, second] }
+}
+
+// `rods` is the run that the bundle was made from.
+fn Bundle.blocks(self, rods: [Rod], from: Point, beam: Beam) -> Bool {
+  if not @bounds.may_shade(box_at(from.vector()), beam.course) { return false }
+  [first, second] = @halves else return rods.any(rod => rod.blocks(from, beam.towards))
+  first.blocks(rods[..rods.size / 2], from, beam)
+    or second.blocks(rods[rods.size / 2..], from, beam)
+}
+
+fn Rod.bounds(self) -> Bounds {
+  (start, end) = (@start.vector(), @end.vector())
+  margin = Vec3 { x: @radius, y: @radius, z: @radius }
+  Bounds { low: start.min(end) - margin, high: start.max(end) + margin }
+}

@@ -1,4 +1,5 @@
-// Times a large plan: 100 trees among 200 buildings for fifty years, and a map of 40,000 spots.
+// Times a large plan: 100 trees among 200 buildings for fifty years, a map of 40,000 spots, and
+// a thousand spots on a day in each month.
 #include <chrono>
 #include <cstdio>
 #include <numeric>
@@ -8,6 +9,10 @@
 
 static double seconds_since(std::chrono::steady_clock::time_point start) {
   return std::chrono::duration<double>(std::chrono::steady_clock::now() - start).count();
+}
+
+static double mean_of(const std::vector<double> &hours) {
+  return std::accumulate(hours.begin(), hours.end(), 0.0) / hours.size();
 }
 
 int main() {
@@ -37,9 +42,20 @@ int main() {
   std::vector<shade::Point> ground;
   for (int spot = 0; spot < 40'000; spot++) ground.push_back({spot % 200 * 500, spot / 200 * 500, 0});
   auto hours = plan.sun_hours(ground, sun_path(51.5, 23.4, 8, 18, 40));
-  double mean = std::accumulate(hours.begin(), hours.end(), 0.0) / hours.size();
+  double mean = mean_of(hours);
   std::printf("Mapped a mean of %.1f hours of sun in %.2f s.\n", mean, seconds_since(start));
 
+  start = std::chrono::steady_clock::now();
+  std::vector<shade::Point> spots;
+  for (int spot = 0; spot < 1000; spot++) spots.push_back({spot % 40 * 2500, spot / 40 * 4000, 450});
+  std::vector<shade::Day> days;
+  for (int month = 0; month < 12; month++) days.push_back(whole_day(51.5, 20 + month * 30, 24));
+  auto by_date = plan.sun_hours_by_date(spots, days);
+  double by_date_seconds = seconds_since(start);
+  std::printf("Found each month's mean in %.2f s:", by_date_seconds);
+  for (const auto &day : by_date) std::printf(" %.1f", mean_of(day));
+  std::puts("");
+
   bool is_wooded = branches > 100'000 && 1 < mean && mean < 5;
-  return is_wooded ? 0 : 1;
+  return is_wooded && by_date_seconds < 30 ? 0 : 1;
 }

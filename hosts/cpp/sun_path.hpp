@@ -24,6 +24,14 @@ inline std::vector<shade::Sun> sun_path(double latitude, double declination, dou
   return suns;
 }
 
+// Samples a whole day of the year, from sunrise to sunset. The latitude can't be polar.
+inline shade::Day whole_day(double latitude, int32_t day_of_year, int samples) {
+  double declination = -23.4 * std::cos(radians(360.0 * (day_of_year + 10) / 365));
+  double sunset = std::acos(-std::tan(radians(latitude)) * std::tan(radians(declination)));
+  double half = sunset / radians(15);
+  return {day_of_year, sun_path(latitude, declination, 12 - half, 12 + half, samples)};
+}
+
 // A growing season north of the equator. Trees also live on light from the rest of the sky, so this
 // has eight patches of it, which together weigh nearly as much as the sun.
 inline std::vector<shade::Sun> growing_season(double latitude) {

@@ -19,7 +19,6 @@ spec fn Bounds.holds(self, inner: Bounds) -> Bool {
     and @low.z <= inner.low.z <= inner.high.z <= @high.z
 }
 
-spec fn box_at(point: Vec3<F64>) -> Bounds { Bounds { low: point - 1.0, high: point + 1.0 } }
 spec fn Bounds.surrounds(self, point: Vec3<F64>) -> Bool { @holds(box_at(point)) }
 
 spec fn are_cast(buildings: [Building], batch: [Point], beam: Beam, depths: [F64]) -> Bool {
