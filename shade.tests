@@ -296,6 +296,12 @@ test "any habit that's accepted can be grown, under any sun, anywhere" (seed: u3
 
     plan.grow(suns)
     expect 0.0 <= plan.sun_hours([point(x, 0, 0)], suns)[0] <= suns[0].hours + suns[1].hours
+
+    // The first spot is in the foot of a trunk.
+    days = [Day { day_of_year: 1, suns }]
+    by_date = plan.sun_hours_by_date([point(x, 0, 0), point(x, 300, 0)], days)[0]
+    expect by_date[0] == 0.0 or plan.branches(0).is_empty()
+    expect 0.0 <= by_date[1] <= plan.sun_hours([point(x, 300, 0)], suns)[0]
   }
 
   expect plan.branches(0).all(branch => branch.radius > 0.0 and branch.leaf_area >= 0.0)

@@ -1,5 +1,6 @@
 // Checks leaf calendars and the sun by date, as a caller sees them.
 
+import random
 import ../shade { BadSunOnDay, Day, Plan, Site }
 import ./calendar { Calendar }
 import ./geometry { Point }
@@ -188,4 +189,40 @@ test "a calendar changes neither how trees grow and shed, nor the hours in full 
   spots = List.filled_by(100, n => point(i32(n % 10 * 613 - 2500), i32(n / 10 * 587 - 2000), 450))
   suns = [sun(0.3, -0.5, 1.0, 1.0)]
   expect plan.sun_hours(spots, suns) == evergreen.sun_hours(spots, suns)
+}
+
+fn any_calendar(edit rng: random.Rng) -> Calendar {
+  var day = rng.below(365)
+  days = List.filled_by(4, _ => {
+    day += rng.between(1, 120)
+    day % 365 + 1
+  })
+
+  Calendar { ..calendar_of(days[0], days[1], days[2], days[3]), kept: F64(rng.below(5)) / 4.0 }
+}
+
+test "fewer leaves never mean less sun, and wood never means more" (seed: u32) {
+  var rng = random.new(seed)
+  calendars = List.filled_by(2, _ => any_calendar(edit rng))
+  plan = neighbours(calendars[0], calendars[1], 4)
+  spots = List.filled_by(20, _ => {
+    point(i32(rng.between(-1000, 2000)), i32(rng.between(-1000, 1500)), i32(rng.below(4000)))
+  })
+
+  suns = List.filled_by(2, _ => sun(rng.float() - 0.5, rng.float() - 0.5, rng.float(), 1.0))
+  days = List.filled_by(12, _ => on_day(rng.between(1, 365), suns))
+  (by_date, in_full_leaf) = (plan.sun_hours_by_date(spots, days), plan.sun_hours(spots, suns))
+  shares = days.map(day => calendars.map(calendar => calendar.share_in_leaf(day.day_of_year)))
+  for one, hours in by_date {
+    expect every at in 0..spots.size { 0.0 <= hours[at] <= 2.0 }
+    if shares[one] == [1.0, 1.0] {
+      expect every at in 0..spots.size { hours[at] <= in_full_leaf[at] }
+    }
+
+    for other, other_hours in by_date {
+      if shares[one][0] <= shares[other][0] and shares[one][1] <= shares[other][1] {
+        expect every at in 0..spots.size { hours[at] >= other_hours[at] - 1e-12 }
+      }
+    }
+  }
 }

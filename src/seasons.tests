@@ -2,11 +2,12 @@
 // The model only sees what a caller does: the site, the habits and the skeletons.
 
 import vectors { Vec3, vec3 }
-import ../shade { LivingBranch, Plan, Site }
+import ../shade { Day, LivingBranch, Plan, Site }
+import ./calendar { Calendar }
 import ./geometry { Point, Solid }
 import ./habit { Habit }
 import ./light { Sun }
-import ./samples { cuboid, planting_at, point, rowan, sun }
+import ./samples { calendar_of, cuboid, gap_between, planting_at, point, rowan, sun }
 import ./tree { Planting }
 
 type Cube = (Int, Int, Int)
@@ -40,7 +41,9 @@ fn PlainScene.share_of(self, light: Sun, at: Point) -> F64 {
   for layer in -20..20 {
     (one_face, other_face) = ((F64(layer) - along) / speed, (F64(layer + 1) - along) / speed)
     (enters, leaves) = (min(one_face, other_face), max(one_face, other_face))
-    if leaves <= 0.0 { continue }
+
+    // A point on a cube's face is still in that cube, even if the ray leaves at once.
+    if leaves <= 0.0 and layer != floor(along) { continue }
     area = if layer == floor(along) {
       @area_at(from, end => end.z > at.z)
     } else {
@@ -237,4 +240,62 @@ test "each dark count, shoot and hour of sun follows from the light that really 
     expect tally.shed > 0 and tally.recovered > 0 and tally.resting > 0
     expect tally.shoots > 100 and tally.tips > 50
   }
+}
+
+fn with_share_in_leaf(branches: [LivingBranch], share: F64) -> List<LivingBranch> {
+  branches.map(branch => LivingBranch { ..branch, leaf_area: share * branch.leaf_area })
+}
+
+fn is_behind_wood(branches: [LivingBranch], light: Sun, at: Point) -> Bool {
+  branches.any(branch => gap_between(at, light.towards, branch.start, branch.end) < branch.radius)
+}
+
+test "each day's hours follow from that day's leaves, and from the wood in the skeletons" {
+  site = Site {
+    cube_size: i32(each(500, 730)),
+    buildings: [cuboid(point(-9000, -4000, 0), point(700, -3000, 4500))],
+    clearances: [cuboid(point(-9000, -9000, 7000), point(9000, 9000, 8000))],
+  }
+
+  northern = Habit { ..rowan, calendar: calendar_of(100, 120, 280, 320) }
+  southern = Habit { ..birch, calendar: Calendar { ..calendar_of(270, 310, 90, 130), kept: 0.2 } }
+  var plan = Plan(site)
+  _ = plan.plant(Planting { ..planting_at(30, 70), habit: northern })
+  _ = plan.plant(Planting { ..planting_at(1310, 420), habit: southern })
+  for year in 0..7 { plan.grow(suns_of(year)) }
+  plan.prune(0, plan.branches(0)[12].id)
+  trees = [plan.branches(0), plan.branches(1)]
+  wood = trees.flatten()
+
+  // Each day has the two trees' shares in leaf, worked out by hand.
+  dates = [(105, 0.25, 0.7), (355, 0.0, 1.0), (290, 0.75, 0.6), (200, 1.0, 0.2)]
+  days = dates.map(((day, _, _)) => Day { day_of_year: i32(day), suns: suns_of(day) })
+  spots = List.filled_by(
+    42,
+    n => point(i32(n % 6 * 413 - 500), i32(n / 6 * 387 - 300), i32(n % 4 * 1103 + 50)),
+  )
+
+  by_date = plan.sun_hours_by_date(spots, days)
+  var hidden = 0, dimmed = 0
+  for entry, (_, first, second) in dates {
+    scene =
+      plain_scene(site, [with_share_in_leaf(trees[0], first), with_share_in_leaf(trees[1], second)])
+    for at, spot in spots {
+      var expected = 0.0
+      for light in days[entry].suns {
+        share = scene.share_of(light, spot)
+        if share == 0.0 { continue }
+        if is_behind_wood(wood, light, spot) {
+          hidden += 1
+        } else {
+          expected += light.hours * share
+          if share < 1.0 { dimmed += 1 }
+        }
+      }
+
+      expect by_date[entry][at].is_near(expected, 1e-4)
+    }
+  }
+
+  expect hidden > 20 and dimmed > 100
 }

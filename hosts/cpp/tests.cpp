@@ -6,6 +6,7 @@
 #include <functional>
 #include <future>
 #include <map>
+#include <numeric>
 #include <random>
 #include <set>
 
@@ -260,6 +261,31 @@ struct Outcome {
   }
 };
 
+static double mean_of(const std::vector<double> &hours) {
+  return std::accumulate(hours.begin(), hours.end(), 0.0) / hours.size();
+}
+
+static void a_bare_lime_lets_the_december_sun_through() {
+  auto at_fifty = [](const shade::Habit &habit) {
+    shade::Plan plan(shade::Site{});
+    plan.plant({.base = {0, 0, 0}, .height = 3500, .habit = habit, .seed = 1});
+    for (int season = 0; season < 50; season++) plan.grow(growing_season(51.5));
+    return plan;
+  };
+
+  shade::Habit evergreen_lime = lime;
+  evergreen_lime.calendar.reset();
+  shade::Plan plan = at_fifty(lime), evergreen = at_fifty(evergreen_lime);
+
+  std::vector<shade::Point> bench;
+  for (int x = -2000; x <= 1800; x += 200) bench.push_back({x, 30'000, 450});
+  auto noon = sun_path(51.5, -23.4, 11.5, 12.5, 10);
+  Outcome in_leaf = {plan.branches(0), plan.sun_hours(bench, noon)};
+  EXPECT((in_leaf == Outcome{evergreen.branches(0), evergreen.sun_hours(bench, noon)}));
+  EXPECT(std::abs(mean_of(in_leaf.hours) - 0.19) < 0.005);
+  EXPECT(std::abs(mean_of(plan.sun_hours_by_date(bench, {{355, noon}})[0]) - 0.57) < 0.05);
+}
+
 static Outcome outcome_of(const shade::Plan &plan) {
   std::vector<shade::Point> ground;
   for (int spot = 0; spot < 2500; spot++) {
@@ -317,6 +343,7 @@ int main() {
   a_wall_shades_the_morning_only();
   the_sun_by_date_comes_back_by_day_and_then_by_spot();
   the_rules_hold_through_fifty_seasons();
+  a_bare_lime_lets_the_december_sun_through();
   any_number_of_threads_grows_the_same_trees();
   several_threads_may_read_one_plan();
   std::puts("The C++ tests passed.");
