@@ -17,7 +17,15 @@ $out/tests
 # The demo's first bench starts out sunny, and ends up with under half of the day's ten hours.
 compile square
 $out/square > $out/square.txt
-awk '/bench by a lime/ { hours[++n] = $NF } END { exit !(n == 3 && hours[1] > 7 && hours[3] < 5) }' \
+awk '/^Year/ { is_midsummer = /midsummer/ }
+  is_midsummer && /bench by a lime/ { hours[++n] = $NF }
+  END { exit !(n == 3 && hours[1] > 7 && hours[3] < 5) }' $out/square.txt
+
+# By date, that bench starts out with the most sun in June. Once its lime has grown, it has more
+# in March, before the leaves come. The building to the south takes most of December's.
+awk '/^Year/ { is_by_date = /sunrise to sunset/ }
+  is_by_date && /bench by a lime/ { march[++n] = $5; june[n] = $6; december[n] = $7 }
+  END { exit !(n == 3 && june[1] > march[1] && march[3] > june[3] && december[3] < march[3]) }' \
   $out/square.txt
 
 compile park

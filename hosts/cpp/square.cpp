@@ -1,4 +1,4 @@
-// Grows a town square for fifty years, and prints the midsummer sun on its benches and flower beds.
+// Grows a town square for fifty years, and prints the sun on its benches and flower beds.
 #include <cstdio>
 #include <set>
 
@@ -62,6 +62,8 @@ int main() {
 
   auto season = growing_season(latitude);
   auto midsummer = sun_path(latitude, 23.4, 8, 18, 40);
+  std::vector days = {whole_day(latitude, 80, 96), whole_day(latitude, 172, 96),
+                      whole_day(latitude, 355, 96)};
   std::puts("On the maps, a blank is full sun, and . : + # are 3/4, 1/2, 1/4 and none of it.\n");
   for (int year = 1; year <= 50; year++) {
     plan.grow(season);
@@ -76,6 +78,15 @@ int main() {
       std::printf("  %-24s %4.1f\n", names[spot], hours[spot]);
     }
     print_map(plan, midsummer, 10);
+
+    std::printf("\nYear %d: hours from sunrise to sunset, with that day's leaves and the wood\n", year);
+    std::printf("  %-24s %8s %8s %8s\n", "on the 21st of", "March", "June", "December");
+    auto by_date = plan.sun_hours_by_date(spots, days);
+    for (size_t spot = 0; spot < spots.size(); spot++) {
+      std::printf("  %-24s", names[spot]);
+      for (const auto &day : by_date) std::printf(" %8.1f", day[spot]);
+      std::puts("");
+    }
     std::puts("");
   }
 }
