@@ -153,6 +153,8 @@ export fn Plan.plant(edit self, planting: Planting) -> Int fails Problem {
       and @trees[result].is_newly_planted(planting)
   }
 
+  claim if succeeds and planting.habit.calendar is some(calendar) { calendar.is_valid() }
+
   tree = Tree(planting, @obstacles) catch fault { fail :bad_planting(fault) }
   @trees.push(tree)
   @trees.size - 1
@@ -262,8 +264,33 @@ pub data Day {
 // tree has the share of its leaves that its calendar gives, and living wood casts shade too.
 export fn Plan.sun_hours_by_date(self, spots: [Point], days: [Day]) -> List<List<F64>>
     fails Problem {
+  claim if succeeds {
+    result.size == days.size and every on_day in result { on_day.size == spots.size }
+  }
+
+  claim if succeeds {
+    every day in days { 1 <= day.day_of_year <= 365 }
+  }
+
+  // **Honest sun.**
+  claim if succeeds {
+    every entry, on_day in result {
+      every hours in on_day { 0.0 <= hours <= daylight_hours(days[entry].suns) }
+    }
+  }
+
+  // Whatever the leaves do, a spot gets nothing from a sun that a building hides from it.
+  claim if succeeds {
+    scene = @scene_with_wood()
+    scene.has_just(@obstacles[..@building_count]) and every entry, on_day in result {
+      every at, hours in on_day {
+        hours <= scene.hours_in_view(spots[at], Sky(days[entry].suns))
+      }
+    }
+  }
+
   skies = skies_of(days)
-  scene = @scene(parallel.map(@trees, Tree.twigs), parallel.map(@trees, Tree.rods).flatten())
+  scene = @scene_with_wood()
   parallel.filled_by(days.size, entry => {
     in_leaf = @trees.map(tree => tree.habit.share_in_leaf(days[entry].day_of_year))
     scene.light_on(spots, skies[entry], in_leaf).map(light => light.hours)
@@ -271,6 +298,14 @@ export fn Plan.sun_hours_by_date(self, spots: [Point], days: [Day]) -> List<List
 }
 
 fn skies_of(days: [Day]) -> List<Sky> fails Problem {
+  claim if succeeds {
+    result.size == days.size and every entry, day in days {
+      1 <= day.day_of_year <= 365
+        and identical(result[entry], Sky(day.suns))
+        and result[entry].hours() <= daylight_hours(day.suns)
+    }
+  }
+
   var skies = List<Sky>()
   for entry, day in days {
     if not is_day_of_year(day.day_of_year) { fail :bad_day(entry) }
@@ -279,6 +314,12 @@ fn skies_of(days: [Day]) -> List<Sky> fails Problem {
   }
 
   skies
+}
+
+fn Plan.scene_with_wood(self) -> Scene {
+  claim result.has_just(@obstacles[..@building_count])
+
+  @scene(parallel.map(@trees, Tree.twigs), parallel.map(@trees, Tree.rods).flatten())
 }
 
 // `twigs` has a list for each tree, and `rods` has any wood that's to cast shade.

@@ -16,6 +16,15 @@ pub data Calendar {
 }
 
 pub fn Calendar.is_valid(self) -> Bool {
+  // Going round the four days in order, the date drops just once, at the new year.
+  claim result == {
+    (a, b, c, d) = (@first_leaf, @full_leaf, @first_fall, @bare)
+    (a < b < c < d or b < c < d < a or c < d < a < b or d < a < b < c)
+      and 1 <= min(min(a, b), min(c, d))
+      and max(max(a, b), max(c, d)) <= 365
+      and 0.0 <= @kept <= 1.0
+  }
+
   [@first_leaf, @full_leaf, @first_fall, @bare].all(day => is_day_of_year(day))
     and 0 < @days_until(@full_leaf) < @days_until(@first_fall) < @days_until(@bare)
     and 0.0 <= @kept <= 1.0

@@ -44,6 +44,8 @@ pub fn Tree.new(planting: Planting, obstacles: [Solid]) -> Tree fails PlantingFa
       and result.is_newly_planted(planting)
   }
 
+  claim if succeeds and planting.habit.calendar is some(calendar) { calendar.is_valid() }
+
   Planting { base, height, habit, seed } = planting
   if habit.bad_field() is some(field) { fail :bad_habit(field) }
   if habit.calendar is some(calendar) and not calendar.is_valid() { fail :bad_calendar }
