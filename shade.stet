@@ -279,14 +279,17 @@ export fn Plan.sun_hours_by_date(self, spots: [Point], days: [Day]) -> List<List
     }
   }
 
-  // Whatever the leaves do, a spot gets nothing from a sun that a building hides from it.
+  // Whatever the leaves do, a spot gets nothing from a sun that a building or living wood hides
+  // from it.
   claim if succeeds {
     scene = @scene_with_wood()
-    scene.has_just(@obstacles[..@building_count]) and every entry, on_day in result {
-      every at, hours in on_day {
-        hours <= scene.hours_in_view(spots[at], Sky(days[entry].suns))
+    scene.has_just(@obstacles[..@building_count])
+      and (every tree in @trees { tree.has_its_wood_in(scene.rods()) })
+      and every entry, on_day in result {
+        every at, hours in on_day {
+          hours <= scene.hours_in_view(spots[at], Sky(days[entry].suns))
+        }
       }
-    }
   }
 
   skies = skies_of(days)
@@ -318,6 +321,7 @@ fn skies_of(days: [Day]) -> List<Sky> fails Problem {
 
 fn Plan.scene_with_wood(self) -> Scene {
   claim result.has_just(@obstacles[..@building_count])
+  claim every tree in @trees { tree.has_its_wood_in(result.rods()) }
 
   @scene(parallel.map(@trees, Tree.twigs), parallel.map(@trees, Tree.rods).flatten())
 }
@@ -325,6 +329,7 @@ fn Plan.scene_with_wood(self) -> Scene {
 // `twigs` has a list for each tree, and `rods` has any wood that's to cast shade.
 fn Plan.scene(self, twigs: [List<Twig>], take rods: List<Rod> = []) -> Scene {
   claim result.has_just(@obstacles[..@building_count])
+  claim is_permutation(result.rods(), old rods)
 
   leaves = twigs.map(of_tree => of_tree.map(twig => twig.leaves))
   Scene(@cube_size, @obstacles[..@building_count], leaves, rods)

@@ -1,7 +1,7 @@
 // Works out how much sun gets past buildings, wood and leaves. Buildings and wood cast their exact
 // shadows, and leaves cast theirs through a grid of cubes.
 
-part wood, proofs/culling, proofs/sunlight
+part wood, proofs/bundling, proofs/culling, proofs/sunlight
 
 import parallel
 import vectors { Vec3 }
@@ -102,15 +102,19 @@ spec fn Building.hides(self, at: Point, beam: Beam) -> Bool {
   @bounds.may_shade(box_at(at.vector()), beam.course) and @blocks(at, beam.towards)
 }
 
-// The hours of the beams that no building hides from a point.
-spec fn hours_in_view(buildings: [Building], at: Point, beams: [Beam]) -> F64 {
+spec fn Scene.hides(self, at: Point, beam: Beam) -> Bool {
+  @buildings.any(building => building.hides(at, beam)) or any_hides(@wood.rods, at, beam)
+}
+
+// The hours of the beams that no building or wood hides from a point.
+spec fn hours_in_view(scene: Scene, at: Point, beams: [Beam]) -> F64 {
   last = beams.last() else return 0.0
-  earlier = hours_in_view(buildings, at, beams[..beams.size - 1])
-  if buildings.any(building => building.hides(at, last)) { earlier } else { earlier + last.hours }
+  earlier = hours_in_view(scene, at, beams[..beams.size - 1])
+  if scene.hides(at, last) { earlier } else { earlier + last.hours }
 }
 
 pub spec fn Scene.hours_in_view(self, at: Point, sky: Sky) -> F64 {
-  hours_in_view(@buildings, at, sky.beams)
+  hours_in_view(self, at, sky.beams)
 }
 
 // The scene's buildings are these solids, and no others.
@@ -118,6 +122,8 @@ pub spec fn Scene.has_just(self, solids: [Solid]) -> Bool {
   @buildings.size == solids.size
     and every at, solid in solids { @buildings[at].is_made_from(solid) }
 }
+
+pub spec fn Scene.rods(self) -> [Rod] { @wood.rods }
 
 spec fn Building.is_made_from(self, solid: Solid) -> Bool {
   block = solid.block
@@ -137,6 +143,7 @@ pub fn Scene.new(
   take rods: List<Rod> = [],
 ) -> Scene {
   claim result.has_just(buildings)
+  claim is_permutation(result.rods(), old rods)
 
   side = F64(cube_size)
   foliages = parallel.map(trees, leaves => Foliage(leaves.map(leaf => clump_of(leaf, side))))
@@ -192,7 +199,7 @@ pub fn Scene.light_on(self, points: [Point], sky: Sky, in_leaf: [F64]? = none) -
   proof batches_line_up(self, points, sky, batches, lit)
   prove identical(batches.flat_map(batch => batch), order)
   prove every point in points { 0.0 <= @hours_in_view(point, sky) <= sky.hours() } by {
-    no_more_is_in_view_than_shines(@buildings, point, sky.beams)
+    no_more_is_in_view_than_shines(self, point, sky.beams)
   }
 
   var lights = List.filled(points.size, Light {})

@@ -183,6 +183,8 @@ test "a thin wall hides a low sun from the far side of the map" {
   expect hours_at(Scene(500, [wall], []), point(-edge, 0, 1), [sun(1.0, 0.0, rise, 1.0)]) == hours
 }
 
+// The proofs take `Rod.hides` at its word too.
+
 fn is_hidden_by(rod: Rod, at: Point, towards: Vec3<F64>) -> Bool {
   hours_at(Scene(500, [], [], [rod]), at, [Sun { towards, hours: 1.0 }]) == 0.0
 }

@@ -129,6 +129,8 @@ pub fn Tree.twigs(self) -> List<Twig> {
 // Returns each branch's radius, in millimetres. Its section is in proportion to all the wood that
 // the branch has ever carried, so a trunk doesn't get thinner when it loses a limb.
 pub fn Tree.radii(self) -> List<F64> {
+  claim result.size == @skeleton.branches.size
+
   branches = @skeleton.branches
   var metres = List.filled(branches.size, 0.0)
   for id, branch in reverse branches {
@@ -139,8 +141,21 @@ pub fn Tree.radii(self) -> List<F64> {
   metres.map(carried => 5.5 * carried.sqrt())
 }
 
+// Each living branch is one of the rods, with its own ends and radius.
+pub spec fn Tree.has_its_wood_in(self, rods: [Rod]) -> Bool {
+  every id, branch in @skeleton.branches {
+    if branch.fate is :living {
+      rods.any(
+        rod => rod.start == branch.start and rod.end == branch.end and rod.radius == @radii()[id]
+      )
+    }
+  }
+}
+
 // Returns the living branches, as they cast shade.
 pub fn Tree.rods(self) -> List<Rod> {
+  claim @has_its_wood_in(result)
+
   radii = @radii()
   var rods = List<Rod>()
   for id, branch in @skeleton.branches {

@@ -9,6 +9,18 @@ pub type Radius = F64 where 0.0 <= it <= 1e8
 // A living branch, which fills all that's within its radius of its centre line, ends included.
 pub data Rod { start: Point, end: Point, radius: Radius }
 
+// The ray from a point goes through the rod's box, and through the rod. Whether these two tests
+// match the real geometry is only tested.
+spec fn Rod.hides(self, at: Point, beam: Beam) -> Bool {
+  opaque
+
+  @bounds().may_shade(box_at(at.vector()), beam.course) and @blocks(at, beam.towards)
+}
+
+spec fn any_hides(rods: [Rod], at: Point, beam: Beam) -> Bool {
+  rods.any(rod => rod.hides(at, beam))
+}
+
 // Says whether a ray comes closer to the centre line than the radius. `towards` has to be of unit
 // length.
 fn Rod.blocks(self, from: Point, towards: Vec3<F64>) -> Bool {
@@ -34,6 +46,7 @@ fn distance_from_ray(at: Vec3<F64>, towards: Vec3<F64>) -> F64 {
 // A scene's rods, in nested boxes, so that a ray only looks at those that it passes near. They're
 // sorted so that neighbours in the list are mostly neighbours on the site.
 type Wood { rods: List<Rod>, bundle: Bundle? }
+  claim if @bundle is some(bundle) { bundle.covers(@rods) } else { @rods.is_empty() }
 
 // A box round a run of rods. A long run has a bundle for each of its halves, and a short one has
 // none.
@@ -42,6 +55,8 @@ type Bundle { bounds: Bounds, halves: List<Bundle> }
 const max_short_run = 4
 
 fn Wood.new(take rods: List<Rod>) -> Wood {
+  claim is_permutation(result.rods, old rods)
+
   if rods.is_empty() { return Wood { rods, bundle: none } }
 
   // Twigs can be 10 mm apart, and a site some kilometres across.
@@ -51,15 +66,24 @@ fn Wood.new(take rods: List<Rod>) -> Wood {
 }
 
 fn Wood.blocks(self, from: Point, beam: Beam) -> Bool {
+  claim if any_hides(@rods, from, beam) { result }
+
   @bundle is some(bundle) and bundle.blocks(@rods, from, beam)
 }
 
 fn Bundle.new(rods: [Rod]) -> Bundle {
   require not rods.is_empty()
 
+  claim result.covers(rods)
+
   if rods.size <= max_short_run {
     var bounds = rods[0].bounds()
-    for rod in rods { bounds = bounds.joined(rod.bounds()) }
+    for done, rod in rods {
+      invariant bounds.is_in_range() and bounds.holds_all(rods[..done])
+
+      bounds = bounds.joined(rod.bounds())
+    }
+
     return Bundle { bounds, halves: [] }
   }
 
@@ -69,6 +93,11 @@ fn Bundle.new(rods: [Rod]) -> Bundle {
 
 // `rods` is the run that the bundle was made from.
 fn Bundle.blocks(self, rods: [Rod], from: Point, beam: Beam) -> Bool {
+  proved require @covers(rods)
+
+  claim if any_hides(rods, from, beam) { result }
+
+  proof a_box_round_rods_loses_no_shadow(@bounds, rods, from, beam)
   if not @bounds.may_shade(box_at(from.vector()), beam.course) { return false }
   [first, second] = @halves else return rods.any(rod => rod.blocks(from, beam.towards))
   first.blocks(rods[..rods.size / 2], from, beam)
@@ -76,6 +105,8 @@ fn Bundle.blocks(self, rods: [Rod], from: Point, beam: Beam) -> Bool {
 }
 
 fn Rod.bounds(self) -> Bounds {
+  claim result.is_in_range()
+
   (start, end) = (@start.vector(), @end.vector())
   margin = Vec3 { x: @radius, y: @radius, z: @radius }
   Bounds { low: start.min(end) - margin, high: start.max(end) + margin }

@@ -12,20 +12,20 @@ proof fn adding_a_share(got: F64, most: F64, hours: F64, share: F64) {
   prove most + hours * share <= most + hours
 }
 
-proof fn no_more_is_in_view_than_shines(buildings: [Building], at: Point, beams: [Beam]) {
+proof fn no_more_is_in_view_than_shines(scene: Scene, at: Point, beams: [Beam]) {
   require every beam in beams { beam.hours >= 0.0 and beam.hours.is_finite() }
 
-  claim 0.0 <= hours_in_view(buildings, at, beams) <= total_hours(beams)
+  claim 0.0 <= hours_in_view(scene, at, beams) <= total_hours(beams)
 
   if beams.last() is some(last) {
     earlier = beams[..beams.size - 1]
-    no_more_is_in_view_than_shines(buildings, at, earlier)
-    adding_a_share(hours_in_view(buildings, at, earlier), total_hours(earlier), last.hours, 1.0)
+    no_more_is_in_view_than_shines(scene, at, earlier)
+    adding_a_share(hours_in_view(scene, at, earlier), total_hours(earlier), last.hours, 1.0)
   }
 }
 
 spec fn Scene.allows(self, light: Light, at: Point, beams: [Beam]) -> Bool {
-  0.0 <= light.hours <= hours_in_view(@buildings, at, beams)
+  0.0 <= light.hours <= hours_in_view(self, at, beams)
 }
 
 proof fn one_more_beam(scene: Scene, light: Light, at: Point, beams: [Beam], share: F64) {
@@ -36,11 +36,11 @@ proof fn one_more_beam(scene: Scene, light: Light, at: Point, beams: [Beam], sha
 
   require scene.allows(light, at, earlier), beam.hours >= 0.0, beam.hours.is_finite()
   require 0.0 <= share <= 1.0
-  require share == 0.0 or not scene.buildings.any(building => building.hides(at, beam))
+  require share == 0.0 or not scene.hides(at, beam)
 
-  claim 0.0 <= light.hours + beam.hours * share <= hours_in_view(scene.buildings, at, beams)
+  claim 0.0 <= light.hours + beam.hours * share <= hours_in_view(scene, at, beams)
 
-  adding_a_share(light.hours, hours_in_view(scene.buildings, at, earlier), beam.hours, share)
+  adding_a_share(light.hours, hours_in_view(scene, at, earlier), beam.hours, share)
 }
 
 // `lights` has an answer for each of the points that `order` names.
