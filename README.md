@@ -5,7 +5,7 @@ light, and says how much sun reaches your benches and beds after five, twenty or
 
 You supply buildings, clearances, tree habits, sun directions and pruning. Each season it casts light
 through a grid of cubes, extends well-lit buds and sheds starved branches. You get back branch
-skeletons to draw, and hours of sun at chosen spots.
+skeletons to draw, and hours of sun at chosen spots, in full leaf or on any day of the year.
 
 ## Build it and run the demo
 
@@ -17,7 +17,8 @@ c++ -std=c++20 -O2 -iquote out hosts/cpp/square.cpp out/rt.o out/try.o out/libsh
 out/square
 ```
 
-The demo grows a town square, and prints a table and a map of its sun in years 5, 20 and 50.
+The demo grows a town square, and prints a table and a map of its sun in years 5, 20 and 50, with
+the hours on its benches and beds in March, June and December.
 
 ## Use it
 
@@ -41,9 +42,27 @@ int main() {
   shade::Point bench = {0, 3000, 450};
   auto june_lunchtime = sun_path(51.5, 23.4, 12, 14, 24);
   std::printf("%.1f of 2 hours\n", plan.sun_hours({bench}, june_lunchtime)[0]);
+
+  auto hours = plan.sun_hours_by_date({bench}, {whole_day(51.5, 172, 48), whole_day(51.5, 355, 48)});
+  std::printf("%.1f hours on 21 June, and %.1f on 21 December\n", hours[0][0], hours[1][0]);
 }
 ```
 
+There are two calls for hours of sun.
+
+| Call | Use it for | Leaves | Wood | It returns |
+|-|-|-|-|-|
+| `sun_hours` | Quick, large maps of summer shade | All in full leaf | Casts no shade | `hours[spot]` |
+| `sun_hours_by_date` | Winter and spring, comparing months, or spots near a trunk | As each tree's calendar says | Casts its exact shadow | `hours[day][spot]` |
+
+So even in full leaf, the call by date may give less sun. Each of its days is a day of the year, from 1
+to 365, with its own suns. The date only sets the leaves, so it's up to you to give suns that match it.
+
+- **A leaf calendar** gives the days of first leaf, full leaf, first fall and bare, and the share of the
+  leaves that's kept all winter, as in `habit.calendar = shade::Calendar{100, 120, 280, 320, 0.25}`.
+  Leaves come and go evenly between those days, which may cross the new year. A habit without one is
+  evergreen. The sample lime and cherry have calendars for north of the equator. Trees always grow as
+  if in full leaf, with no shade from wood.
 - **Bad input** throws `shade::Refused`, which says what's wrong, and changes nothing.
 - **To compare options,** copy a plan and treat the copies differently.
 - **Buildings and clearances** are upright blocks with convex footprints, at any angle. Give an
@@ -54,13 +73,17 @@ int main() {
 - **Shade is dappled.** One spot under one sun may fall in a gap, so use many suns or several spots,
   and try more than one seed.
 - **It's a model.** A habit sets the mature size and the pace, and the samples aren't fitted to
-  measured trees. Only leaves and buildings cast shade, and the leaves never fall.
+  measured trees.
 
 On four cores, the demo takes under a second. [park.cpp](hosts/cpp/park.cpp) grows 100 trees among 200
 buildings for fifty years in about 15 s, in about 125 MB. The time grows with the number of trees
 times the number of buildings and other trees, however far off they are, so leave out what can't
 shade the site. Ten trees take 1 s alone and 24 s with 10,000 buildings, and 8,000 trees take over a
 minute for their first eight years.
+
+In that park at year fifty, `sun_hours` maps 40,000 spots under 40 suns in about 0.15 s. By date, a
+thousand spots on twelve days of 24 suns take under 2 s, and 40,000 take about 25 s and 200 MB. Each
+call by date takes about half a second there to set up, so ask for all your days at once.
 
 ## What's proved
 
@@ -81,24 +104,31 @@ These hold for every call that returns.
 - Only living wood has leaves, and every living tip counts as having some. Which other wood has them,
   and their area, are only tested.
 - Each spot gets one answer, from zero up to the hours that the suns above the horizon gave, however
-  the sums round.
+  the sums round. By date, it gets one for each day, up to the hours of that day's suns.
 - A spot never gets more than the hours of the suns that no building hides from it, whatever the trees
-  and the other spots are. Whether one building hides one sun from one spot is worked out in floating
-  point, and that's only tested. This rule and the last are ceilings, so they don't show that a spot
-  gets all the sun that it should.
+  and the other spots are. By date, it never gets more than the hours of that day's suns that no
+  building and no living branch hides. Whether one building or branch hides one sun from one spot is
+  worked out in floating point, and that's only tested, as is each branch's radius. This rule and the
+  last are ceilings, so they don't show that a spot gets all the sun that it should.
+- A tree is never planted with a calendar whose days are repeated, out of order or outside 1 to 365, or
+  whose kept share is outside 0 to 1. Nor is any answer given for a day outside 1 to 365.
 - A planting, pruning or season that's refused changes nothing, and a copy of a plan starts out the
   same as the original.
 
 ## What's only tested
 
 - How much light gets through. It's compared with plain versions, with Beer's law, with shadows worked
-  out by hand and with exact geometry. A ray that just grazes a building's edge may round either way.
+  out by hand and with exact geometry. A ray that just grazes a building's edge or a branch may
+  round either way.
+- Each day's share in leaf, and the hours by date, against plain models. That covers pruned and shed
+  wood casting nothing, and fewer leaves never meaning less sun.
+- That a calendar changes neither how trees grow and shed, nor the answers of `sun_hours`.
 - Whole seasons in partial shade, against a separate model of the light: each dark count, each shoot's
   length, each tip's direction and the hours on the ground.
 - That well-lit buds do grow, and how. That covers each field of a habit, the seed, and growing around
   obstacles and away from neighbours.
 - That the same plan gives the same trees and hours on any number of cores.
-- Which sites, plantings and suns are accepted, and the C++ wrapper.
+- Which sites, plantings, days and suns are accepted, what a refusal names, and the C++ wrapper.
 
 Indexes and arithmetic are checked at run time. If a check fails or memory runs out, the call throws
 `shade::Stopped`, and a plan that it was changing is lost.
@@ -109,8 +139,9 @@ Indexes and arithmetic are checked at run time. If a check fails or memory runs 
 |-|-|
 | shade.stet | The calls that C++ makes |
 | src/skeleton.stet, src/geometry.stet | The rules for branches and obstacles |
-| src/light.stet, src/foliage.stet | Shadows, and the grid of cubes |
+| src/light.stet, src/foliage.stet, src/wood.stet | Shadows, the grid of cubes, and the shadows of wood |
+| src/calendar.stet | When a tree is in leaf |
 | src/habit.stet, src/tree.stet, src/growth.stet | How a tree is planted and grows |
 | src/proofs/ | The lemmas that the claims in those files need |
-| src/seasons.tests | The plain model that whole seasons are checked against |
+| src/seasons.tests | The plain model that whole seasons and the sun by date are checked against |
 | hosts/cpp/ | The wrapper, the demo and the C++ tests, which test/hosts.sh builds and runs |
