@@ -92,6 +92,7 @@ pub fn grow_tree(
         }
     }
 
+    // No other branch is marked as lit.
     invariant every id in 0..is_lit.size {
       if is_lit[id] {
         any done in 0..at {
@@ -100,6 +101,7 @@ pub fn grow_tree(
       }
     }
 
+    // Only a twig with enough light for its buds is active.
     invariant every woken in active { exposure.wakes(tree, woken.id) }
 
     share = lights[at].hours / open_field.hours
