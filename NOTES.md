@@ -1,13 +1,15 @@
 # Notes
 
 ## Open questions about the spec
-- **Can a building go up after the trees are planted?** Not in the same plan, since the spec doesn't
-  say what should happen to the branches in its way.
+- **Should a block that's added later clear the living branches in its way?** The ticket lets one be
+  added at any point, and doesn't say. It's refused until the caller has pruned them, since leaving
+  them would break rule 3, and cutting them would let more sun through and break rule 10.
 
 ## Rules that must always hold
 1. **Connected.** Every living branch connects to its trunk through living branches.
 2. **Exact pruning.** Pruning removes the branch and its descendants, and nothing else.
-3. **Kept out.** No part of a shoot is in a building or a reserved clearance.
+3. **Kept out.** No part of a living branch is in a building or a reserved clearance, whichever came
+   first.
 4. **Patient shedding.** A branch dies of shade only after the set number of dark seasons in a row.
 5. **Honest sun.** A spot never gets more hours than the sun gave, and gets none through a building.
    By date, that holds for each day's suns, and it gets none through living wood either.
@@ -15,6 +17,10 @@
 7. **Fewer leaves, no less sun.** Under the same suns, a spot gets at least as much on a day when no
    tree has a greater share in leaf, rounding aside.
 8. **Calendars only shade.** A calendar never changes how any tree grows or sheds.
+9. **Early blocks are the site's.** A block that's added before the first tree is planted gives the
+   same trees and hours as if it had come with the site.
+10. **Blocks add no sun.** At the moment that it's added, a building gives no spot more sun, and a
+    clearance changes no spot's sun.
 
 ## Other rules
 - A season is one year's growing season, so fifty years is fifty seasons.
@@ -51,6 +57,17 @@
 - Cubes under 400 mm are refused, because they'd report too much sun. Any larger size is accepted,
   though a spruce's shadow is 15% too large with cubes of 1 m, 50% with 2 m, and triple with 5 m.
 - A habit's lengths are at most 200 m, and its growth and twig spacing at least 10 mm.
+
+### Blocks that are added later
+- From the moment that it's added, a block acts like one of the site's. It can't be moved or removed,
+  and a copy of the plan that was made earlier doesn't get it.
+- Adding one takes no time, and changes no tree.
+- It's refused if it would touch a living branch's centre line. Pruned and shed wood is never in the
+  way, and nor are leaves, a branch's thickness or other blocks.
+- That refusal names the first tree that's in the way, and the lowest id among its branches that are.
+- A bad shape is refused before any branch is looked at, with the number that the block would have had.
+  Buildings count on from the site's buildings, and clearances from its clearances. A refusal uses up
+  no number.
 
 ### Leaf calendars, and sun by date
 - Days run from 1 to 365, with no leap day.
