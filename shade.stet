@@ -21,8 +21,11 @@ pub data Site {
   clearances: List<Block>,  // These stop shoots, and let light through.
 }
 
-// `index` counts from 0, in the list that was given.
+// `index` counts from 0, in the site's list and then on through those that were added to it.
 pub data BadBlock { index: Int, fault: BlockFault }
+
+// These are the ids that `prune` takes.
+pub data BranchInTheWay { tree: Int, branch: Int }
 
 // `entry` counts from 0 in the list of days, and `sun` from 0 in that day's suns.
 pub data BadSunOnDay { entry: Int, sun: Int }
@@ -39,6 +42,7 @@ pub type Problem =
   | branch_is_dead
   | bad_day(Int)  // Its place in the list of days, from 0.
   | bad_sun_on_day(BadSunOnDay)
+  | branch_in_the_way(BranchInTheWay)
 
 // Says what went wrong, in English.
 export fn describe(problem: Problem) -> Text {
@@ -60,6 +64,8 @@ export fn describe(problem: Problem) -> Text {
     :branch_is_dead => "that branch has already been pruned or shed"
     :bad_day(entry) => "entry {entry} needs a day of the year from 1 to {days_in_year}"
     :bad_sun_on_day(bad) => "sun {bad.sun} of entry {bad.entry} {sun_advice}"
+    :branch_in_the_way(found) =>
+      "the block would touch branch {found.branch} of tree {found.tree}, so prune that first"
   }
 }
 
@@ -80,13 +86,13 @@ pub type Plan {
 }
   // **Kept out.**
   claim every tree in @trees { tree.skeleton.stays_out_of(@obstacles) }
-  claim every method { @obstacles == old @obstacles }
-
-  // **Honest sun.** The same buildings always cast shade, through the same cubes.
-  claim @building_count <= @obstacles.size
-  claim every method {
-    @building_count == old @building_count and @cube_size == old @cube_size
+  claim every method except [add_building, add_clearance] {
+    @obstacles == old @obstacles and @building_count == old @building_count
   }
+
+  // **Honest sun.** Shade is always cast through the same cubes.
+  claim @building_count <= @obstacles.size
+  claim every method { @cube_size == old @cube_size }
 
   // **Connected.** The trunk that branches lead back to stands where the tree was planted.
   claim every tree in @trees { tree.skeleton.branches[0].start == tree.base }
@@ -141,6 +147,38 @@ export fn Plan.duplicate(self) -> Plan {
   claim identical(result, self)
 
   copy self
+}
+
+// Adds a building, in any season, which casts shade at once. It's refused if it would touch a
+// living branch, so prune those first.
+export fn Plan.add_building(edit self, block: Block) fails Problem {
+  index = @building_count
+  solid = Solid(block) catch fault { fail :bad_building(BadBlock { index, fault }) }
+  if @first_branch_touching(solid) is some(found) { fail :branch_in_the_way(found) }
+  @obstacles.insert(@building_count, solid)
+  @building_count += 1
+}
+
+// Adds a clearance, in any season. It's refused if it would touch a living branch, so prune those
+// first.
+export fn Plan.add_clearance(edit self, block: Block) fails Problem {
+  index = @obstacles.size - @building_count
+  solid = Solid(block) catch fault { fail :bad_clearance(BadBlock { index, fault }) }
+  if @first_branch_touching(solid) is some(found) { fail :branch_in_the_way(found) }
+  @obstacles.push(solid)
+}
+
+// A new block can't be put round such a branch, and cutting it unasked would let more sun through.
+fn Plan.first_branch_touching(self, solid: Solid) -> BranchInTheWay? {
+  for tree, planted in @trees {
+    for id, branch in planted.skeleton.branches {
+      if branch.fate is :living and not solid.misses(branch.start, branch.end) {
+        return BranchInTheWay { tree, branch: id }
+      }
+    }
+  }
+
+  none
 }
 
 // Plants a tree, in any season, and returns its id. Ids count up from 0.

@@ -64,8 +64,11 @@ pub spec fn descends(branches: [Branch], id: Int, ancestor: Int) -> Bool {
   branches[id].parent is some(parent) and parent < id and descends(branches, parent, ancestor)
 }
 
+// Pruned and shed wood is gone, so a later block may stand where it was.
 pub spec fn Skeleton.stays_out_of(self, obstacles: [Solid]) -> Bool {
-  every branch in @branches { is_clear(obstacles, branch.start, branch.end) }
+  every branch in @branches {
+    if branch.fate is :living { is_clear(obstacles, branch.start, branch.end) }
+  }
 }
 
 // **Connected.** A living branch leads back to the foot of the trunk, by living wood all the way.

@@ -1,0 +1,136 @@
+// Checks the buildings and clearances that are added to a plan, as a caller sees them.
+
+import ../shade { BadBlock, BranchInTheWay, Day, Plan, Site, describe }
+import ./geometry { Block, Point }
+import ./habit { Habit }
+import ./light { Sun }
+import ./samples { calendar_of, cuboid, planting_at, point, prism, rowan, sun }
+import ./tree { Planting }
+
+const open_site = Site { cube_size: 500, buildings: [], clearances: [] }
+const canopy = cuboid(point(0, 0, 5000), point(500, 500, 6000))
+const kiosk = cuboid(point(2000, 0, 0), point(3000, 500, 3000))
+const overhead = sun(0.0, 0.0, 1.0, 1.0)
+
+type Kind = building | clearance
+
+fn add(edit plan: Plan, kind: Kind, block: Block) {
+  match kind {
+    :building => plan.add_building(block)
+    :clearance => plan.add_clearance(block)
+  }
+}
+
+// This is one branch, with the leaves and the calendar that the sample lime's would have.
+fn sapling_at(x: i32) -> Planting {
+  calendar = calendar_of(100, 120, 280, 320)
+  habit = Habit { ..rowan, twig_spacing: 700, leaf_area: 0.7, calendar }
+  Planting { base: point(x, 250, 0), height: 700, habit, seed: 1 }
+}
+
+fn with_a_sapling(site: Site = open_site) -> Plan {
+  var plan = Plan(site)
+  _ = plan.plant(sapling_at(250))
+  plan
+}
+
+// Returns each spot's hours in full leaf, then on day 200, and then on day 355.
+fn all_hours(plan: Plan, spots: [Point], suns: [Sun]) -> List<F64> {
+  days = [Day { day_of_year: 200, suns }, Day { day_of_year: 355, suns }]
+  plan.sun_hours(spots, suns) + plan.sun_hours_by_date(spots, days).flatten()
+}
+
+fn hours_at(plan: Plan, spot: Point = point(100, 100, 0), light: Sun = overhead) -> Text {
+  all_hours(plan, [spot], [light]).map(hours => hours.to_fixed(4)).join(" ")
+}
+
+const dappled = "0.3753 0.3753 1.0000"
+const sunless = "0.0000 0.0000 0.0000"
+
+test "a building casts shade at once, but not in an earlier copy of the plan" {
+  var plan = with_a_sapling()
+  expect hours_at(plan) == dappled
+  earlier = plan.duplicate()
+  plan.add_building(canopy)
+  expect hours_at(plan) == sunless and hours_at(earlier) == dappled
+  expect plan.branches(0) == earlier.branches(0)
+}
+
+test "a clearance casts no shade, even once a building has been added after it" {
+  var plan = with_a_sapling()
+  (spot, east) = (point(1000, 250, 0), sun(1.0, 0.0, 1.0, 1.0))
+  plan.add_clearance(canopy)
+  expect hours_at(plan) == dappled and hours_at(plan, spot, east) == "1.0000 1.0000 1.0000"
+  plan.add_building(kiosk)
+  expect hours_at(plan) == dappled and hours_at(plan, spot, east) == sunless
+}
+
+test "a tree can't be planted in a block that was added" {
+  var plan = with_a_sapling()
+  add(edit plan, each(Kind.all), kiosk)
+  expect plan.plant(sapling_at(2500)) fails :bad_planting(:no_room)
+  expect plan.plant(sapling_at(3001)) == 1
+}
+
+test "a bad block has the number that it would have had, and doesn't use it up" {
+  var plan = with_a_sapling(Site { ..open_site, buildings: [kiosk], clearances: [canopy] })
+  plan.add_building(kiosk)
+  for _ in 0..2 {
+    expect plan.add_building(Block { ..kiosk, bottom: 500, top: 500 }) fails problem
+      and describe(problem) == "building 2 needs a top that's above its bottom"
+  }
+
+  // The sapling is in this one's way too, but its shape is looked at first.
+  ell = prism([(0, 0), (900, 0), (900, 300), (300, 300), (300, 900), (0, 900)], 0, 500)
+  expect plan.add_clearance(ell) fails problem
+    and describe(problem) == "clearance 1 isn't convex, so give it as several blocks that are"
+  expect hours_at(plan) == dappled
+
+  plan.add_clearance(kiosk)
+  expect plan.add_clearance(prism([], 0, 5)) fails :bad_clearance(BadBlock {
+    index: 2,
+    fault: :no_area,
+  })
+}
+
+test "a block that would touch a living branch is refused, and changes nothing" {
+  var plan = with_a_sapling()
+  (kind, before) = (each(Kind.all), plan.duplicate())
+
+  // One rests on the stem's tip, one touches its foot, and it passes right through the third.
+  (bottom, top) = each((700, 900), (-900, 0), (300, 301))
+  expect add(edit plan, kind, Block { ..canopy, bottom: i32(bottom), top: i32(top) }) fails problem
+    and describe(problem) == "the block would touch branch 0 of tree 0, so prune that first"
+  expect plan.branches(0) == before.branches(0) and hours_at(plan) == dappled
+
+  // This is among the leaves, and well within the stem's radius.
+  add(edit plan, kind, cuboid(point(251, 0, 0), point(500, 500, 900)))
+}
+
+test "the refusal names the first branch in the way, until they've all been pruned" {
+  var plan = Plan(open_site)
+  for x in [-9000, 0, 4000] { _ = plan.plant(planting_at(i32(x), 0)) }
+
+  // The joints are 600 mm each, so this touches branches 2 and 3 of the last two trees.
+  (kind, deck) = (each(Kind.all), cuboid(point(-500, -500, 1700), point(9000, 500, 1900)))
+  for tree in [1, 2] {
+    expect add(edit plan, kind, deck) fails :branch_in_the_way(BranchInTheWay { tree, branch: 2 })
+    plan.prune(tree, 2)
+  }
+
+  add(edit plan, kind, deck)
+}
+
+test "adding a block keeps the dark counts, and shed wood isn't in its way" {
+  var plan = with_a_sapling(Site { ..open_site, buildings: [canopy] })
+  (kind, shed) = (each(Kind.all), cuboid(point(0, 0, 0), point(500, 500, 900)))
+  for seasons in 1..rowan.dark_seasons {
+    plan.grow([overhead])
+    add(edit plan, kind, kiosk)
+    expect plan.branches(0).map(branch => branch.dark_seasons) == [seasons]
+    expect add(edit plan, kind, shed) fails :branch_in_the_way(_)
+  }
+
+  plan.grow([overhead])
+  add(edit plan, kind, shed)
+}
