@@ -127,12 +127,14 @@ inline shade_Habit lend(const Habit &habit) {
 }
 
 // A capacity of 0 tells the library only to read a list.
+inline shade_Block lend(const Block &block) {
+  Corner *corners = const_cast<Corner *>(block.footprint.data());
+  return {{corners, block.footprint.size(), 0}, block.bottom, block.top};
+}
+
 inline std::vector<shade_Block> lend(const std::vector<Block> &blocks) {
   std::vector<shade_Block> lent;
-  for (const Block &block : blocks) {
-    Corner *corners = const_cast<Corner *>(block.footprint.data());
-    lent.push_back({{corners, block.footprint.size(), 0}, block.bottom, block.top});
-  }
+  for (const Block &block : blocks) lent.push_back(lend(block));
   return lent;
 }
 
@@ -177,6 +179,23 @@ class Plan {
 
   ~Plan() {
     if (is_held_) shade_drop_Plan(&plan_);
+  }
+
+  // Adds a building, which casts shade at once. It's refused if it would touch a living branch, and
+  // then the problem's `branch_in_the_way` says what to prune.
+  void add_building(const Block &block) {
+    shade_Block lent = detail::lend(block);
+    shade_NothingOrProblem result;
+    check_edit(shade_try_Plan_add_building(nullptr, handle(), &lent, &result));
+    if (result.kind == shade_NothingOrProblem_failed) detail::refuse(result.failed);
+  }
+
+  // Adds a clearance, which casts no shade. It's refused in the same way as a building.
+  void add_clearance(const Block &block) {
+    shade_Block lent = detail::lend(block);
+    shade_NothingOrProblem result;
+    check_edit(shade_try_Plan_add_clearance(nullptr, handle(), &lent, &result));
+    if (result.kind == shade_NothingOrProblem_failed) detail::refuse(result.failed);
   }
 
   // Returns the new tree's id.

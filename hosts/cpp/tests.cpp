@@ -286,6 +286,88 @@ static void a_bare_lime_lets_the_december_sun_through() {
   EXPECT(std::abs(mean_of(plan.sun_hours_by_date(bench, {{355, noon}})[0]) - 0.57) < 0.05);
 }
 
+static shade::Block slab(int32_t reach, int32_t bottom, int32_t top) {
+  return {{{-reach, -reach}, {reach, -reach}, {reach, reach}, {-reach, reach}}, bottom, top};
+}
+
+static void grow_for(shade::Plan &plan, int seasons) {
+  for (int season = 0; season < seasons; season++) plan.grow(growing_season(51.5));
+}
+
+static shade::Plan lime_after(int seasons, const shade::Site &site = {}) {
+  shade::Plan plan(site);
+  plan.plant({.base = {0, 0, 0}, .height = 3500, .habit = lime, .seed = 1});
+  grow_for(plan, seasons);
+  return plan;
+}
+
+static Outcome skeleton_of(const shade::Plan &plan) { return {plan.branches(0), {}}; }
+
+static int32_t height_of(const shade::Plan &plan) {
+  int32_t height = 0;
+  for (const shade::Branch &branch : plan.branches(0)) height = std::max(height, branch.end.z);
+  return height;
+}
+
+static void a_later_clearance_stops_a_lime_as_the_sites_would() {
+  shade::Plan plan = lime_after(2), without = plan;
+  EXPECT(std::abs(height_of(plan) - 4600) < 100);
+  plan.add_clearance(slab(20'000, 6000, 7000));
+  grow_for(plan, 18);
+  grow_for(without, 18);
+  EXPECT(skeleton_of(plan) == skeleton_of(lime_after(20, {.clearances = {slab(20'000, 6000, 7000)}})));
+  EXPECT(height_of(plan) < 6000 && height_of(without) > 12'000);
+}
+
+static void a_lime_under_a_later_roof_dies_in_its_third_season() {
+  shade::Plan plan = lime_after(10);
+  EXPECT(std::abs(height_of(plan) - 8500) < 100);
+  Outcome before = skeleton_of(plan);
+  plan.add_building(slab(500'000, 20'000, 21'000));
+  EXPECT(skeleton_of(plan) == before);
+
+  grow_for(plan, 2);
+  auto left = plan.branches(0);
+  EXPECT(left.at(0).dark_seasons == 2 && left.back().id <= before.branches.back().id);
+  grow_for(plan, 1);
+  EXPECT(plan.branches(0).empty());
+}
+
+static void a_refused_block_says_why_and_keeps_the_plan() {
+  shade::Plan plan = lime_after(0, {.buildings = {slab(500, 9000, 9500)}});
+  EXPECT(thrown<shade::Refused>([&] { plan.add_building(slab(500, 500, 500)); }) ==
+         "building 1 needs a top that's above its bottom");
+  EXPECT(thrown<shade::Refused>([&] { plan.add_clearance({{}, 0, 500}); }) ==
+         "clearance 0 has a footprint with no area");
+  EXPECT(thrown<shade::Refused>([&] { plan.add_building(slab(500, 3000, 4000)); }) ==
+         "the block would touch branch 4 of tree 0, so prune that first");
+  EXPECT(height_of(plan) == 3500);
+}
+
+// This is README.md's way to make room.
+static void a_lane_goes_under_a_lime_once_its_way_is_pruned() {
+  shade::Plan plan = lime_after(12);
+  size_t grown = plan.branches(0).size();
+  shade::Block lane = {{{1000, -9000}, {5000, -9000}, {5000, 9000}, {1000, 9000}}, 0, 4500};
+  for (;;) {
+    try {
+      plan.add_clearance(lane);
+      break;
+    } catch (const shade::Refused &refused) {
+      if (refused.problem.kind != shade_Problem_branch_in_the_way) throw;
+      plan.prune(refused.problem.branch_in_the_way.tree, refused.problem.branch_in_the_way.branch);
+    }
+  }
+
+  EXPECT(grown / 2 < plan.branches(0).size() && plan.branches(0).size() < grown);
+  for (int season = 0; season < 10; season++) {
+    for (const shade::Branch &branch : plan.branches(0)) {
+      EXPECT(branch.end.x < 1000 || branch.end.x > 5000 || branch.end.z > 4500);
+    }
+    grow_for(plan, 1);
+  }
+}
+
 static Outcome outcome_of(const shade::Plan &plan) {
   std::vector<shade::Point> ground;
   for (int spot = 0; spot < 2500; spot++) {
@@ -344,6 +426,10 @@ int main() {
   the_sun_by_date_comes_back_by_day_and_then_by_spot();
   the_rules_hold_through_fifty_seasons();
   a_bare_lime_lets_the_december_sun_through();
+  a_later_clearance_stops_a_lime_as_the_sites_would();
+  a_lime_under_a_later_roof_dies_in_its_third_season();
+  a_refused_block_says_why_and_keeps_the_plan();
+  a_lane_goes_under_a_lime_once_its_way_is_pruned();
   any_number_of_threads_grows_the_same_trees();
   several_threads_may_read_one_plan();
   std::puts("The C++ tests passed.");
