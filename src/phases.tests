@@ -1,7 +1,8 @@
 // Checks the buildings and clearances that are added to a plan, as a caller sees them.
 
-import ../shade { BadBlock, BranchInTheWay, Day, Plan, Site, describe }
-import ./geometry { Block, Point }
+import random
+import ../shade { BadBlock, BranchInTheWay, Day, LivingBranch, Plan, Site, describe }
+import ./geometry { Block, Point, Solid }
 import ./habit { Habit }
 import ./light { Sun }
 import ./samples { calendar_of, cuboid, planting_at, point, prism, rowan, sun }
@@ -133,4 +134,91 @@ test "adding a block keeps the dark counts, and shed wood isn't in its way" {
 
   plan.grow([overhead])
   add(edit plan, kind, shed)
+}
+
+// Returns a block that's among the crowns of `plant_two`'s trees, and may be in their way.
+fn any_block(edit rng: random.Rng) -> Block {
+  low = any_spot(edit rng)
+  (east, north) = (low.x + i32(rng.between(1, 2000)), low.y + i32(rng.between(1, 2000)))
+  prism([(low.x, low.y), (east, low.y), (low.x, north)], low.z, low.z + i32(rng.between(1, 2000)))
+}
+
+fn any_spot(edit rng: random.Rng) -> Point {
+  point(i32(rng.between(-1500, 1500)), i32(rng.between(-1500, 1000)), i32(rng.between(2001, 4000)))
+}
+
+// Their stems end just below the lowest of those blocks, so there's always room to plant them.
+fn plant_two(edit plan: Plan) {
+  for x in [0, 900] {
+    _ = plan.plant(Planting { ..sapling_at(0), base: point(i32(x), 0, 0), height: 2000 })
+  }
+}
+
+const three_suns = [sun(0.0, 0.1, 1.0, 2.0), sun(1.0, -0.4, 0.9, 1.0), sun(-1.0, -0.3, 0.7, 1.0)]
+
+fn skeletons_of(plan: Plan) -> List<List<LivingBranch>> { [plan.branches(0), plan.branches(1)] }
+
+test "blocks that are added before any tree act as if they came with the site" (seed: u32) {
+  var rng = random.new(seed)
+  var site = Site {
+    ..open_site,
+    buildings: [any_block(edit rng)],
+    clearances: [any_block(edit rng)],
+  }
+
+  var phased = Plan(site)
+  for _ in 0..6 {
+    (kind, block) = (Kind.all[rng.below(2)], any_block(edit rng))
+    add(edit phased, kind, block)
+    if kind is :building { site.buildings.push(block) } else { site.clearances.push(block) }
+  }
+
+  var whole = Plan(site)
+  plant_two(edit phased)
+  plant_two(edit whole)
+  for _ in 0..4 {
+    phased.grow(three_suns)
+    whole.grow(three_suns)
+  }
+
+  spots = List.filled_by(20, _ => any_spot(edit rng))
+  expect skeletons_of(phased) == skeletons_of(whole)
+  expect all_hours(phased, spots, three_suns) == all_hours(whole, spots, three_suns)
+}
+
+fn first_in_the_way(plan: Plan, block: Block) -> BranchInTheWay? {
+  solid = Solid(block) catch _ { panic("the block is well shaped") }
+  for tree, branches in skeletons_of(plan) {
+    if branches.first_where(branch => not solid.misses(branch.start, branch.end)) is some(found) {
+      return BranchInTheWay { tree, branch: found.id }
+    }
+  }
+
+  none
+}
+
+test "a block in any year changes no tree, adds no sun, and is kept clear from then on" (
+  seed: u32,
+) {
+  var rng = random.new(seed), plan = Plan(open_site), added = List<Block>()
+  plant_two(edit plan)
+  spots = List.filled_by(10, _ => any_spot(edit rng))
+  for _ in 0..5 {
+    (kind, block) = (Kind.all[rng.below(2)], any_block(edit rng))
+    while first_in_the_way(plan, block) is some(expected) {
+      expect add(edit plan, kind, block) fails :branch_in_the_way(found) and found == expected
+      plan.prune(expected.tree, expected.branch)
+    }
+
+    before = plan.duplicate()
+    add(edit plan, kind, block)
+    (had, has) = (all_hours(before, spots, three_suns), all_hours(plan, spots, three_suns))
+    expect skeletons_of(plan) == skeletons_of(before)
+    expect every at in 0..has.size { has[at] <= had[at] }
+    expect kind is :building or has == had
+
+    added.push(block)
+    plan.grow(three_suns)
+    expect added.all(earlier => first_in_the_way(plan, earlier) is none)
+  }
 }

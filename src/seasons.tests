@@ -201,8 +201,8 @@ const birch = Habit {
 }
 
 test "each dark count, shoot and hour of sun follows from the light that really got there" {
-  (cube_size, seed) = each((500, 1), (730, 2))
-  site = Site {
+  (cube_size, seed, is_phased) = each((500, 1, false), (730, 2, false), (500, 3, true))
+  var site = Site {
     cube_size: i32(cube_size),
     buildings: [cuboid(point(-9000, -4000, 0), point(700, -3000, 4500))],
     clearances: [cuboid(point(-9000, -9000, 7000), point(9000, 9000, 8000))],
@@ -234,6 +234,13 @@ test "each dark count, shoot and hour of sun follows from the light that really 
     }
 
     if year == 6 { plan.prune(0, plan.branches(0)[12].id) }
+
+    // To the model, a later building is just one more of the site's.
+    if year == 4 and is_phased {
+      pavilion = cuboid(point(4000, -2000, 0), point(7000, 1000, 6500))
+      plan.add_building(pavilion)
+      site.buildings.push(pavilion)
+    }
   }
 
   for tally in tallies {
