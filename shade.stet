@@ -152,6 +152,21 @@ export fn Plan.duplicate(self) -> Plan {
 // Adds a building, in any season, which casts shade at once. It's refused if it would touch a
 // living branch, so prune those first.
 export fn Plan.add_building(edit self, block: Block) fails Problem {
+  claim if fails { identical(self, old self) }
+  claim identical(@trees, old @trees)
+  claim if succeeds {
+    @buildings() == (old self).buildings() + [block] and @clearances() == (old self).clearances()
+  }
+
+  // It's only refused for its shape, or for a living branch that's in its way.
+  claim if Solid(block) fails fault {
+    fails :bad_building(bad) and bad.fault == fault and bad.index == @buildings().size
+  }
+
+  claim if Solid(block) returns solid {
+    succeeds or (fails :branch_in_the_way(found) and @is_in_the_way(found, solid))
+  }
+
   index = @building_count
   solid = Solid(block) catch fault { fail :bad_building(BadBlock { index, fault }) }
   if @first_branch_touching(solid) is some(found) { fail :branch_in_the_way(found) }
@@ -162,14 +177,67 @@ export fn Plan.add_building(edit self, block: Block) fails Problem {
 // Adds a clearance, in any season. It's refused if it would touch a living branch, so prune those
 // first.
 export fn Plan.add_clearance(edit self, block: Block) fails Problem {
+  claim if fails { identical(self, old self) }
+  claim identical(@trees, old @trees)
+  claim if succeeds {
+    @clearances() == (old self).clearances() + [block] and @buildings() == (old self).buildings()
+  }
+
+  // It's only refused for its shape, or for a living branch that's in its way.
+  claim if Solid(block) fails fault {
+    fails :bad_clearance(bad) and bad.fault == fault and bad.index == @clearances().size
+  }
+
+  claim if Solid(block) returns solid {
+    succeeds or (fails :branch_in_the_way(found) and @is_in_the_way(found, solid))
+  }
+
+  // **Blocks add no sun.**
+  claim every spots: List<Point>, suns: List<Sun> {
+    if (old self).sun_hours(spots, suns) returns before and @sun_hours(spots, suns) returns after {
+      identical(after, before)
+    }
+  }
+
+  claim every spots: List<Point>, days: List<Day> {
+    if (old self).sun_hours_by_date(spots, days) returns before
+        and @sun_hours_by_date(spots, days) returns after {
+      identical(after, before)
+    }
+  }
+
   index = @obstacles.size - @building_count
   solid = Solid(block) catch fault { fail :bad_clearance(BadBlock { index, fault }) }
   if @first_branch_touching(solid) is some(found) { fail :branch_in_the_way(found) }
   @obstacles.push(solid)
 }
 
+spec fn Plan.buildings(self) -> [Block] { @obstacles[..@building_count].map(solid => solid.block) }
+spec fn Plan.clearances(self) -> [Block] { @obstacles[@building_count..].map(solid => solid.block) }
+
+// **Early blocks are the site's.** Before its first tree, nothing in a plan shows which of its
+// blocks were added.
+pub proof fn early_blocks_are_the_sites(phased: Plan, site: Site) {
+  require phased.trees.is_empty(), phased.cube_size == site.cube_size
+  require phased.buildings() == site.buildings, phased.clearances() == site.clearances
+
+  claim if Plan(site) returns whole { identical(phased, whole) }
+}
+
+spec fn Plan.is_in_the_way(self, found: BranchInTheWay, solid: Solid) -> Bool {
+  if not @is_living(found.tree, found.branch) { return false }
+  branch = @trees[found.tree].skeleton.branches[found.branch]
+  not solid.misses(branch.start, branch.end)
+}
+
 // A new block can't be put round such a branch, and cutting it unasked would let more sun through.
 fn Plan.first_branch_touching(self, solid: Solid) -> BranchInTheWay? {
+  claim if result is some(found) {
+    @is_in_the_way(found, solid)
+  } else {
+    every tree in @trees { tree.skeleton.stays_out_of([solid]) }
+  }
+
   for tree, planted in @trees {
     for id, branch in planted.skeleton.branches {
       if branch.fate is :living and not solid.misses(branch.start, branch.end) {
