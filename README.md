@@ -63,6 +63,9 @@ to 365, with its own suns. The date only sets the leaves, so it's up to you to g
   Leaves come and go evenly between those days, which may cross the new year. A habit without one is
   evergreen. The sample lime and cherry have calendars for north of the equator. Trees always grow as
   if in full leaf, with no shade from wood.
+- **To build in phases,** call `plan.add_building(block)` or `plan.add_clearance(block)` in any year.
+  From then on the block acts like one of the site's, and a building casts shade at once. No time
+  passes, and no tree changes. A bad block's number counts on from the site's buildings or clearances.
 - **Bad input** throws `shade::Refused`, which says what's wrong, and changes nothing.
 - **To compare options,** copy a plan and treat the copies differently.
 - **Buildings and clearances** are upright blocks with convex footprints, at any angle. Give an
@@ -75,6 +78,23 @@ to 365, with its own suns. The date only sets the leaves, so it's up to you to g
 - **It's a model.** A habit sets the mature size and the pace, and the samples aren't fitted to
   measured trees.
 
+A block that would touch a living branch's centre line is refused, since the library never cuts a tree
+unasked. The refusal names the first such branch, so you can move the block or make room for it like
+this. If a trunk is in the way, this cuts the trunk too.
+
+```cpp
+shade::Block lane = {{{1000, -9000}, {5000, -9000}, {5000, 9000}, {1000, 9000}}, 0, 4500};
+for (;;) {
+  try {
+    plan.add_clearance(lane);
+    break;
+  } catch (const shade::Refused &refused) {
+    if (refused.problem.kind != shade_Problem_branch_in_the_way) throw;
+    plan.prune(refused.problem.branch_in_the_way.tree, refused.problem.branch_in_the_way.branch);
+  }
+}
+```
+
 On four cores, the demo takes under a second. [park.cpp](hosts/cpp/park.cpp) grows 100 trees among 200
 buildings for fifty years in about 15 s, in about 125 MB. The time grows with the number of trees
 times the number of buildings and other trees, however far off they are, so leave out what can't
@@ -84,6 +104,7 @@ minute for their first eight years.
 In that park at year fifty, `sun_hours` maps 40,000 spots under 40 suns in about 0.15 s. By date, a
 thousand spots on twelve days of 24 suns take under 2 s, and 40,000 take about 25 s and 200 MB. Each
 call by date takes about half a second there to set up, so ask for all your days at once.
+Adding a block there takes about 0.05 s, and making room for a lane with 140 cuts takes about 5 s.
 
 ## What's proved
 
@@ -95,7 +116,14 @@ These hold for every call that returns.
   of dark seasons, and lists no dead ones. Its radii and leaf areas are only tested.
 - Any living branch can be pruned. That removes exactly it and its descendants, and leaves the other
   branches and trees as they were.
-- No point on a branch's centre line is in, or on the surface of, a building or a clearance.
+- No point on a living branch's centre line is in, or on the surface of, a building or a clearance,
+  whichever came first.
+- Adding a building or a clearance adds just that block, and changes no tree. If no tree has been
+  planted yet, the plan is the very same as if the block had come with the site. Adding a clearance
+  changes no spot's hours, in either call.
+- A block is only refused for a shape that the site would refuse, with the number that it would have
+  had, or for a living branch that the test for shoots finds in its way. That this test never finds
+  a branch that's really clear is only tested.
 - A season kills just the branches whose count of dark seasons has reached their habit's number. The
   count goes back to zero if any leaves on the branch or beyond it got the habit's `dark_below` share
   of the light, and otherwise goes up by one. A shoot only grows from a branch whose own leaves got
@@ -112,8 +140,8 @@ These hold for every call that returns.
   last are ceilings, so they don't show that a spot gets all the sun that it should.
 - A tree is never planted with a calendar whose days are repeated, out of order or outside 1 to 365, or
   whose kept share is outside 0 to 1. Nor is any answer given for a day outside 1 to 365.
-- A planting, pruning or season that's refused changes nothing, and a copy of a plan starts out the
-  same as the original.
+- A block, planting, pruning or season that's refused changes nothing, and a copy of a plan starts out
+  the same as the original.
 
 ## What's only tested
 
@@ -127,8 +155,9 @@ These hold for every call that returns.
   length, each tip's direction and the hours on the ground.
 - That well-lit buds do grow, and how. That covers each field of a habit, the seed, and growing around
   obstacles and away from neighbours.
+- That adding a building gives no spot more sun than it had.
 - That the same plan gives the same trees and hours on any number of cores.
-- Which sites, plantings, days and suns are accepted, what a refusal names, and the C++ wrapper.
+- Which sites, plantings, days and suns are accepted, what their refusals name, and the C++ wrapper.
 
 Indexes and arithmetic are checked at run time. If a check fails or memory runs out, the call throws
 `shade::Stopped`, and a plan that it was changing is lost.
