@@ -79,7 +79,7 @@ to 365, with its own suns. The date only sets the leaves, so it's up to you to g
   measured trees.
 
 A block that would touch a living branch's centre line is refused, since the library never cuts a tree
-unasked. The refusal names the first such branch, so you can move the block or make room for it like
+unasked. The refusal names the first such branch, so you can try another place, or make room like
 this. If a trunk is in the way, this cuts the trunk too.
 
 ```cpp
