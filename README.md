@@ -108,46 +108,56 @@ Adding a block there takes about 0.05 s, and making room for a lane with 140 cut
 
 ## What's proved
 
-These hold for every call that returns.
+These hold for every call to the library that returns. The C++ wrapper round it is only tested.
 
+**Branches**
 - Every living branch connects through living branches to the foot of its trunk, which stays where it
   was planted. A new tree is an upright stem of the height that was asked for.
 - A skeleton lists each living branch once, in order of id, with its own parent, ends, order and count
-  of dark seasons, and lists no dead ones. Its radii and leaf areas are only tested.
+  of dark seasons. It lists no dead ones.
 - Any living branch can be pruned. That removes exactly it and its descendants, and leaves the other
-  branches and trees as they were.
-- No point on a living branch's centre line is in, or on the surface of, a building or a clearance,
-  whichever came first.
-- Adding a building or a clearance adds just that block, and changes no tree. If no tree has been
-  planted yet, the plan is the very same as if the block had come with the site. Adding a clearance
-  changes no spot's hours, in either call.
-- A block is only refused for a shape that the site would refuse, with the number that it would have
-  had, or for a living branch that the test for shoots finds in its way. That this test never finds
-  a branch that's really clear is only tested.
-- A season kills just the branches whose count of dark seasons has reached their habit's number. The
-  count goes back to zero if any leaves on the branch or beyond it got the habit's `dark_below` share
-  of the light, and otherwise goes up by one. A shoot only grows from a branch whose own leaves got
-  `sprout_above`. These take the light that was worked out for each twig as given, and working it out
-  is only tested.
-- Only living wood has leaves, and every living tip counts as having some. Which other wood has them,
-  and their area, are only tested.
-- Each spot gets one answer, from zero up to the hours that the suns above the horizon gave, however
-  the sums round. By date, it gets one for each day, up to the hours of that day's suns.
-- A spot never gets more than the hours of the suns that no building hides from it, whatever the trees
-  and the other spots are. By date, it never gets more than the hours of that day's suns that no
-  building and no living branch hides. Whether one building or branch hides one sun from one spot is
-  worked out in floating point, and that's only tested, as is each branch's radius. This rule and the
-  last are ceilings, so they don't show that a spot gets all the sun that it should.
+  branches and trees as they were. For the tree that's cut, the proof covers its wood and not its
+  leaves. At present a cut can put leaves on bare wood at once, and so shade a spot
+  ([REVIEWS.md](REVIEWS.md)).
+
+**Buildings and clearances**
+- No living branch's centre line enters or touches a building or a clearance, whichever came first.
+  A branch's thickness and its leaves may.
+- Adding a block adds just that block, and changes no tree. If no tree has been planted yet, the plan
+  is the very same as if the block had come with the site.
+- Adding a clearance changes no spot's hours, in either call.
+- A later block is only refused for a bad shape, with the number that it would have had, or for a
+  living branch that's found in its way. That the branch really touches the block is only tested.
+
+**Seasons**
+- A season kills just the branches whose count of dark seasons has reached their habit's number.
+- That count goes back to zero if any leaves on the branch, or beyond it, got the habit's `dark_below`
+  share of the light. Otherwise it goes up by one.
+- A shoot only grows from a branch whose own leaves got the `sprout_above` share.
+- Only living wood has leaves, and every living tip counts as having some.
+
+**Hours of sun**
+- Each spot gets one answer, or one for each day when you ask by date. It's from zero up to the hours
+  of the suns that are above the horizon, however the sums round.
+- A spot never gets more than the hours of the suns that no building hides from it. By date, suns that
+  a living branch hides don't count either.
+- These two are ceilings, so they don't show that a spot gets all the sun that it should.
+
+**Refusals and copies**
 - A tree is never planted with a calendar whose days are repeated, out of order or outside 1 to 365, or
   whose kept share is outside 0 to 1. Nor is any answer given for a day outside 1 to 365.
-- A block, planting, pruning or season that's refused changes nothing, and a copy of a plan starts out
-  the same as the original.
+- A block, planting, pruning or season that's refused changes nothing.
+- A copy of a plan starts out the same as the original.
+
+The rules on seasons and hours take the light as the library works it out. How much reaches a twig, and
+whether a building or a branch really hides a sun, are only tested.
 
 ## What's only tested
 
 - How much light gets through. It's compared with plain versions, with Beer's law, with shadows worked
   out by hand and with exact geometry. A ray that just grazes a building's edge or a branch may
   round either way.
+- Each branch's radius and leaf area, and which wood has leaves besides the tips.
 - Each day's share in leaf, and the hours by date, against plain models. That covers pruned and shed
   wood casting nothing, and fewer leaves never meaning less sun.
 - That a calendar changes neither how trees grow and shed, nor the answers of `sun_hours`.
@@ -157,7 +167,7 @@ These hold for every call that returns.
   obstacles and away from neighbours.
 - That adding a building gives no spot more sun than it had.
 - That the same plan gives the same trees and hours on any number of cores.
-- Which sites, plantings, days and suns are accepted, what their refusals name, and the C++ wrapper.
+- Which sites, block shapes, plantings, days and suns are accepted, and what their refusals name.
 
 Indexes and arithmetic are checked at run time. If a check fails or memory runs out, the call throws
 `shade::Stopped`, and a plan that it was changing is lost.
