@@ -368,6 +368,50 @@ static void a_lane_goes_under_a_lime_once_its_way_is_pruned() {
   }
 }
 
+static const shade::Day june = whole_day(51.5, 172, 96), december = whole_day(51.5, 355, 96);
+
+static bool is_about(double hours, double expected) { return std::abs(hours - expected) < 5e-5; }
+
+static bool both_calls_give(const shade::Plan &plan, shade::Point spot, const shade::Day &day,
+                            double expected) {
+  return is_about(plan.sun_hours({spot}, day.suns)[0], expected) &&
+         is_about(plan.sun_hours_by_date({spot}, {day})[0][0], expected);
+}
+
+static shade::Habit shrub(int32_t height, int32_t spread, int32_t growth, int32_t twig_spacing) {
+  shade::Habit habit = lime;
+  habit.height = height;
+  habit.spread = spread;
+  habit.clear_stem = 0;
+  habit.growth = growth;
+  habit.twig_spacing = twig_spacing;
+  return habit;
+}
+
+static void a_low_hedge_leaves_the_spots_above_it_in_the_sun() {
+  shade::Habit box = shrub(600, 900, 100, 100);
+  box.calendar.reset();
+  shade::Plan plan(shade::Site{});
+  for (int n = 0; n < 21; n++) plan.plant({{-4000 + 400 * n, -500, 0}, 300, box, uint64_t(n)});
+  grow_for(plan, 15);
+
+  for (int32_t z : {600, 700, 900}) EXPECT(both_calls_give(plan, {100, 100, z}, december, 7.6056));
+  EXPECT(is_about(plan.sun_hours({{100, 100, 450}}, december.suns)[0], 0.7729));
+}
+
+// Its only leaves are at (250, 250, 700).
+static shade::Plan sapling() {
+  shade::Plan plan(shade::Site{});
+  plan.plant({.base = {250, 250, 0}, .height = 700, .habit = lime, .seed = 1});
+  return plan;
+}
+
+static void a_sapling_shades_a_spot_that_is_a_millimetre_under_its_leaves() {
+  shade::Day low_sun = {200, {{{1, 0, 0.1}, 1}}};
+  EXPECT(both_calls_give(sapling(), {-400, 100, 699}, low_sun, 0.3735));
+  EXPECT(both_calls_give(sapling(), {-400, 100, 700}, low_sun, 1));
+}
+
 static Outcome outcome_of(const shade::Plan &plan) {
   std::vector<shade::Point> ground;
   for (int spot = 0; spot < 2500; spot++) {
@@ -430,6 +474,8 @@ int main() {
   a_lime_under_a_later_roof_dies_in_its_third_season();
   a_refused_block_says_why_and_keeps_the_plan();
   a_lane_goes_under_a_lime_once_its_way_is_pruned();
+  a_low_hedge_leaves_the_spots_above_it_in_the_sun();
+  a_sapling_shades_a_spot_that_is_a_millimetre_under_its_leaves();
   any_number_of_threads_grows_the_same_trees();
   several_threads_may_read_one_plan();
   std::puts("The C++ tests passed.");
