@@ -28,8 +28,13 @@ fn plain_scene(site: Site, trees: [List<LivingBranch>]) -> PlainScene {
 fn cube_at(at: Vec3<F64>) -> Cube { (floor(at.x), floor(at.y), floor(at.z)) }
 fn floor(number: F64) -> Int { number.floor().to_int() else panic("positions are finite") }
 
-// Returns the share of one sun's light that reaches a point.
-fn PlainScene.share_of(self, light: Sun, at: Point) -> F64 {
+// Returns the share of one sun's light that reaches a spot. Only leaves that are higher shade it.
+fn PlainScene.share_at_spot(self, light: Sun, at: Point) -> F64 {
+  @share_of(light, at, branch => branch.end.z > at.z)
+}
+
+// Returns the share of one sun's light that gets to a point, past the branches that may shade it.
+fn PlainScene.share_of(self, light: Sun, at: Point, may_shade: fn(LivingBranch) -> Bool) -> F64 {
   if light.towards.z <= 0.0 { return 0.0 }
   far = Point.nearest(at.vector() + light.towards * 100.0) else panic("the site is small")
   if @buildings.any(building => not building.misses(at, far)) { return 0.0 }
@@ -45,9 +50,9 @@ fn PlainScene.share_of(self, light: Sun, at: Point) -> F64 {
     // A point on a cube's face is still in that cube, even if the ray leaves at once.
     if leaves <= 0.0 and layer != floor(along) { continue }
     area = if layer == floor(along) {
-      @area_at(from, end => end.z > at.z)
+      @area_at(from, branch => branch.end.z > at.z and may_shade(branch))
     } else {
-      @area_at(from + direction * ((enters + leaves) / 2.0), _ => true)
+      @area_at(from + direction * ((enters + leaves) / 2.0), may_shade)
     }
 
     area_times_cubes += area * (leaves - enters)
@@ -56,13 +61,13 @@ fn PlainScene.share_of(self, light: Sun, at: Point) -> F64 {
   (-0.5 * area_times_cubes / (@side / 1000.0).powi(2)).exp()
 }
 
-fn PlainScene.area_at(self, at: Vec3<F64>, is_counted: fn(Point) -> Bool) -> F64 {
+fn PlainScene.area_at(self, at: Vec3<F64>, is_counted: fn(LivingBranch) -> Bool) -> F64 {
   branches = @cubes.get(cube_at(at)) else return 0.0
-  branches.sum(branch => if is_counted(branch.end) { branch.leaf_area } else { 0.0 })
+  branches.sum(branch => if is_counted(branch) { branch.leaf_area } else { 0.0 })
 }
 
 fn PlainScene.hours_at(self, suns: [Sun], at: Point) -> F64 {
-  suns.sum(light => light.hours * @share_of(light, at))
+  suns.sum(light => light.hours * @share_at_spot(light, at))
 }
 
 // A twig's share of the open field's light, and how its average direction differs from that one's.
@@ -71,7 +76,7 @@ data Exposure { share: F64, pull: Vec3<F64> }
 fn PlainScene.exposure_of(self, twig: LivingBranch, suns: [Sun]) -> Exposure {
   var got = 0.0, given = 0.0, got_from = vec3(0.0, 0.0, 0.0), given_from = got_from
   for light in suns.filter(light => light.towards.z > 0.0) {
-    hours = light.hours * @share_of(light, twig.end)
+    hours = light.hours * @share_of(light, twig.end, _ => true)
     direction = light.towards.normalize_or_zero()
     (got, got_from) = (got + hours, got_from + direction * hours)
     (given, given_from) = (given + light.hours, given_from + direction * light.hours)
@@ -215,7 +220,13 @@ test "each dark count, shoot and hour of sun follows from the light that really 
 
   var plan = Plan(site), tallies = [Tally {}, Tally {}]
   for planting in plantings { _ = plan.plant(planting) }
-  spots = List.filled_by(100, n => point(i32(n % 10 * 613 - 2500), i32(n / 10 * 587 - 2000), 450))
+
+  // The first hundred are on the ground, and the rest among the crowns.
+  spots = List.filled_by(200, n => {
+    height = if n < 100 { 450 } else { 1500 + n * 331 % 4000 }
+    point(i32(n % 10 * 613 - 2500), i32(n / 10 % 10 * 587 - 2000), i32(height))
+  })
+
   for year in 0..12 {
     (suns, before) = (suns_of(year), [plan.branches(0), plan.branches(1)])
     scene = plain_scene(site, before)
@@ -290,7 +301,7 @@ test "each day's hours follow from that day's leaves, and from the wood in the s
     for at, spot in spots {
       var expected = 0.0
       for light in days[entry].suns {
-        share = scene.share_of(light, spot)
+        share = scene.share_at_spot(light, spot)
         if share == 0.0 { continue }
         if is_behind_wood(wood, light, spot) {
           hidden += 1

@@ -1,0 +1,58 @@
+// Checks which leaves may shade a spot, as a caller sees it.
+
+import random
+import ../shade { Day, LivingBranch, Plan, Site }
+import ./geometry { Point }
+import ./habit { Habit }
+import ./light { Sun }
+import ./samples { point, rowan, sun }
+import ./tree { Planting }
+
+const shrub = Habit {
+  ..rowan,
+  height: 2000,
+  spread: 2000,
+  clear_stem: 0,
+  growth: 300,
+  twig_spacing: 300,
+}
+
+fn any_point(edit rng: random.Rng, reach: Int) -> Point {
+  parts = List.filled_by(3, _ => i32(rng.between(-reach, reach)))
+  point(parts[0], parts[1], parts[2])
+}
+
+// One shrub, which may still be a bare stem, anywhere among cubes of any usual size.
+fn any_shrub(edit rng: random.Rng) -> Plan {
+  var plan = Plan(Site { cube_size: i32(rng.between(400, 2000)), buildings: [], clearances: [] })
+  (base, height) = (any_point(edit rng, 500), i32(rng.between(1, 1000)))
+  _ = plan.plant(Planting { base, height, habit: shrub, seed: u64(rng.below(1000)) })
+  for _ in 0..rng.below(6) { plan.grow([sun(0.1, 0.2, 1.0, 1.0)]) }
+  plan
+}
+
+// An hour's sun, which may be overhead, along an axis or all but level.
+fn any_sun(edit rng: random.Rng) -> Sun {
+  (x, y) = (F64(rng.between(-1, 1)) * rng.float(), F64(rng.between(-1, 1)) * rng.float())
+  sun(x, y, [1e-300, 0.1, rng.float() + 0.01][rng.below(3)], 1.0)
+}
+
+fn leafy(branches: [LivingBranch]) -> List<LivingBranch> {
+  branches.filter(branch => branch.leaf_area > 0.0)
+}
+
+test "a spot that's as high as all of a tree's leaves gets all of any sun" (seed: u32) {
+  var rng = random.new(seed)
+  plan = any_shrub(edit rng)
+  top = leafy(plan.branches(0)).map(branch => branch.end.z).max() else panic("it has leaves")
+  spots = List.filled_by(40, n => {
+    Point { ..any_point(edit rng, 2000), z: top + i32(n % 2 * rng.below(500)) }
+  })
+
+  suns = List.filled_by(8, _ => any_sun(edit rng))
+  expect plan.sun_hours(spots, suns).all(hours => hours == 8.0)
+
+  // By date, the wood may still hide a whole sun.
+  days = suns.map(light => Day { day_of_year: 1, suns: [light] })
+  expect plan.sun_hours_by_date(spots, days).flatten().all(hours => hours == 0.0 or hours == 1.0)
+}
