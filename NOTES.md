@@ -21,6 +21,7 @@
    same trees and hours as if it had come with the site.
 10. **Blocks add no sun.** At the moment that it's added, a building gives no spot more sun, and a
     clearance changes no spot's sun.
+11. **No shade from below.** Leaves never shade a spot that's as high as they are.
 
 ## Other rules
 - A season is one year's growing season, so fifty years is fifty seasons.
@@ -35,8 +36,8 @@
   Only that wood has buds, so a stump sprouts again but a limb cut from an old trunk isn't replaced.
 - A twig's light is a share of what an open field gets from the same suns. A habit's `dark_below` and
   `sprout_above` are compared with that, so the total hours don't affect growth.
-- Within its own cube, a twig or a spot is only shaded by leaves that are higher than it. Any other
-  cube's leaves fill that cube.
+- Within its own cube, a twig is only shaded by leaves that are higher than it. Any other cube's
+  leaves fill that cube. To a spot they do too, apart from those that rule 11 leaves out.
 - A season is dark for a limb only if no leaves on it or beyond it got enough light. Otherwise a
   shaded limb would take lit twigs with it, and those would die without their dark seasons.
 - A season with no sun above the horizon is refused, and isn't counted as dark.

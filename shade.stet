@@ -284,7 +284,7 @@ export fn Plan.grow(edit self, suns: [Sun]) fails Problem {
       scene = (old self).scene((old @trees).map(Tree.twigs))
       exposure = Exposure {
         twigs: before.twigs(),
-        lights: scene.light_on(before.twigs().map(twig => twig.leaves.at), sky),
+        lights: scene.light_on(:twigs, before.twigs().map(twig => twig.leaves.at), sky),
         open_field: sky.open_field(),
       }
 
@@ -305,7 +305,7 @@ export fn Plan.grow(edit self, suns: [Sun]) fails Problem {
   prove identical(scene, (old self).scene((old @trees).map(Tree.twigs)))
   prove every id, before in old @trees { identical(twigs[id], before.twigs()) }
   @trees.parallel_each((id, edit tree) => {
-    lights = scene.light_on(twigs[id].map(twig => twig.leaves.at), sky)
+    lights = scene.light_on(:twigs, twigs[id].map(twig => twig.leaves.at), sky)
     grow_tree(edit tree, twigs[id], lights, open_field, obstacles)
   })
 }
@@ -357,7 +357,7 @@ export fn Plan.sun_hours(self, spots: [Point], suns: [Sun]) -> List<F64> fails P
   }
 
   sky = Sky(suns) catch bad { fail :bad_sun(bad.index) }
-  @scene(parallel.map(@trees, Tree.twigs)).light_on(spots, sky).map(light => light.hours)
+  @scene(parallel.map(@trees, Tree.twigs)).light_on(:spots, spots, sky).map(light => light.hours)
 }
 
 // A date, and the suns that shine on it.
@@ -402,7 +402,7 @@ export fn Plan.sun_hours_by_date(self, spots: [Point], days: [Day]) -> List<List
   scene = @scene_with_wood()
   parallel.filled_by(days.size, entry => {
     in_leaf = @trees.map(tree => tree.habit.share_in_leaf(days[entry].day_of_year))
-    scene.light_on(spots, skies[entry], in_leaf).map(light => light.hours)
+    scene.light_on(:spots, spots, skies[entry], in_leaf).map(light => light.hours)
   })
 }
 

@@ -111,25 +111,47 @@ fn Foliage.covers(self, position: Vec3<F64>) -> Bool {
 // Returns the opacity of the leaves that share a point's cube, and are higher than it. Light comes
 // from above, so the others can't shade it.
 pub fn Foliage.opacity_above(self, at: Vec3<F64>) -> F64 {
-  if not @covers(at) { return 0.0 }
-  cube = @index_of(at)
-  end = @levels.partition_point(level => (level.cube, -level.height) < (cube, -at.z))
-  if @levels.get(end - 1) is some(level) and level.cube == cube { F64(level.opacity) } else { 0.0 }
+  if @covers(at) { F64(@opacity_over(@index_of(at), at.z)) } else { 0.0 }
+}
+
+// Returns the opacity of the leaves in a cube that are higher than `height`.
+fn Foliage.opacity_over(self, cube: Int, height: F64) -> F32 {
+  // Most cubes are empty, and need no search.
+  if @opacities[cube] == 0.0 { return 0.0 }
+  end = @levels.partition_point(level => (level.cube, -level.height) < (cube, -height))
+  if @levels.get(end - 1) is some(level) and level.cube == cube { level.opacity } else { 0.0 }
 }
 
 // Returns the optical depth of these leaves along a ray, beyond the layer that it starts in. They
 // let e^-depth of its light through.
 pub fn Foliage.depth_beyond(self, from: Vec3<F64>, course: Course) -> F64 {
+  walk = @walk_beyond(from, course) else return 0.0
+  @depth_along(walk, course, cube => @opacities[cube])
+}
+
+// The same, for just the leaves that are higher than the ray's start.
+pub fn Foliage.higher_depth_beyond(self, from: Vec3<F64>, course: Course) -> F64 {
+  walk = @walk_beyond(from, course) else return 0.0
+
+  // Cubes are numbered from the bottom up, so from this one on they're wholly higher.
+  first_higher = @index(0, 0, whole(from.z.floor() - @low.z) + 1)
+  @depth_along(walk, course, cube => {
+    if cube >= first_higher { @opacities[cube] } else { @opacity_over(cube, from.z) }
+  })
+}
+
+// The steps that a ray takes in the grid. `start` is measured from the grid's lowest corner.
+data Walk { start: Vec3<F64>, steps: Int }
+
+inline fn Foliage.walk_beyond(self, from: Vec3<F64>, course: Course) -> Walk? {
   // Step 0 is halfway through the next layer.
   origin = from - @low + course.step * (course.rest_of_layer(from) + 0.5)
 
   // Take the steps that are less than halfway into the border.
   (enters, leaves) = course.span(0.5 - origin, @high - @low - 0.5 - origin)
   (first, last) = (enters.ceil(), leaves.floor())
-  if first > last { return 0.0 }
-
-  beyond = @sum_along(origin + course.step * first, course, whole(last - first) + 1)
-  F64(beyond) * course.layer_length
+  if first > last { return none }
+  Walk { start: origin + course.step * first, steps: whole(last - first) + 1 }
 }
 
 // While a ray is stepped, its position is in fixed point, with this many bits after the point.
@@ -137,13 +159,13 @@ const fraction_bits = 32
 
 fn fixed(number: F64) -> Int { whole(number * F64(1 << fraction_bits)) }
 
-inline fn Foliage.sum_along(self, start: Vec3<F64>, course: Course, steps: Int) -> F32 {
-  var x = fixed(start.x), y = fixed(start.y), z = fixed(start.z), sum = F32(0)
+inline fn Foliage.depth_along(self, walk: Walk, course: Course, opacity_of: fn(Int) -> F32) -> F64 {
+  var x = fixed(walk.start.x), y = fixed(walk.start.y), z = fixed(walk.start.z), sum = F32(0)
   [step_x, step_y, step_z] = course.fixed_step
-  for _ in 0..steps {
-    sum += @opacities[@index(x >> fraction_bits, y >> fraction_bits, z >> fraction_bits)]
+  for _ in 0..walk.steps {
+    sum += opacity_of(@index(x >> fraction_bits, y >> fraction_bits, z >> fraction_bits))
     (x, y, z) = (x + step_x, y + step_y, z + step_z)
   }
 
-  sum
+  F64(sum) * course.layer_length
 }

@@ -181,8 +181,18 @@ fn building_of(solid: Solid) -> Building {
 // Points are lit in batches of neighbours, each of which only looks at what could shade it.
 const batch_size = 64
 
+// What the light falls on. To a twig, the leaves of any other cube fill that cube. A spot is only
+// shaded by those that are higher than it.
+pub type Target = twigs | spots
+
 // `in_leaf` has each tree's share in leaf. Without it, they're all in full leaf.
-pub fn Scene.light_on(self, points: [Point], sky: Sky, in_leaf: [F64]? = none) -> List<Light> {
+pub fn Scene.light_on(
+  self,
+  target: Target,
+  points: [Point],
+  sky: Sky,
+  in_leaf: [F64]? = none,
+) -> List<Light> {
   claim result.size == points.size
 
   // **Honest sun.**
@@ -195,7 +205,10 @@ pub fn Scene.light_on(self, points: [Point], sky: Sky, in_leaf: [F64]? = none) -
   // These bits are from about a metre up to about a kilometre.
   order.sort_by_int(at => z_order(points[at], 10, 20))
   batches = order.chunks(batch_size).list()
-  lit = parallel.map(batches, batch => @light_on_batch(batch.map(at => points[at]), sky, in_leaf))
+  lit = parallel.map(batches, batch => {
+    @light_on_batch(target, batch.map(at => points[at]), sky, in_leaf)
+  })
+
   proof batches_line_up(self, points, sky, batches, lit)
   prove identical(batches.flat_map(batch => batch), order)
   prove every point in points { 0.0 <= @hours_in_view(point, sky) <= sky.hours() } by {
@@ -223,7 +236,13 @@ fn z_order(point: Point, from_bit: Int, to_bit: Int) -> Int {
   key
 }
 
-fn Scene.light_on_batch(self, batch: [Point], sky: Sky, in_leaf: [F64]?) -> List<Light> {
+fn Scene.light_on_batch(
+  self,
+  target: Target,
+  batch: [Point],
+  sky: Sky,
+  in_leaf: [F64]?,
+) -> List<Light> {
   claim result.size == batch.size
   claim every at, light in result { @allows(light, batch[at], sky.beams) }
 
@@ -239,7 +258,10 @@ fn Scene.light_on_batch(self, batch: [Point], sky: Sky, in_leaf: [F64]?) -> List
       if not crown.bounds.may_shade(bounds, beam.course) { continue }
       leafiness = crown.share_in_leaf(in_leaf)
       for at, from in in_cubes {
-        depths[at] += leafiness * crown.foliage.depth_beyond(from, beam.course)
+        depths[at] += leafiness * match target {
+          :twigs => crown.foliage.depth_beyond(from, beam.course)
+          :spots => crown.foliage.higher_depth_beyond(from, beam.course)
+        }
       }
     }
 

@@ -1,8 +1,8 @@
 import random
 import ./samples { cuboid, gap_between, point, prism, sun }
 
-fn hours_at(scene: Scene, at: Point, suns: [Sun]) -> F64 {
-  scene.light_on([at], Sky(suns))[0].hours
+fn hours_at(scene: Scene, at: Point, suns: [Sun], target: Target = :spots) -> F64 {
+  scene.light_on(target, [at], Sky(suns))[0].hours
 }
 
 // A building 10 m high, with its north wall along y = 0.
@@ -32,8 +32,9 @@ test "leaves dim the sun by Beer's law, but don't shade themselves" {
   leaves = Leaves { at: point(500, 500, 5500), leaf_area: 2.0 }
   scene = Scene(1000, [], [[leaves], []])
   overhead = [sun(0.0, 0.0, 1.0, 10.0)]
-  expect hours_at(scene, point(1, 1, 0), overhead).is_near(10.0 * (-1.0).exp(), 1e-6)
-  expect hours_at(scene, leaves.at, overhead).is_near(10.0, 1e-6)
+  target = each(Target.all)
+  expect hours_at(scene, point(1, 1, 0), overhead, target).is_near(10.0 * (-1.0).exp(), 1e-6)
+  expect hours_at(scene, leaves.at, overhead, target).is_near(10.0, 1e-6)
 }
 
 test "a sun that has set gives nothing, and any other direction counts" {
@@ -58,7 +59,8 @@ fn anywhere(edit rng: random.Rng, reach: Int) -> Point {
   point(i32(rng.between(-reach, reach)), i32(rng.between(-reach, reach)), i32(rng.below(reach)))
 }
 
-// A lower sun's ray also crosses the cubes beside its first, whose leaves count at any height.
+// A lower sun's ray also crosses the cubes beside its first, whose leaves shade a twig at any
+// height.
 test "the highest leaves get all of a high sun, however dense the rest are" (seed: u32) {
   var rng = random.new(seed)
   trees = List.filled_by(2, _ => {
@@ -71,10 +73,11 @@ test "the highest leaves get all of a high sun, however dense the rest are" (see
   leaves = trees.flatten()
   top = leaves.max_by(leaf => leaf.at.z) else panic("there are leaves")
   high = [sun(1.9 * (rng.float() - 0.5), 1.9 * (rng.float() - 0.5), 1.0, 3.0)]
-  expect hours_at(scene, top.at, high) == 3.0
 
-  // So does a spot that's level with them.
-  expect hours_at(scene, Point { ..anywhere(edit rng, 700), z: top.at.z }, high) == 3.0
+  // So does any point that's level with them.
+  for at in [top.at, Point { ..anywhere(edit rng, 700), z: top.at.z }] {
+    expect Target.all.all(target => hours_at(scene, at, high, target) == 3.0)
+  }
 }
 
 // This asks every crown, with no batches or bounds, and uses the exact test for shoots on
@@ -97,7 +100,10 @@ test "light agrees with asking everything about every ray" (seed: u32) {
   scene = Scene(700, buildings, trees)
   sky = Sky([sun(rng.float() - 0.5, rng.float() - 0.5, rng.float() + 0.01, 1.0)])
   twigs = trees.flatten().map(leaves => leaves.at)
-  expect scene.light_on(twigs, sky) == twigs.flat_map(twig => scene.light_on([twig], sky))
+  for target in Target.all {
+    alone = twigs.flat_map(twig => scene.light_on(target, [twig], sky))
+    expect scene.light_on(target, twigs, sky) == alone
+  }
 
   for _ in 0..20 {
     (spot, way) = (anywhere(edit rng, 9000), anywhere(edit rng, 1000))
@@ -115,7 +121,7 @@ test "light agrees with asking everything about every ray" (seed: u32) {
     })
 
     expected = if buildings.all(solid => solid.misses(spot, far)) { (-depth).exp() } else { 0.0 }
-    hours = hours_at(scene, spot, [Sun { towards, hours: 1.0 }])
+    hours = hours_at(scene, spot, [Sun { towards, hours: 1.0 }], :twigs)
     expect hours.is_near(expected, 1e-6) and 0.0 <= hours <= 1.0
   }
 }
@@ -123,7 +129,7 @@ test "light agrees with asking everything about every ray" (seed: u32) {
 test "points get the same light together as they do alone" {
   spots = List.filled_by(600, n => point(0, i32(n * 10), 0))
   suns = [sun(0.0, -1.0, 2.0, 3.0), sun(0.0, -1.0, 5.0, 1.0)]
-  together = street().light_on(spots, Sky(suns)).map(light => light.hours)
+  together = street().light_on(:spots, spots, Sky(suns)).map(light => light.hours)
   expect together == spots.map(spot => hours_at(street(), spot, suns))
 }
 
@@ -242,7 +248,7 @@ test "the boxes round the wood lose none of its shadows" (seed: u32) {
   spots = List.filled_by(70, _ => anywhere(edit rng, 2500))
   (x, y) = (F64(rng.between(-1, 1)) * rng.float(), F64(rng.between(-1, 1)) * rng.float())
   sky = Sky([sun(x, y, [1e-300, rng.float() + 0.01][rng.below(2)], 1.0)])
-  for at, light in Scene(500, [], [], rods).light_on(spots, sky) {
+  for at, light in Scene(500, [], [], rods).light_on(:spots, spots, sky) {
     is_hidden = rods.any(rod => rod.blocks(spots[at], sky.beams[0].towards))
     expect light.hours == if is_hidden { 0.0 } else { 1.0 }
   }

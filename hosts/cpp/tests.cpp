@@ -396,7 +396,6 @@ static void a_low_hedge_leaves_the_spots_above_it_in_the_sun() {
   grow_for(plan, 15);
 
   for (int32_t z : {600, 700, 900}) EXPECT(both_calls_give(plan, {100, 100, z}, december, 7.6056));
-  EXPECT(is_about(plan.sun_hours({{100, 100, 450}}, december.suns)[0], 0.7729));
 }
 
 // Its only leaves are at (250, 250, 700).
