@@ -396,6 +396,7 @@ static void a_low_hedge_leaves_the_spots_above_it_in_the_sun() {
   grow_for(plan, 15);
 
   for (int32_t z : {600, 700, 900}) EXPECT(both_calls_give(plan, {100, 100, z}, december, 7.6056));
+  EXPECT(is_about(plan.sun_hours({{100, 100, 450}}, december.suns)[0], 0.7729));
 }
 
 // Its only leaves are at (250, 250, 700).
@@ -409,6 +410,39 @@ static void a_sapling_shades_a_spot_that_is_a_millimetre_under_its_leaves() {
   shade::Day low_sun = {200, {{{1, 0, 0.1}, 1}}};
   EXPECT(both_calls_give(sapling(), {-400, 100, 699}, low_sun, 0.3735));
   EXPECT(both_calls_give(sapling(), {-400, 100, 700}, low_sun, 1));
+}
+
+// Grows fifteen shrubs, 2 m tall, in a row behind a wall that's 2.5 m tall.
+static shade::Plan walled_hedge(const std::vector<shade::Corner> &wall, shade::Corner first,
+                                shade::Corner step) {
+  shade::Habit habit = shrub(2000, 1500, 200, 200);
+  habit.dark_below = 0.1;
+  habit.sprout_above = 0.15;
+  shade::Plan plan({.buildings = {{wall, 0, 2500}}});
+  for (int n = 0; n < 15; n++) {
+    plan.plant({{first.x + step.x * n, first.y + step.y * n, 0}, 500, habit, uint64_t(n)});
+  }
+  grow_for(plan, 20);
+  return plan;
+}
+
+static void a_hedge_casts_no_shade_through_a_brick_wall() {
+  for (int32_t x : {0, 50, 100, 200}) {
+    shade::Plan plan = walled_hedge({{x, -10'000}, {x + 215, -10'000}, {x + 215, 10'000}, {x, 10'000}},
+                                    {x + 515, -4200}, {0, 600});
+    EXPECT(both_calls_give(plan, {x, 100, 1000}, june, 8.1971));
+  }
+
+  shade::Plan slanting = walled_hedge({{-6000, -8000}, {6000, 8000}, {6172, 7871}, {-5828, -8129}},
+                                      {-2108, -3669}, {360, 480});
+  EXPECT(both_calls_give(slanting, {-482, -639, 1000}, june, 6.8309));
+}
+
+static void a_saplings_shade_ends_215_mm_from_its_leaves() {
+  shade::Day overhead = {200, {{{0, 0, 1}, 1}}};
+  EXPECT(both_calls_give(sapling(), {100, 100, 0}, overhead, 0.3753));
+  EXPECT(both_calls_give(sapling(), {40, 250, 0}, overhead, 0.3753));
+  EXPECT(both_calls_give(sapling(), {30, 250, 0}, overhead, 1));
 }
 
 static Outcome outcome_of(const shade::Plan &plan) {
@@ -475,6 +509,8 @@ int main() {
   a_lane_goes_under_a_lime_once_its_way_is_pruned();
   a_low_hedge_leaves_the_spots_above_it_in_the_sun();
   a_sapling_shades_a_spot_that_is_a_millimetre_under_its_leaves();
+  a_hedge_casts_no_shade_through_a_brick_wall();
+  a_saplings_shade_ends_215_mm_from_its_leaves();
   any_number_of_threads_grows_the_same_trees();
   several_threads_may_read_one_plan();
   std::puts("The C++ tests passed.");
