@@ -1,6 +1,6 @@
 // Values that several modules' tests use.
 
-import vectors { Vec3, vec3 }
+import vectors { Vec2, Vec3, vec3 }
 import ./calendar { Calendar }
 import ./geometry { Block, Corner, Point }
 import ./habit { Habit }
@@ -66,4 +66,21 @@ pub fn gap_between(from: Point, towards: Vec3<F64>, start: Point, end: Point) ->
 
 fn gap_to(at: Vec3<F64>, towards: Vec3<F64>) -> F64 {
   (at - towards * max(at.dot(towards) / towards.length_squared(), 0.0)).length()
+}
+
+// Says whether a ray, seen from above, stays more than 215 mm outside the smallest convex outline
+// round some points. It builds no outline. They're that far apart just if they are along some
+// direction, which has to be across the ray, or to the spot from a point or from a line through
+// two.
+pub fn stays_clear_of(points: [Point], from: Point, towards: Vec3<F64>) -> Bool {
+  (offsets, way) = (points.map(at => (at.vector() - from.vector()).xy()), towards.xy())
+  if [-1.0, 1.0].any(side => is_parted(offsets, way, way.perpendicular() * side)) { return true }
+  offsets.any(one => {
+    is_parted(offsets, way, one)
+      or offsets.any(other => is_parted(offsets, way, (other - one).perpendicular()))
+  })
+}
+
+fn is_parted(offsets: [Vec2<F64>], way: Vec2<F64>, along: Vec2<F64>) -> Bool {
+  way.dot(along) <= 0.0 and offsets.all(offset => offset.dot(along) > 215.0 * along.length())
 }

@@ -7,34 +7,49 @@ import ./calendar { Calendar }
 import ./geometry { Point, Solid }
 import ./habit { Habit }
 import ./light { Sun }
-import ./samples { calendar_of, cuboid, gap_between, planting_at, point, rowan, sun }
+import ./samples {
+  calendar_of, cuboid, gap_between, planting_at, point, rowan, stays_clear_of, sun,
+}
 import ./tree { Planting }
 
 type Cube = (Int, Int, Int)
 
-// Each cube has the branches that end in it.
-data PlainScene { side: F64, buildings: List<Solid>, cubes: Map<Cube, List<LivingBranch>> }
+data Tuft { tree: Int, at: Point, leaf_area: F64 }
+
+// Each cube has the leaves that are in it, and `ends` has the ends of each tree's leafy branches.
+data PlainScene {
+  side: F64,
+  buildings: List<Solid>,
+  cubes: Map<Cube, List<Tuft>>,
+  ends: List<List<Point>>,
+}
 
 fn plain_scene(site: Site, trees: [List<LivingBranch>]) -> PlainScene {
   side = F64(site.cube_size)
-  var cubes = Map<Cube, List<LivingBranch>>()
-  for branch in trees.flatten() {
-    cubes.get_or_insert(cube_at(branch.end.vector() / side), []).push(branch)
+  var cubes = Map<Cube, List<Tuft>>(), ends = trees.map(_ => List<Point>())
+  for tree, branches in trees {
+    for branch in branches.filter(branch => branch.leaf_area > 0.0) {
+      tuft = Tuft { tree, at: branch.end, leaf_area: branch.leaf_area }
+      cubes.get_or_insert(cube_at(branch.end.vector() / side), []).push(tuft)
+      ends[tree].push(branch.end)
+    }
   }
 
-  PlainScene { side, buildings: site.buildings.map(block => Solid(block)), cubes }
+  PlainScene { side, buildings: site.buildings.map(block => Solid(block)), cubes, ends }
 }
 
 fn cube_at(at: Vec3<F64>) -> Cube { (floor(at.x), floor(at.y), floor(at.z)) }
 fn floor(number: F64) -> Int { number.floor().to_int() else panic("positions are finite") }
 
-// Returns the share of one sun's light that reaches a spot. Only leaves that are higher shade it.
+// Returns the share of one sun's light that reaches a spot. Only leaves that are higher shade it,
+// and only if its ray doesn't stay clear of their tree's outline.
 fn PlainScene.share_at_spot(self, light: Sun, at: Point) -> F64 {
-  @share_of(light, at, branch => branch.end.z > at.z)
+  is_clear = @ends.map(of_tree => stays_clear_of(of_tree, at, light.towards))
+  @share_of(light, at, tuft => tuft.at.z > at.z and not is_clear[tuft.tree])
 }
 
-// Returns the share of one sun's light that gets to a point, past the branches that may shade it.
-fn PlainScene.share_of(self, light: Sun, at: Point, may_shade: fn(LivingBranch) -> Bool) -> F64 {
+// Returns the share of one sun's light that gets to a point, past the leaves that may shade it.
+fn PlainScene.share_of(self, light: Sun, at: Point, may_shade: fn(Tuft) -> Bool) -> F64 {
   if light.towards.z <= 0.0 { return 0.0 }
   far = Point.nearest(at.vector() + light.towards * 100.0) else panic("the site is small")
   if @buildings.any(building => not building.misses(at, far)) { return 0.0 }
@@ -50,7 +65,7 @@ fn PlainScene.share_of(self, light: Sun, at: Point, may_shade: fn(LivingBranch) 
     // A point on a cube's face is still in that cube, even if the ray leaves at once.
     if leaves <= 0.0 and layer != floor(along) { continue }
     area = if layer == floor(along) {
-      @area_at(from, branch => branch.end.z > at.z and may_shade(branch))
+      @area_at(from, tuft => tuft.at.z > at.z and may_shade(tuft))
     } else {
       @area_at(from + direction * ((enters + leaves) / 2.0), may_shade)
     }
@@ -61,9 +76,9 @@ fn PlainScene.share_of(self, light: Sun, at: Point, may_shade: fn(LivingBranch) 
   (-0.5 * area_times_cubes / (@side / 1000.0).powi(2)).exp()
 }
 
-fn PlainScene.area_at(self, at: Vec3<F64>, is_counted: fn(LivingBranch) -> Bool) -> F64 {
-  branches = @cubes.get(cube_at(at)) else return 0.0
-  branches.sum(branch => if is_counted(branch) { branch.leaf_area } else { 0.0 })
+fn PlainScene.area_at(self, at: Vec3<F64>, is_counted: fn(Tuft) -> Bool) -> F64 {
+  tufts = @cubes.get(cube_at(at)) else return 0.0
+  tufts.sum(tuft => if is_counted(tuft) { tuft.leaf_area } else { 0.0 })
 }
 
 fn PlainScene.hours_at(self, suns: [Sun], at: Point) -> F64 {

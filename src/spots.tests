@@ -5,7 +5,7 @@ import ../shade { Day, LivingBranch, Plan, Site }
 import ./geometry { Point }
 import ./habit { Habit }
 import ./light { Sun }
-import ./samples { point, rowan, sun }
+import ./samples { point, rowan, stays_clear_of, sun }
 import ./tree { Planting }
 
 const shrub = Habit {
@@ -55,4 +55,21 @@ test "a spot that's as high as all of a tree's leaves gets all of any sun" (seed
   // By date, the wood may still hide a whole sun.
   days = suns.map(light => Day { day_of_year: 1, suns: [light] })
   expect plan.sun_hours_by_date(spots, days).flatten().all(hours => hours == 0.0 or hours == 1.0)
+}
+
+test "a ray that stays clear of a tree's outline loses nothing to its leaves" (seed: u32) {
+  var rng = random.new(seed)
+  plan = any_shrub(edit rng)
+  ends = leafy(plan.branches(0)).map(branch => branch.end)
+  spots = List.filled_by(40, _ => any_point(edit rng, 1500))
+  for _ in 0..4 {
+    light = any_sun(edit rng)
+    in_full_leaf = plan.sun_hours(spots, [light])
+    by_date = plan.sun_hours_by_date(spots, [Day { day_of_year: 1, suns: [light] }])[0]
+    for at, spot in spots {
+      if stays_clear_of(ends, spot, light.towards) {
+        expect in_full_leaf[at] == 1.0 and by_date[at] == 1.0
+      }
+    }
+  }
 }
