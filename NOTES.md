@@ -22,6 +22,8 @@
 10. **Blocks add no sun.** At the moment that it's added, a building gives no spot more sun, and a
     clearance changes no spot's sun.
 11. **No shade from below.** Leaves never shade a spot that's as high as they are.
+12. **No shade from afar.** A tree's leaves take none of a sun from a spot whose ray, seen from above,
+    stays more than 215 mm outside the smallest convex outline round the ends of its leafy branches.
 
 ## Other rules
 - A season is one year's growing season, so fifty years is fifty seasons.
@@ -37,7 +39,9 @@
 - A twig's light is a share of what an open field gets from the same suns. A habit's `dark_below` and
   `sprout_above` are compared with that, so the total hours don't affect growth.
 - Within its own cube, a twig is only shaded by leaves that are higher than it. Any other cube's
-  leaves fill that cube. To a spot they do too, apart from those that rule 11 leaves out.
+  leaves fill that cube. To a spot they do too, apart from those that rules 11 and 12 leave out.
+- A tree's outline goes round the far end of each leafy branch, where its leaves are, at any height.
+  Buildings play no part in it, and it has no effect on growth, so a twig can be shaded through a wall.
 - A season is dark for a limb only if no leaves on it or beyond it got enough light. Otherwise a
   shaded limb would take lit twigs with it, and those would die without their dark seasons.
 - A season with no sun above the horizon is refused, and isn't counted as dark.

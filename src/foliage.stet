@@ -61,7 +61,9 @@ pub type Foliage {
   row_size: Int,
   layer_size: Int,
   opacities: List<F32>,
-  levels: List<Level>,  // One for each clump, in order of cube and then from the highest down.
+  // Each row of cubes has one for each of its clumps, in order of cube and then from the highest
+  // down. A low sun's ray searches these at many steps, so they're kept short.
+  levels: List<List<Level>>,
 }
 
 // A clump's place. `opacity` adds up its own and that of the clumps before it in its cube.
@@ -79,14 +81,15 @@ pub fn Foliage.new(clumps: [Clump]) -> Foliage? {
     row_size: whole(size.x),
     layer_size: whole(size.x * size.y),
     opacities: List.filled(whole(size.x * size.y * size.z), F32(0)),
-    levels: [],
+    levels: List.filled(whole(size.y * size.z), List<Level>()),
   }
 
   var placed = clumps.map(clump => (foliage.index_of(clump.at), clump))
   placed.sort_by(((cube, clump)) => (cube, -clump.at.z))
   for (cube, clump) in placed {
     foliage.opacities[cube] += F32(clump.opacity)
-    foliage.levels.push(Level { cube, height: clump.at.z, opacity: foliage.opacities[cube] })
+    level = Level { cube, height: clump.at.z, opacity: foliage.opacities[cube] }
+    foliage.levels[cube / foliage.row_size].push(level)
   }
 
   foliage
@@ -118,8 +121,9 @@ pub fn Foliage.opacity_above(self, at: Vec3<F64>) -> F64 {
 fn Foliage.opacity_over(self, cube: Int, height: F64) -> F32 {
   // Most cubes are empty, and need no search.
   if @opacities[cube] == 0.0 { return 0.0 }
-  end = @levels.partition_point(level => (level.cube, -level.height) < (cube, -height))
-  if @levels.get(end - 1) is some(level) and level.cube == cube { level.opacity } else { 0.0 }
+  levels = @levels[cube / @row_size]
+  end = levels.partition_point(level => (level.cube, -level.height) < (cube, -height))
+  if levels.get(end - 1) is some(level) and level.cube == cube { level.opacity } else { 0.0 }
 }
 
 // Returns the optical depth of these leaves along a ray, beyond the layer that it starts in. They

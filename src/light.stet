@@ -4,9 +4,10 @@
 part wood, proofs/bundling, proofs/culling, proofs/sunlight
 
 import parallel
-import vectors { Vec3 }
+import vectors { Vec2, Vec3 }
 import ./foliage { Clump, Course, Foliage, a_larger_box_has_a_longer_span }
 import ./geometry { Face, Millimetres, Point, Solid }
+import ./outline { Outline }
 
 // One place in the sky that light comes from.
 pub data Sun {
@@ -20,7 +21,8 @@ pub data BadSun { index: Int }
 pub type Sky { beams: List<Beam> }
   claim every beam in @beams { beam.hours >= 0.0 and beam.hours.is_finite() }
 
-type Beam { towards: Vec3<F64>, course: Course, hours: F64 }
+// `bearing` is its direction as seen from above, or zero if it's straight overhead.
+type Beam { towards: Vec3<F64>, bearing: Vec2<F64>, course: Course, hours: F64 }
 
 // The hours that the sun gave, which are those of the suns above the horizon, added up in order.
 pub spec fn daylight_hours(suns: [Sun]) -> F64 {
@@ -48,7 +50,8 @@ pub fn Sky.new(suns: [Sun]) -> Sky fails BadSun {
     if not (sun.hours >= 0.0 and total.is_finite()) { fail BadSun { index } }
     proof adding_a_share(total_hours(beams), daylight_hours(suns[..index]), sun.hours, 1.0)
     if towards.z > 0.0 {
-      beams.push(Beam { towards, course: Course(towards), hours: sun.hours })
+      bearing = towards.xy().normalize_or_zero()
+      beams.push(Beam { towards, bearing, course: Course(towards), hours: sun.hours })
     }
   }
 
@@ -87,11 +90,20 @@ type Building { bounds: Bounds, faces: List<Face> }
   claim @bounds.is_in_range()
 
 // `tree` is its place among all the trees, including those that have no leaves.
-type LeafyCrown { tree: Size, bounds: Bounds, foliage: Foliage }
+type LeafyCrown { tree: Size, bounds: Bounds, foliage: Foliage, outline: Outline }
 
 // Optical depth is in proportion to leaf area, so one grid serves for any share in leaf.
 fn LeafyCrown.share_in_leaf(self, in_leaf: [F64]?) -> F64 {
   if in_leaf is some(shares) { shares[@tree] } else { 1.0 }
+}
+
+// Returns the optical depth of the leaves that may shade a spot. `from` is the spot, in cubes.
+fn LeafyCrown.depth_at_spot(self, spot: Point, from: Vec3<F64>, beam: Beam) -> F64 {
+  // The outline's quick test saves a walk, and an empty walk saves its full test.
+  if @outline.is_far(spot.vector().xy(), beam.bearing) { return 0.0 }
+  depth = @foliage.opacity_above(from) * beam.course.layer_length
+    + @foliage.higher_depth_beyond(from, beam.course)
+  if depth > 0.0 and @outline.is_near(spot.vector().xy(), beam.bearing) { depth } else { 0.0 }
 }
 
 // The ray from a point goes through the building's box, and through the building. Whether these two
@@ -146,18 +158,18 @@ pub fn Scene.new(
   claim is_permutation(result.rods(), old rods)
 
   side = F64(cube_size)
-  foliages = parallel.map(trees, leaves => Foliage(leaves.map(leaf => clump_of(leaf, side))))
+  found = parallel.filled_by(trees.size, tree => crown_of(tree, trees[tree], side))
   var crowns = List<LeafyCrown>()
-  for tree, found in take foliages {
-    foliage = take found else continue
-    crowns.push(LeafyCrown {
-      tree,
-      bounds: Bounds.around([foliage.low * side, foliage.high * side]),
-      foliage,
-    })
-  }
-
+  for crown in take found { crowns.push(take crown else continue) }
   Scene { cube_size: side, buildings: buildings.map(building_of), crowns, wood: Wood(rods) }
+}
+
+// Returns none if there are no leaves.
+fn crown_of(tree: Size, leaves: [Leaves], cube_size: F64) -> LeafyCrown? {
+  foliage = try Foliage(leaves.map(leaf => clump_of(leaf, cube_size)))
+  outline = try Outline.around(leaves.map(leaf => leaf.at.vector().xy()))
+  bounds = Bounds.around([foliage.low * cube_size, foliage.high * cube_size])
+  LeafyCrown { tree, bounds, foliage, outline }
 }
 
 // Leaves face every way, so on average each casts a shadow of half its area.
@@ -182,7 +194,7 @@ fn building_of(solid: Solid) -> Building {
 const batch_size = 64
 
 // What the light falls on. To a twig, the leaves of any other cube fill that cube. A spot is only
-// shaded by those that are higher than it.
+// shaded by those that are higher than it, and only if its ray comes near their tree's outline.
 pub type Target = twigs | spots
 
 // `in_leaf` has each tree's share in leaf. Without it, they're all in full leaf.
@@ -248,7 +260,13 @@ fn Scene.light_on_batch(
 
   bounds = Bounds.around(batch.map(point => point.vector()))
   in_cubes = batch.map(point => point.vector() / @cube_size)
-  above = @opacities_above(in_cubes, bounds, in_leaf)
+
+  // Whether a spot's own cube shades it depends on the ray, so that's left to `depth_at_spot`.
+  above = match target {
+    :twigs => @opacities_above(in_cubes, bounds, in_leaf)
+    :spots => List.filled(batch.size, 0.0)
+  }
+
   var lights = List.filled(batch.size, Light {}), depths = List.filled(batch.size, 0.0)
   for done, beam in sky.beams {
     invariant every at, light in lights { @allows(light, batch[at], sky.beams[..done]) }
@@ -260,7 +278,7 @@ fn Scene.light_on_batch(
       for at, from in in_cubes {
         depths[at] += leafiness * match target {
           :twigs => crown.foliage.depth_beyond(from, beam.course)
-          :spots => crown.foliage.higher_depth_beyond(from, beam.course)
+          :spots => crown.depth_at_spot(batch[at], from, beam)
         }
       }
     }

@@ -32,8 +32,8 @@ test "leaves dim the sun by Beer's law, but don't shade themselves" {
   leaves = Leaves { at: point(500, 500, 5500), leaf_area: 2.0 }
   scene = Scene(1000, [], [[leaves], []])
   overhead = [sun(0.0, 0.0, 1.0, 10.0)]
-  target = each(Target.all)
-  expect hours_at(scene, point(1, 1, 0), overhead, target).is_near(10.0 * (-1.0).exp(), 1e-6)
+  (target, under) = each((Target.twigs, point(1, 1, 0)), (Target.spots, point(600, 600, 0)))
+  expect hours_at(scene, under, overhead, target).is_near(10.0 * (-1.0).exp(), 1e-6)
   expect hours_at(scene, leaves.at, overhead, target).is_near(10.0, 1e-6)
 }
 
