@@ -445,6 +445,28 @@ static void a_saplings_shade_ends_215_mm_from_its_leaves() {
   EXPECT(both_calls_give(sapling(), {30, 250, 0}, overhead, 1));
 }
 
+static shade::Plan grown_alone(const shade::Habit &habit, int32_t height, int seasons,
+                               uint64_t seed = 1) {
+  shade::Plan plan(shade::Site{});
+  plan.plant({{0, 0, 0}, height, habit, seed});
+  grow_for(plan, seasons);
+  return plan;
+}
+
+static void finer_twigs_leave_a_limes_trunk_much_the_same() {
+  EXPECT(std::lround(2 * lime_after(50).branches(0)[0].radius) == 655);
+  for (auto [twig_spacing, leaf_area] : {std::pair{300, 0.2}, {200, 0.1}, {100, 0.05}}) {
+    shade::Habit habit = lime;
+    habit.twig_spacing = twig_spacing;
+    habit.leaf_area = leaf_area;
+    shade::Plan plan = grown_alone(habit, 3500, 50);
+    double across = 2 * plan.branches(0)[0].radius;
+    EXPECT(450 <= across && across <= 1000);
+    auto bench = plan.sun_hours_by_date({{0, -1000, 450}}, {june, december});
+    EXPECT(bench[0][0] > 10 && is_about(bench[1][0], 7.6056));
+  }
+}
+
 static Outcome outcome_of(const shade::Plan &plan) {
   std::vector<shade::Point> ground;
   for (int spot = 0; spot < 2500; spot++) {
@@ -511,6 +533,7 @@ int main() {
   a_sapling_shades_a_spot_that_is_a_millimetre_under_its_leaves();
   a_hedge_casts_no_shade_through_a_brick_wall();
   a_saplings_shade_ends_215_mm_from_its_leaves();
+  finer_twigs_leave_a_limes_trunk_much_the_same();
   any_number_of_threads_grows_the_same_trees();
   several_threads_may_read_one_plan();
   std::puts("The C++ tests passed.");
