@@ -180,6 +180,23 @@ test "a tree with four times as much leaf on its twigs doesn't lose its shade" {
   expect grown_alone(Planting { ..planting_at(0, 0), habit: leafy }, 25).shaded_area() > 0.75 * area
 }
 
+// Returns the width of the trunk, scaled to a crown with a square metre of leaf.
+fn trunk_for_its_leaf(habit: Habit, seed: u64) -> F64 {
+  plan = grown_alone(Planting { ..planting_at(0, 0), height: 800, habit, seed }, 8)
+  2.0 * plan.branches(0)[0].radius / plan.leaf_area(0, _ => true).sqrt()
+}
+
+test "trees of one size and total leaf have much the same trunk, however fine their twigs" (
+  seed: u32,
+) {
+  var rng = random.new(seed)
+  crown = pick(edit rng, Crown.all)
+  usual = Habit { ..rowan, height: 2000, spread: 1500, clear_stem: 300, crown, growth: 300 }
+  other = Habit { ..usual, twig_spacing: i32(rng.between(80, 600)), leaf_area: 0.02 + rng.float() }
+  ratio = trunk_for_its_leaf(other, seed) / trunk_for_its_leaf(usual, seed)
+  expect 1.0 / 1.5 < ratio < 1.5
+}
+
 test "a single twig in an open field isn't dark, even if it needs all of the light" {
   habit = Habit { ..rowan, dark_below: 1.0, sprout_above: 1.0, dark_seasons: 1 }
   planting = Planting { ..planting_at(130, 170), height: i32(each(1..=6) * 100), habit }
