@@ -75,6 +75,10 @@ to 365, with its own suns. The date only sets the leaves, so it's up to you to g
 - **Give `grow` some patches of sky** as well as the sun, or a tree north of a building will starve.
 - **Shade is dappled.** One spot under one sun may fall in a gap, so use many suns or several spots,
   and try more than one seed.
+- **Leaf sets a branch's thickness.** Its section is in proportion to all the leaf that it has ever
+  carried. That's the habit's `leaf_area` times the length of the branch and all that grew from it,
+  even if that has since been pruned or shed. The radius is 5.5 mm for 0.7 m², and ten times that for
+  70 m². So trees of the same size and total leaf have much the same trunk, however fine their twigs.
 - **It's a model.** A habit sets the mature size and the pace, and the samples aren't fitted to
   measured trees.
 

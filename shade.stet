@@ -447,7 +447,9 @@ pub data LivingBranch {
   parent: Int?,  // The id of the branch at whose end it starts. The foot of the trunk has none.
   start: Point,
   end: Point,
-  radius: F64,        // In millimetres. It casts shade by date, and has no effect on clearances.
+  // In millimetres. It grows with the square root of all the leaf that the branch has ever carried.
+  // It casts shade by date, and has no effect on clearances.
+  radius: F64,
   order: Int,         // This is 0 along the trunk, and one more after each fork to the side.
   leaf_area: F64,     // The square metres of leaf around its end, or 0 for bare wood.
   dark_seasons: Int,  // How many dark seasons in a row it has just had.

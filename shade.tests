@@ -59,7 +59,7 @@ fn metres_of(branch: LivingBranch) -> F64 {
 }
 
 // Returns the metres of wood that a branch's radius says it has carried, including itself.
-fn wood_of(branch: LivingBranch) -> F64 { (branch.radius / 5.5).powi(2) }
+fn wood_of(branch: LivingBranch) -> F64 { 0.7 * (branch.radius / 5.5).powi(2) / rowan.leaf_area }
 
 test "only a living branch of a planted tree can be pruned" {
   var plan = Plan(open_site())

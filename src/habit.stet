@@ -25,10 +25,12 @@ pub data Habit {
   // The degrees between a side shoot and its parent, from 0 to 180. Within 5 of either, the tree
   // may never fork.
   branch_angle: F64,
-  lift: F64,  // How much shoots bend, from -1 (weeping) to 1 (upright).
+  lift: F64,           // How much shoots bend, from -1 (weeping) to 1 (upright).
   light_seeking: F64,  // How much shoots turn away from shade, from 0 to 1.
-  leaf_area: F64,  // The square metres of leaf on each metre of twig. It's above 0, and up to 100.
-  dark_below: F64,  // Leaves with less than this share of the open field's light are dark.
+  // The square metres of leaf on each metre of twig. It's above 0, and up to 100. Leaf is also what
+  // thickens the wood that carries it.
+  leaf_area: F64,
+  dark_below: F64,    // Leaves with less than this share of the open field's light are dark.
   sprout_above: F64,  // A bud needs this share to grow. It's from `dark_below` to 1.
   dark_seasons: i32,  // How many dark seasons in a row kill a branch. It's at least 1.
   // When it's in leaf, or none for an evergreen. This has no effect on growth.

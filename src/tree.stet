@@ -126,8 +126,13 @@ pub fn Tree.twigs(self) -> List<Twig> {
   twigs
 }
 
-// Returns each branch's radius, in millimetres. Its section is in proportion to all the wood that
-// the branch has ever carried, so a trunk doesn't get thinner when it loses a limb.
+// A branch that has carried this many square metres of leaf has this radius.
+const unit_leaf_area = 0.7
+const unit_radius = 5.5
+
+// Returns each branch's radius, in millimetres. Its section is in proportion to all the leaf that
+// the branch has ever carried, so a trunk doesn't get thinner when it loses a limb, or thicker when
+// the same leaf is spread over more twigs.
 pub fn Tree.radii(self) -> List<F64> {
   claim result.size == @skeleton.branches.size
 
@@ -138,7 +143,8 @@ pub fn Tree.radii(self) -> List<F64> {
     if branch.parent is some(parent) { metres[parent] += metres[id] }
   }
 
-  metres.map(carried => 5.5 * carried.sqrt())
+  radius_for_a_metre = unit_radius * (@habit.leaf_area / unit_leaf_area).sqrt()
+  metres.map(carried => radius_for_a_metre * carried.sqrt())
 }
 
 // Each living branch is one of the rods, with its own ends and radius.
