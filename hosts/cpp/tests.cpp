@@ -467,6 +467,26 @@ static void finer_twigs_leave_a_limes_trunk_much_the_same() {
   }
 }
 
+static void a_cut_leaves_bare_wood_bare_until_the_next_season() {
+  const shade::Plan uncut = lime_after(20);
+  shade::Day day = {172, {{{0, -1, 1}, 1}}};
+  EXPECT(both_calls_give(uncut, {250, 1250, 0}, day, 1));
+
+  shade::Plan stump = uncut;
+  stump.prune(0, 2);
+  EXPECT(stump.branches(0).at(0).leaf_area == 0 && stump.branches(0).at(1).leaf_area == 0);
+  EXPECT(both_calls_give(stump, {250, 1250, 0}, day, 1));
+  grow_for(stump, 1);
+  EXPECT(stump.branches(0).size() == 3);
+  grow_for(stump, 19);
+  EXPECT(stump.branches(0).size() == 1630);
+
+  shade::Plan trimmed = uncut;
+  trimmed.prune(0, 32);
+  EXPECT(by_id(trimmed.branches(0)).at(31).leaf_area == 0);
+  EXPECT(trimmed.sun_hours({{0, 3750, 0}}, day.suns)[0] == 1);
+}
+
 static Outcome outcome_of(const shade::Plan &plan) {
   std::vector<shade::Point> ground;
   for (int spot = 0; spot < 2500; spot++) {
@@ -534,6 +554,7 @@ int main() {
   a_hedge_casts_no_shade_through_a_brick_wall();
   a_saplings_shade_ends_215_mm_from_its_leaves();
   finer_twigs_leave_a_limes_trunk_much_the_same();
+  a_cut_leaves_bare_wood_bare_until_the_next_season();
   any_number_of_threads_grows_the_same_trees();
   several_threads_may_read_one_plan();
   std::puts("The C++ tests passed.");
