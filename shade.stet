@@ -326,6 +326,13 @@ export fn Plan.prune(edit self, tree: Int, branch: Int) fails Problem {
       and every id in 0..after.size { after[id] == after_pruning(before, id, branch) }
   }
 
+  // **Cuts add no leaves.**
+  claim if succeeds and (old self).branches(tree) returns before and @branches(tree) returns after {
+    every kept in after {
+      before.any(had => had.id == kept.id and identical(had.leaf_area, kept.leaf_area))
+    }
+  }
+
   if not 0 <= tree < @trees.size { fail :no_such_tree }
   cut = @trees[tree].skeleton.branches.get(branch) else fail :no_such_branch
   if cut.fate is not :living { fail :branch_is_dead }

@@ -22,12 +22,18 @@ fn any_point(edit rng: random.Rng, reach: Int) -> Point {
   point(parts[0], parts[1], parts[2])
 }
 
+fn empty_plan(edit rng: random.Rng) -> Plan {
+  Plan(Site { cube_size: i32(rng.between(400, 2000)), buildings: [], clearances: [] })
+}
+
+const high_sun = sun(0.1, 0.2, 1.0, 1.0)
+
 // One shrub, which may still be a bare stem, anywhere among cubes of any usual size.
 fn any_shrub(edit rng: random.Rng) -> Plan {
-  var plan = Plan(Site { cube_size: i32(rng.between(400, 2000)), buildings: [], clearances: [] })
+  var plan = empty_plan(edit rng)
   (base, height) = (any_point(edit rng, 500), i32(rng.between(1, 1000)))
   _ = plan.plant(Planting { base, height, habit: shrub, seed: u64(rng.below(1000)) })
-  for _ in 0..rng.below(6) { plan.grow([sun(0.1, 0.2, 1.0, 1.0)]) }
+  for _ in 0..rng.below(6) { plan.grow([high_sun]) }
   plan
 }
 
@@ -72,4 +78,31 @@ test "a ray that stays clear of a tree's outline loses nothing to its leaves" (s
       }
     }
   }
+}
+
+test "no cut changes the leaves that stay, or takes any sun from a spot" (seed: u32) {
+  var rng = random.new(seed), plan = empty_plan(edit rng)
+  for _ in 0..2 {
+    _ = plan.plant(Planting { base: any_point(edit rng, 500), height: 2500, habit: rowan, seed })
+  }
+
+  spots = List.filled_by(40, _ => any_point(edit rng, 2500))
+  suns = List.filled_by(4, _ => any_sun(edit rng))
+
+  // Several cuts may come between two seasons.
+  for _ in 0..4 {
+    for _ in 0..rng.below(3) { plan.grow([high_sun]) }
+    tree = rng.below(2)
+    (before, had) = (plan.branches(tree), all_hours(plan, spots, suns))
+    cut = rng.choice(before) else continue
+    plan.prune(tree, cut.id)
+    expect plan.branches(tree).all(kept => before.has(kept))
+    has = all_hours(plan, spots, suns)
+    expect every at in 0..has.size { has[at] >= had[at] - 1e-6 }
+  }
+}
+
+// Returns each spot's hours in full leaf, and then by date.
+fn all_hours(plan: Plan, spots: [Point], suns: [Sun]) -> List<F64> {
+  plan.sun_hours(spots, suns) + plan.sun_hours_by_date(spots, [Day { day_of_year: 1, suns }])[0]
 }
