@@ -24,6 +24,8 @@
 11. **No shade from below.** Leaves never shade a spot that's as high as they are.
 12. **No shade from afar.** A tree's leaves take none of a sun from a spot whose ray, seen from above,
     stays more than 215 mm outside the smallest convex outline round the ends of its leafy branches.
+13. **Cuts add no leaves.** At the moment that it's made, a cut changes no remaining branch's leaves,
+    and takes no sun from any spot, rounding aside.
 
 ## Other rules
 - A season is one year's growing season, so fifty years is fifty seasons.
@@ -36,6 +38,8 @@
   it, and a lime's trunk reaches a radius of over 300 mm.
 - Leaves grow on wood that's under two seasons old, or within a metre of the furthest tip it carries.
   Only that wood has buds, so a stump sprouts again but a limb cut from an old trunk isn't replaced.
+- Wood that a cut brings within that metre stays bare until the next season begins. It then has leaves
+  and buds for the whole of that season.
 - A twig's light is a share of what an open field gets from the same suns. A habit's `dark_below` and
   `sprout_above` are compared with that, so the total hours don't affect growth.
 - Within its own cube, a twig is only shaded by leaves that are higher than it. Any other cube's

@@ -5,7 +5,7 @@ import parallel
 import ./src/calendar { days_in_year, is_day_of_year }
 import ./src/geometry { Block, BlockFault, Millimetres, Point, Solid, is_clear }
 import ./src/growth { Exposure, follows_the_light, grow_tree, lived_one_season }
-import ./src/light { Rod, Scene, Sky, Sun, daylight_hours }
+import ./src/light { Leaves, Rod, Scene, Sky, Sun, daylight_hours }
 import ./src/skeleton { after_pruning }
 import ./src/tree { Planting, PlantingFault, Tree, Twig }
 
@@ -281,7 +281,7 @@ export fn Plan.grow(edit self, suns: [Sun]) fails Problem {
   claim if succeeds {
     every id, before in old @trees {
       sky = Sky(suns)
-      scene = (old self).scene((old @trees).map(Tree.twigs))
+      scene = (old self).growing_scene((old @trees).map(Tree.twigs))
       exposure = Exposure {
         twigs: before.twigs(),
         lights: scene.light_on(:twigs, before.twigs().map(twig => twig.leaves.at), sky),
@@ -298,11 +298,11 @@ export fn Plan.grow(edit self, suns: [Sun]) fails Problem {
 
   // All the trees see the shade as it was when the season began, so none gains by going first.
   twigs = parallel.map(@trees, Tree.twigs)
-  scene = @scene(twigs)
+  scene = @growing_scene(twigs)
   obstacles = @obstacles[..]
 
   // This ties the claim's scene to the code's, which keeps the proof short.
-  prove identical(scene, (old self).scene((old @trees).map(Tree.twigs)))
+  prove identical(scene, (old self).growing_scene((old @trees).map(Tree.twigs)))
   prove every id, before in old @trees { identical(twigs[id], before.twigs()) }
   @trees.parallel_each((id, edit tree) => {
     lights = scene.light_on(:twigs, twigs[id].map(twig => twig.leaves.at), sky)
@@ -311,7 +311,8 @@ export fn Plan.grow(edit self, suns: [Sun]) fails Problem {
 }
 
 // Cuts off a living branch at its start, with all that grows from it. Branch 0 is the foot of the
-// trunk, so pruning that fells the tree.
+// trunk, so pruning that fells the tree. What stays keeps just the leaves that it had, until the
+// next season.
 export fn Plan.prune(edit self, tree: Int, branch: Int) fails Problem {
   claim succeeds == (old self).is_living(tree, branch)
   claim if fails { identical(self, old self) }
@@ -358,13 +359,13 @@ export fn Plan.sun_hours(self, spots: [Point], suns: [Sun]) -> List<F64> fails P
 
   // Whatever the trees do, a spot gets nothing from a sun that a building hides from it.
   claim if succeeds {
-    scene = @scene(@trees.map(Tree.twigs))
+    scene = @scene(@trees.map(Tree.leaves))
     scene.has_just(@obstacles[..@building_count])
       and every at, hours in result { hours <= scene.hours_in_view(spots[at], Sky(suns)) }
   }
 
   sky = Sky(suns) catch bad { fail :bad_sun(bad.index) }
-  @scene(parallel.map(@trees, Tree.twigs)).light_on(:spots, spots, sky).map(light => light.hours)
+  @scene(parallel.map(@trees, Tree.leaves)).light_on(:spots, spots, sky).map(light => light.hours)
 }
 
 // A date, and the suns that shine on it.
@@ -436,15 +437,19 @@ fn Plan.scene_with_wood(self) -> Scene {
   claim result.has_just(@obstacles[..@building_count])
   claim every tree in @trees { tree.has_its_wood_in(result.rods()) }
 
-  @scene(parallel.map(@trees, Tree.twigs), parallel.map(@trees, Tree.rods).flatten())
+  @scene(parallel.map(@trees, Tree.leaves), parallel.map(@trees, Tree.rods).flatten())
 }
 
-// `twigs` has a list for each tree, and `rods` has any wood that's to cast shade.
-fn Plan.scene(self, twigs: [List<Twig>], take rods: List<Rod> = []) -> Scene {
+// `twigs` has a list for each tree.
+fn Plan.growing_scene(self, twigs: [List<Twig>]) -> Scene {
+  @scene(twigs.map(of_tree => of_tree.map(twig => twig.leaves)))
+}
+
+// `leaves` has a list for each tree, and `rods` has any wood that's to cast shade.
+fn Plan.scene(self, leaves: [List<Leaves>], take rods: List<Rod> = []) -> Scene {
   claim result.has_just(@obstacles[..@building_count])
   claim is_permutation(result.rods(), old rods)
 
-  leaves = twigs.map(of_tree => of_tree.map(twig => twig.leaves))
   Scene(@cube_size, @obstacles[..@building_count], leaves, rods)
 }
 
@@ -488,8 +493,7 @@ export fn Plan.branches(self, tree: Int) -> List<LivingBranch> fails Problem {
 
   found = @trees.get(tree) else fail :no_such_tree
   radii = found.radii()
-  var leaf_areas = List.filled(radii.size, 0.0), living = List<LivingBranch>()
-  for twig in found.twigs() { leaf_areas[twig.id] = twig.leaves.leaf_area }
+  var living = List<LivingBranch>()
   for id, branch in found.skeleton.branches {
     if branch.fate is not :living { continue }
     living.push(LivingBranch {
@@ -499,7 +503,7 @@ export fn Plan.branches(self, tree: Int) -> List<LivingBranch> fails Problem {
       end: branch.end,
       radius: radii[id],
       order: branch.order,
-      leaf_area: leaf_areas[id],
+      leaf_area: found.leaf_areas[id],
       dark_seasons: branch.dark_seasons,
     })
   }
@@ -518,6 +522,8 @@ spec fn lists_the_living(listed: [LivingBranch], tree: Tree) -> Bool {
       and shown.end == branches[shown.id].end
       and shown.order == branches[shown.id].order
       and shown.dark_seasons == branches[shown.id].dark_seasons
+      and shown.id < tree.leaf_areas.size
+      and identical(shown.leaf_area, tree.leaf_areas[shown.id])
   }
 
   are_all_real and every id in 0..branches.size {

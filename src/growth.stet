@@ -120,6 +120,7 @@ pub fn grow_tree(
   tree.skeleton.end_season(is_lit)
   extend_tips(edit tree, active, obstacles)
   fork(edit tree, active, obstacles)
+  tree.come_into_leaf()
 }
 
 // A twig with enough light to grow. `share` is of the open field's light. `pull` is how the average

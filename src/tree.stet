@@ -15,7 +15,15 @@ pub data Planting {
 
 pub type PlantingFault = bad_habit(HabitField) | bad_height | off_the_map | no_room | bad_calendar
 
-pub data Tree { base: Point, habit: Habit, skeleton: Skeleton, rng: random.Rng }
+pub data Tree {
+  base: Point,
+  habit: Habit,
+  skeleton: Skeleton,
+  rng: random.Rng,
+  // The square metres of leaf that each branch had when the tree was planted, or its last season
+  // ended. They're kept, since working them out after a cut would put leaves on the stub at once.
+  leaf_areas: List<F64> = [],
+}
 
 // The tree is a living, upright stem of the height that was asked for, with no seasons counted.
 pub spec fn Tree.is_newly_planted(self, planting: Planting) -> Bool {
@@ -63,7 +71,9 @@ pub fn Tree.new(planting: Planting, obstacles: [Solid]) -> Tree fails PlantingFa
     if not skeleton.sprout(id - 1, :leading, end, obstacles) { fail :no_room }
   }
 
-  Tree { base, habit, skeleton, rng: random.new(seed) }
+  var tree = Tree { base, habit, skeleton, rng: random.new(seed) }
+  tree.come_into_leaf()
+  tree
 }
 
 fn above(point: Point, height: Int) -> Point { Point { ..point, z: i32(point.z + height) } }
@@ -92,7 +102,8 @@ spec fn is_a_living_tip(branches: [Branch], id: Int) -> Bool {
     and every child in branches { child.parent != id or child.fate is not :living }
 }
 
-// Returns the branches that have leaves, youngest first.
+// Returns the branches that bear leaves in a season, youngest first. After a cut, these may include
+// some that are still bare.
 pub fn Tree.twigs(self) -> List<Twig> {
   // Dead wood has no leaves, and no branch's are counted twice.
   claim every twig in result { is_on_living_wood(twig, @skeleton.branches) }
@@ -124,6 +135,32 @@ pub fn Tree.twigs(self) -> List<Twig> {
   }
 
   twigs
+}
+
+pub fn Tree.come_into_leaf(edit self) {
+  @leaf_areas = List.filled(@skeleton.branches.size, 0.0)
+  for twig in @twigs() { @leaf_areas[twig.id] = twig.leaves.leaf_area }
+}
+
+// Returns the leaves that the tree has now, youngest first.
+pub fn Tree.leaves(self) -> List<Leaves> {
+  // Dead wood has no leaves.
+  claim every leaves in result {
+    any id in 0..min(@skeleton.branches.size, @leaf_areas.size) {
+      branch = @skeleton.branches[id]
+      branch.fate is :living and leaves.at == branch.end and leaves.leaf_area == @leaf_areas[id]
+    }
+  }
+
+  var found = List<Leaves>()
+  for id, branch in reverse @skeleton.branches {
+    leaf_area = @leaf_areas[id]
+    if branch.fate is :living and leaf_area > 0.0 {
+      found.push(Leaves { at: branch.end, leaf_area })
+    }
+  }
+
+  found
 }
 
 // A branch that has carried this many square metres of leaf has this radius.

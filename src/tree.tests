@@ -57,7 +57,7 @@ test "a refused habit names the field that's out of range" {
     and found == field
 }
 
-test "old wood only has leaves near a tip, and a stub gets them back" {
+test "old wood only has leaves near a tip, and a stub has them to grow with" {
   var tree = Tree(planting_at(0, 0), [])
   expect tree.twigs().size == 5 and tree.twigs()[0].leaves.leaf_area.is_near(0.36, 1e-9)
   for _ in 0..2 { tree.skeleton.end_season([true; 5]) }
