@@ -5,7 +5,7 @@ import ../shade { Day, LivingBranch, Plan, Site }
 import ./geometry { Point }
 import ./habit { Habit }
 import ./light { Sun }
-import ./samples { point, rowan, stays_clear_of, sun }
+import ./samples { planting_at, point, rowan, stays_clear_of, sun }
 import ./tree { Planting }
 
 const shrub = Habit {
@@ -99,6 +99,22 @@ test "no cut changes the leaves that stay, or takes any sun from a spot" (seed: 
     expect plan.branches(tree).all(kept => before.has(kept))
     has = all_hours(plan, spots, suns)
     expect every at in 0..has.size { has[at] >= had[at] - 1e-6 }
+  }
+}
+
+// Round numbers put many of a ray's steps right on a cube's face.
+test "a cut doesn't tip a ray into a leafy cube that it used to pass" {
+  var plan = Plan(Site { cube_size: 500, buildings: [], clearances: [] })
+  _ = plan.plant(planting_at(0, 0))
+  for _ in 0..each(1, 3) { plan.grow([high_sun]) }
+  spots = List.filled_by(21 * 21, n => point(i32(n % 21 * 250 - 2500), i32(n / 21 * 250 - 2500), 0))
+  suns = [sun(F64(each(-3..=3)), F64(each(-3..=0)), F64(each(1..=3)), 1.0)]
+  had = plan.sun_hours(spots, suns)
+  for branch in plan.branches(0).first_items(12) {
+    var cut = plan.duplicate()
+    cut.prune(0, branch.id)
+    has = cut.sun_hours(spots, suns)
+    expect every at in 0..has.size { has[at] >= had[at] }
   }
 }
 
