@@ -167,7 +167,8 @@ pub fn Scene.new(
 // Returns none if there are no leaves.
 fn crown_of(tree: Size, leaves: [Leaves], cube_size: F64) -> LeafyCrown? {
   foliage = try Foliage(leaves.map(leaf => clump_of(leaf, cube_size)))
-  outline = try Outline.around(leaves.map(leaf => leaf.at.vector().xy()))
+  leafy = leaves.filter(leaf => leaf.leaf_area > 0.0)
+  outline = try Outline.around(leafy.map(leaf => leaf.at.vector().xy()))
   bounds = Bounds.around([foliage.low * cube_size, foliage.high * cube_size])
   LeafyCrown { tree, bounds, foliage, outline }
 }

@@ -80,6 +80,20 @@ test "a ray that stays clear of a tree's outline loses nothing to its leaves" (s
   }
 }
 
+test "a cut draws a tree's outline in at once" (seed: u32) {
+  var rng = random.new(seed)
+  var plan = any_shrub(edit rng)
+  for _ in 0..3 {
+    if rng.choice(plan.branches(0)) is some(cut) { plan.prune(0, cut.id) }
+  }
+
+  ends = leafy(plan.branches(0)).map(branch => branch.end)
+  (spots, light) = (List.filled_by(100, _ => any_point(edit rng, 1500)), any_sun(edit rng))
+  for at, hours in plan.sun_hours(spots, [light]) {
+    if stays_clear_of(ends, spots[at], light.towards) { expect hours == 1.0 }
+  }
+}
+
 test "no cut changes the leaves that stay, or takes any sun from a spot" (seed: u32) {
   var rng = random.new(seed), plan = empty_plan(edit rng)
   for _ in 0..2 {

@@ -142,11 +142,13 @@ pub fn Tree.come_into_leaf(edit self) {
   for twig in @twigs() { @leaf_areas[twig.id] = twig.leaves.leaf_area }
 }
 
-// Returns the leaves that the tree has now, youngest first.
+// Returns the leaves that the tree has now, youngest first. Those that were cut off since its last
+// season are listed with no area. That keeps the crown's grid the same size, so that a ray along a
+// cube's face rounds as it did before the cut.
 pub fn Tree.leaves(self) -> List<Leaves> {
   // Dead wood has no leaves.
   claim every leaves in result {
-    any id in 0..min(@skeleton.branches.size, @leaf_areas.size) {
+    leaves.leaf_area == 0.0 or any id in 0..min(@skeleton.branches.size, @leaf_areas.size) {
       branch = @skeleton.branches[id]
       branch.fate is :living and leaves.at == branch.end and leaves.leaf_area == @leaf_areas[id]
     }
@@ -154,8 +156,8 @@ pub fn Tree.leaves(self) -> List<Leaves> {
 
   var found = List<Leaves>()
   for id, branch in reverse @skeleton.branches {
-    leaf_area = @leaf_areas[id]
-    if branch.fate is :living and leaf_area > 0.0 {
+    if @leaf_areas[id] > 0.0 {
+      leaf_area = if branch.fate is :living { @leaf_areas[id] } else { 0.0 }
       found.push(Leaves { at: branch.end, leaf_area })
     }
   }
