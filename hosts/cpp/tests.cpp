@@ -487,6 +487,43 @@ static void a_cut_leaves_bare_wood_bare_until_the_next_season() {
   EXPECT(trimmed.sun_hours({{0, 3750, 0}}, day.suns)[0] == 1);
 }
 
+static double leaf_area_of(const shade::Plan &plan) {
+  double area = 0;
+  for (const shade::Branch &branch : plan.branches(0)) area += branch.leaf_area;
+  return area;
+}
+
+// From west to east.
+static int32_t width_of(const shade::Plan &plan) {
+  int32_t west = 0, east = 0;
+  for (const shade::Branch &branch : plan.branches(0)) {
+    west = std::min(west, branch.end.x);
+    east = std::max(east, branch.end.x);
+  }
+  return east - west;
+}
+
+static void a_fast_shrub_fills_its_crown() {
+  for (uint64_t seed = 1; seed <= 8; seed++) {
+    for (int32_t growth : {2500, 3000, 200'000}) {
+      shade::Plan plan = grown_alone(shrub(3000, 2000, growth, 300), 300, 3, seed);
+      EXPECT(height_of(plan) > 2000);
+      grow_for(plan, 47);
+      EXPECT(width_of(plan) > 1800 && leaf_area_of(plan) >= 18);
+      EXPECT(plan.sun_hours({{0, 1200, 0}}, june.suns)[0] < 14);
+      EXPECT(plan.sun_hours_by_date({{0, 1200, 0}}, {june})[0][0] < 14);
+    }
+    EXPECT(leaf_area_of(grown_alone(shrub(3000, 1500, 2000, 300), 300, 50, seed)) >= 14);
+  }
+}
+
+static void a_fast_narrow_lime_gains_height_quickly() {
+  shade::Habit habit = lime;
+  habit.spread = 3000;
+  habit.growth = 1500;
+  EXPECT(height_of(grown_alone(habit, 3500, 5)) > 8500);
+}
+
 static Outcome outcome_of(const shade::Plan &plan) {
   std::vector<shade::Point> ground;
   for (int spot = 0; spot < 2500; spot++) {
@@ -555,6 +592,8 @@ int main() {
   a_saplings_shade_ends_215_mm_from_its_leaves();
   finer_twigs_leave_a_limes_trunk_much_the_same();
   a_cut_leaves_bare_wood_bare_until_the_next_season();
+  a_fast_shrub_fills_its_crown();
+  a_fast_narrow_lime_gains_height_quickly();
   any_number_of_threads_grows_the_same_trees();
   several_threads_may_read_one_plan();
   std::puts("The C++ tests passed.");
