@@ -197,6 +197,57 @@ test "trees of one size and total leaf have much the same trunk, however fine th
   expect 1.0 / 1.5 < ratio < 1.5
 }
 
+fn Plan.height(self) -> i32 {
+  @branches(0).map(branch => branch.end.z).max() else panic("the tree is alive")
+}
+
+fn from_a_seedling(habit: Habit, seed: u64, seasons: Int) -> Plan {
+  grown_alone(Planting { ..planting_at(0, 0), height: habit.height / 10, habit, seed }, seasons)
+}
+
+// It's a mean, since one small plant can have half the leaf of another with the same habit.
+fn usual_leaf_area(habit: Habit, seed: u64) -> F64 {
+  [seed, seed + 1, seed + 2].sum(one => from_a_seedling(habit, one, 25).leaf_area(0, _ => true))
+    / 3.0
+}
+
+test "however fast a plant is, it gains height sooner and fills its crown like a slow one" (
+  seed: u32,
+) {
+  var rng = random.new(seed)
+  (height, spread) = (i32(rng.between(900, 6000)), i32(rng.between(900, 3000)))
+  least = min(height, spread)
+  slow = Habit {
+    ..rowan,
+    height,
+    spread,
+    clear_stem: i32(rng.below(height / 2)),
+    crown: pick(edit rng, Crown.all),
+    growth: least / 3,
+    twig_spacing: least / 4,
+  }
+
+  fast = Habit { ..slow, growth: pick(edit rng, [least / 2, least, height, 2 * height, 200_000]) }
+  expect from_a_seedling(fast, seed, 2).height() >= from_a_seedling(slow, seed, 2).height()
+  expect from_a_seedling(fast, seed, 25).height() > height / 5 * 4
+  expect usual_leaf_area(fast, seed) > 0.5 * usual_leaf_area(slow, seed)
+}
+
+test "a fast, narrow cone doesn't shoot past its own skirt, and leave it empty" {
+  (height, spread, clear_stem) = each((3828, 1542, 620), (5277, 977, 2248), (3190, 2411, 1054))
+  slow = Habit {
+    ..rowan,
+    height: i32(height),
+    spread: i32(spread),
+    clear_stem: i32(clear_stem),
+    crown: :conical,
+    growth: i32(spread / 3),
+    twig_spacing: i32(spread / 4),
+  }
+
+  expect usual_leaf_area(Habit { ..slow, growth: 200_000 }, 1) > 0.75 * usual_leaf_area(slow, 1)
+}
+
 test "a single twig in an open field isn't dark, even if it needs all of the light" {
   habit = Habit { ..rowan, dark_below: 1.0, sprout_above: 1.0, dark_seasons: 1 }
   planting = Planting { ..planting_at(130, 170), height: i32(each(1..=6) * 100), habit }
