@@ -52,6 +52,9 @@
 - A tree whose trunk starves is dead for good, and its skeleton is empty.
 - Limbs stay inside the habit's mature crown, and the trunk inside its height and spread. A limb may
   fork from trunk that's outside the crown, if its first shoot ends inside.
+- However fast its `growth`, a plant fills its crown about as a slower one does. Limbs grow as if it
+  were at most a third of the height and half of the spread. A trunk may go faster than that, but in
+  one season only up to the top of its clear stem, and a third of the way to its full height.
 - A habit whose `branch_angle` is within 5 degrees of 0 or 180 may never fork, and grow as a pole.
 - Trees only compete by shade. Their branches may cross, and two may be planted at one spot.
 - Pruning a branch that's already dead is refused.

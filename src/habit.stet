@@ -20,7 +20,9 @@ pub data Habit {
   spread: Millimetres,      // The mature crown's diameter.
   clear_stem: Millimetres,  // The height of bare trunk, from 0 to less than `height`.
   crown: Crown,
-  growth: Millimetres,  // How much taller a young tree gets in a good season. It's at least 10.
+  // How much taller a young tree gets in a good season. It's at least 10. If it's over a third of
+  // the height or half of the spread, shoots are kept short enough to fill the crown.
+  growth: Millimetres,
   twig_spacing: Millimetres,  // About how far apart twigs end. It's at least 10, and 500 is usual.
   // The degrees between a side shoot and its parent, from 0 to 180. Within 5 of either, the tree
   // may never fork.
@@ -115,13 +117,28 @@ const upright_limb_speed = 0.8
 // one's proportions, since it starts later than the trunk.
 const level_limb_speed = 1.5
 
+fn Habit.vigour(self, offset: Vec3<F64>) -> F64 {
+  1.0 - slowing * max(offset.z / F64(@height), @share_out(offset))
+}
+
+// The habit's growth, or as much of it as suits its crown. A shoot that would end outside the crown
+// isn't grown, so longer ones would leave it empty.
+fn Habit.crown_growth(self) -> F64 {
+  min(F64(@growth), min(F64(@height) / 3.0, F64(@spread) / 2.0))
+}
+
+// A trunk may go faster than its crown, but not past the crown's foot in one shoot, nor more than a
+// third of the way to the top. That leaves it joints at both ends, for limbs to fork from.
 pub fn Habit.trunk_shoot_length(self, offset: Vec3<F64>) -> F64 {
-  F64(@growth) * (1.0 - slowing * max(offset.z / F64(@height), @share_out(offset)))
+  (to_the_foot, to_the_top) = (F64(@clear_stem) - offset.z, F64(@height) - offset.z)
+  longest = if to_the_foot > 0.0 { min(to_the_foot, to_the_top / 3.0) } else { to_the_top / 3.0 }
+  vigour = @vigour(offset)
+  max(@crown_growth() * vigour, min(F64(@growth) * vigour, longest))
 }
 
 // `direction` has to be of unit length.
 pub fn Habit.limb_shoot_length(self, offset: Vec3<F64>, direction: Vec3<F64>) -> F64 {
   level = min(level_limb_speed * F64(@spread) / 2.0 / F64(@height), 1.0)
   upness = max(direction.z, 0.0).powi(2)
-  @trunk_shoot_length(offset) * (level + (upright_limb_speed - level) * upness)
+  @crown_growth() * @vigour(offset) * (level + (upright_limb_speed - level) * upness)
 }

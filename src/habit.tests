@@ -1,3 +1,4 @@
+import random
 import vectors { vec3 }
 import ./samples { rowan }
 
@@ -38,6 +39,23 @@ test "a shoot's length is in proportion to the habit's growth, and falls as the 
   expect habit.trunk_shoot_length(halfway).is_near(0.65 * growth, 1e-9)
   expect habit.limb_shoot_length(foot, vec3(0.0, 0.0, 1.0)).is_near(0.8 * growth, 1e-9)
   expect habit.limb_shoot_length(foot, vec3(1.0, 0.0, 0.0)).is_near(0.5 * growth, 1e-9)
+}
+
+type Length = i32 where 30 <= it <= 200_000
+
+test "a growth of up to a third of the height and the spread is never held back" (
+  height: Length,
+  spread: Length,
+  seed: u32,
+) {
+  var rng = random.new(seed)
+  growth = i32([min(height, spread) / 3, rng.between(10, min(height, spread) / 3)][rng.below(2)])
+  habit = Habit { ..oak, height, spread, clear_stem: i32(rng.below(height)), growth }
+  up = F64(rng.between(1, height))
+  full_length = F64(growth) * (1.0 - 0.7 * (up / F64(height)))
+  expect habit.trunk_shoot_length(vec3(0.0, 0.0, up)) == full_length
+  expect habit.limb_shoot_length(vec3(0.0, 0.0, up), vec3(0.0, 0.0, 1.0))
+    .is_near(0.8 * full_length, 1e-9)
 }
 
 fn with_field(field: HabitField, value: F64) -> Habit {
