@@ -74,6 +74,10 @@ fn gap_to(at: Vec3<F64>, towards: Vec3<F64>) -> F64 {
 // two.
 pub fn stays_clear_of(points: [Point], from: Point, towards: Vec3<F64>) -> Bool {
   (offsets, way) = (points.map(at => (at.vector() - from.vector()).xy()), towards.xy())
+
+  // This only saves time.
+  if offsets.any(one => gap_to(Vec3.of(one, 0.0), Vec3.of(way, 0.0)) < 200.0) { return false }
+
   if [-1.0, 1.0].any(side => is_parted(offsets, way, way.perpendicular() * side)) { return true }
   offsets.any(one => {
     is_parted(offsets, way, one)
