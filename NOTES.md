@@ -1,9 +1,9 @@
 # Notes
 
 ## Open questions about the spec
-- **Should a block that's added later clear the living branches in its way?** The ticket lets one be
-  added at any point, and doesn't say. It's refused until the caller has pruned them, since leaving
-  them would break rule 3, and cutting them would let more sun through and break rule 10.
+- **Does a tree's outline go round both ends of a leafy branch, or just the far one?** The owner's
+  rule 12 says "the ends". It's just the far one, since that's where the leaves are. That outline is the
+  smaller, so the rule holds either way.
 
 ## Rules that must always hold
 1. **Connected.** Every living branch connects to its trunk through living branches.
@@ -44,8 +44,8 @@
   `sprout_above` are compared with that, so the total hours don't affect growth.
 - Within its own cube, a twig is only shaded by leaves that are higher than it. Any other cube's
   leaves fill that cube. To a spot they do too, apart from those that rules 11 and 12 leave out.
-- A tree's outline goes round the far end of each leafy branch, where its leaves are, at any height.
-  Buildings play no part in it, and it has no effect on growth, so a twig can be shaded through a wall.
+- A tree's outline goes round all of its leaves, at any height, and buildings play no part in it. It has
+  no effect on growth, so a twig can be shaded through a wall.
 - A season is dark for a limb only if no leaves on it or beyond it got enough light. Otherwise a
   shaded limb would take lit twigs with it, and those would die without their dark seasons.
 - A season with no sun above the horizon is refused, and isn't counted as dark.
@@ -74,8 +74,8 @@
 - From the moment that it's added, a block acts like one of the site's. It can't be moved or removed,
   and a copy of the plan that was made earlier doesn't get it.
 - Adding one takes no time, and changes no tree.
-- It's refused if it would touch a living branch's centre line. Pruned and shed wood is never in the
-  way, and nor are leaves, a branch's thickness or other blocks.
+- It's refused if it would touch a living branch's centre line, and clears nothing. Pruned and shed
+  wood is never in the way, and nor are leaves, a branch's thickness or other blocks.
 - That refusal names the first tree that's in the way, and the lowest id among its branches that are.
 - A bad shape is refused before any branch is looked at, with the number that the block would have had.
   Buildings count on from the site's buildings, and clearances from its clearances. A refusal uses up

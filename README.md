@@ -55,7 +55,11 @@ There are two calls for hours of sun.
 | `sun_hours` | Quick, large maps of summer shade | All in full leaf | Casts no shade | `hours[spot]` |
 | `sun_hours_by_date` | Winter and spring, comparing months, or spots near a trunk | As each tree's calendar says | Casts its exact shadow | `hours[day][spot]` |
 
-So even in full leaf, the call by date may give less sun. Each of its days is a day of the year, from 1
+In both, leaves never shade a spot that's as high as they are. Nor do a tree's leaves take any of a
+sun if the spot's ray, seen from above, stays more than 215 mm outside the smallest convex outline round
+them. So a hedge that's wholly behind a brick wall doesn't shade its other face.
+
+Even in full leaf, the call by date may give less sun. Each of its days is a day of the year, from 1
 to 365, with its own suns. The date only sets the leaves, so it's up to you to give suns that match it.
 
 - **A leaf calendar** gives the days of first leaf, full leaf, first fall and bare, and the share of the
@@ -66,6 +70,8 @@ to 365, with its own suns. The date only sets the leaves, so it's up to you to g
 - **To build in phases,** call `plan.add_building(block)` or `plan.add_clearance(block)` in any year.
   From then on the block acts like one of the site's, and a building casts shade at once. No time
   passes, and no tree changes. A bad block's number counts on from the site's buildings or clearances.
+- **A cut** leaves each branch that stays with just the leaves that it had. A stump comes into leaf
+  and sprouts in the next season.
 - **Bad input** throws `shade::Refused`, which says what's wrong, and changes nothing.
 - **To compare options,** copy a plan and treat the copies differently.
 - **Buildings and clearances** are upright blocks with convex footprints, at any angle. Give an
@@ -75,6 +81,13 @@ to 365, with its own suns. The date only sets the leaves, so it's up to you to g
 - **Give `grow` some patches of sky** as well as the sun, or a tree north of a building will starve.
 - **Shade is dappled.** One spot under one sun may fall in a gap, so use many suns or several spots,
   and try more than one seed.
+- **Shade is blurred near leaves,** since they fill their cubes. It can get through a fence that's
+  under 215 mm thick, or a wall that the crown reaches over.
+- **A tree is a bare pole until it passes its `clear_stem`,** with no limbs and hardly any shade.
+- **A narrow tree that leans from a wall may stop short of its height,** since its trunk has to stay
+  inside its spread. Less `light_seeking` keeps it upright.
+- **A very fast plant is held back,** just enough to fill its crown. That only happens if its
+  `growth` is over a third of its height or half of its spread.
 - **Leaf sets a branch's thickness.** Its section is in proportion to all the leaf that it has ever
   carried. That's the habit's `leaf_area` times the length of the branch and all that grew from it,
   even if that has since been pruned or shed. The radius is 5.5 mm for 0.7 m², and ten times that for
@@ -84,7 +97,8 @@ to 365, with its own suns. The date only sets the leaves, so it's up to you to g
 
 A block that would touch a living branch's centre line is refused, since the library never cuts a tree
 unasked. The refusal names the first such branch, so you can try another place, or make room like
-this. If a trunk is in the way, this cuts the trunk too.
+this. If a trunk is in the way, this cuts the trunk too. For a large block in the park below, going
+one refusal at a time can take minutes.
 
 ```cpp
 shade::Block lane = {{{1000, -9000}, {5000, -9000}, {5000, 9000}, {1000, 9000}}, 0, 4500};
@@ -120,9 +134,8 @@ These hold for every call to the library that returns. The C++ wrapper round it 
 - A skeleton lists each living branch once, in order of id, with its own parent, ends, order and count
   of dark seasons. It lists no dead ones.
 - Any living branch can be pruned. That removes exactly it and its descendants, and leaves the other
-  branches and trees as they were. For the tree that's cut, the proof covers its wood and not its
-  leaves. At present a cut can put leaves on bare wood at once, and so shade a spot
-  ([REVIEWS.md](REVIEWS.md)).
+  branches and trees as they were. Each branch that stays has the same leaf area in the skeleton as it
+  had. That a cut takes no sun from a spot is only tested.
 
 **Buildings and clearances**
 - No living branch's centre line enters or touches a building or a clearance, whichever came first.
@@ -138,7 +151,7 @@ These hold for every call to the library that returns. The C++ wrapper round it 
 - That count goes back to zero if any leaves on the branch, or beyond it, got the habit's `dark_below`
   share of the light. Otherwise it goes up by one.
 - A shoot only grows from a branch whose own leaves got the `sprout_above` share.
-- Only living wood has leaves, and every living tip counts as having some.
+- Only living wood has leaves, and in a season every living tip counts as having some.
 
 **Hours of sun**
 - Each spot gets one answer, or one for each day when you ask by date. It's from zero up to the hours
@@ -161,15 +174,18 @@ whether a building or a branch really hides a sun, are only tested.
 - How much light gets through. It's compared with plain versions, with Beer's law, with shadows worked
   out by hand and with exact geometry. A ray that just grazes a building's edge or a branch may
   round either way.
-- Each branch's radius and leaf area, and which wood has leaves besides the tips.
+- That leaves don't shade a spot that's as high as they are, or a ray that stays clear of their outline.
+  A ray that's exactly 215 mm from it may round either way.
+- Each branch's radius and leaf area, and which wood has leaves besides the tips. That covers finer
+  twigs leaving a trunk much the same.
 - Each day's share in leaf, and the hours by date, against plain models. That covers pruned and shed
   wood casting nothing, and fewer leaves never meaning less sun.
 - That a calendar changes neither how trees grow and shed, nor the answers of `sun_hours`.
 - Whole seasons in partial shade, against a separate model of the light: each dark count, each shoot's
   length, each tip's direction and the hours on the ground.
 - That well-lit buds do grow, and how. That covers each field of a habit, the seed, and growing around
-  obstacles and away from neighbours.
-- That adding a building gives no spot more sun than it had.
+  obstacles and away from neighbours, and a fast plant filling its crown.
+- That adding a building gives no spot more sun than it had, and a cut gives none less.
 - That the same plan gives the same trees and hours on any number of cores.
 - Which sites, block shapes, plantings, days and suns are accepted, and what their refusals name.
 
@@ -183,6 +199,7 @@ Indexes and arithmetic are checked at run time. If a check fails or memory runs 
 | shade.stet | The calls that C++ makes |
 | src/skeleton.stet, src/geometry.stet | The rules for branches and obstacles |
 | src/light.stet, src/foliage.stet, src/wood.stet | Shadows, the grid of cubes, and the shadows of wood |
+| src/outline.stet | How far a tree's leaves can shade a spot |
 | src/calendar.stet | When a tree is in leaf |
 | src/habit.stet, src/tree.stet, src/growth.stet | How a tree is planted and grows |
 | src/proofs/ | The lemmas that the claims in those files need |
