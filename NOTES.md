@@ -55,6 +55,8 @@
 - However fast its `growth`, a plant fills its crown about as a slower one does. Limbs grow as if it
   were at most a third of the height and half of the spread. A trunk may go faster than that, but in
   one season only up to the top of its clear stem, and a third of the way to its full height.
+- A fast trunk can stop up to about an eighth short of its height, so it may stay a pole if its clear
+  stem is higher than that.
 - A habit whose `branch_angle` is within 5 degrees of 0 or 180 may never fork, and grow as a pole.
 - Trees only compete by shade. Their branches may cross, and two may be planted at one spot.
 - Pruning a branch that's already dead is refused.
