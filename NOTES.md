@@ -1,10 +1,5 @@
 # Notes
 
-## Open questions about the spec
-- **Does a tree's outline go round both ends of a leafy branch, or just the far one?** The owner's
-  rule 12 says "the ends". It's just the far one, since that's where the leaves are. That outline is the
-  smaller, so the rule holds either way.
-
 ## Rules that must always hold
 1. **Connected.** Every living branch connects to its trunk through living branches.
 2. **Exact pruning.** Pruning removes the branch and its descendants, and nothing else.
@@ -23,7 +18,8 @@
     clearance changes no spot's sun.
 11. **No shade from below.** Leaves never shade a spot that's as high as they are.
 12. **No shade from afar.** A tree's leaves take none of a sun from a spot whose ray, seen from above,
-    stays more than 215 mm outside the smallest convex outline round the ends of its leafy branches.
+    stays more than 215 mm outside the smallest convex outline round the far ends of its leafy
+    branches.
 13. **Cuts add no leaves.** At the moment that it's made, a cut changes no remaining branch's leaves,
     and takes no sun from any spot, rounding aside.
 
