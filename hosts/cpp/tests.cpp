@@ -524,6 +524,108 @@ static void a_fast_narrow_lime_gains_height_quickly() {
   EXPECT(height_of(grown_alone(habit, 3500, 5)) > 8500);
 }
 
+static void only_a_season_brings_a_stump_into_leaf() {
+  shade::Plan plan = lime_after(20);
+  plan.prune(0, 2);
+  EXPECT(thrown<shade::Refused>([&] { plan.grow({}); }) != "");
+  plan.plant({.base = {30'000, 0, 0}, .height = 3500, .habit = lime, .seed = 1});
+  plan.add_clearance({{{40'000, 0}, {41'000, 0}, {41'000, 1000}, {40'000, 1000}}, 0, 1000});
+
+  shade::Plan copy = plan;
+  auto stump = copy.branches(0);
+  EXPECT(stump.size() == 2 && stump[0].leaf_area == 0 && stump[1].leaf_area == 0);
+  EXPECT(both_calls_give(copy, {250, 1250, 0}, {200, {{{0, -1, 1}, 1}}}, 1));
+
+  grow_for(copy, 1);
+  auto sprouted = copy.branches(0);
+  EXPECT(sprouted.size() == 3 && sprouted[0].leaf_area == 0);
+  EXPECT(std::lround(100 * sprouted[1].leaf_area) == 49);
+  EXPECT(std::lround(100 * sprouted[2].leaf_area) == 43);
+}
+
+// The first sapling's leaves fill their cube, which starts at x = 0, but its outline stops at 35.
+static void a_twig_is_shaded_outside_a_neighbours_outline_and_a_spot_is_not() {
+  shade::Day overhead = {200, {{{0, 0, 1}, 1}}};
+  shade::Plan in_the_cube = sapling(), outside_it = sapling();
+  in_the_cube.plant({.base = {30, 250, 0}, .height = 500, .habit = lime, .seed = 1});
+  outside_it.plant({.base = {-10, 250, 0}, .height = 500, .habit = lime, .seed = 1});
+  EXPECT(both_calls_give(in_the_cube, {30, 240, 500}, overhead, 1));
+
+  in_the_cube.grow(overhead.suns);
+  outside_it.grow(overhead.suns);
+  EXPECT(in_the_cube.branches(1).size() == 1 && in_the_cube.branches(1)[0].dark_seasons == 0);
+  EXPECT(outside_it.branches(1).size() == 2);
+}
+
+static void two_saplings_in_one_cube_each_have_their_own_outline() {
+  shade::Day overhead = {200, {{{0, 0, 1}, 1}}};
+  shade::Plan plan(shade::Site{});
+  for (int32_t at : {20, 480}) plan.plant({{at, at, 0}, 700, lime, 1});
+  EXPECT(both_calls_give(plan, {100, 100, 0}, overhead, 0.3753));
+  EXPECT(both_calls_give(plan, {400, 400, 0}, overhead, 0.3753));
+  EXPECT(both_calls_give(plan, {250, 250, 0}, overhead, 1));
+}
+
+static void a_sapling_that_is_half_in_leaf_shades_the_same_spots() {
+  auto on_day_110 = [](shade::Point spot, shade::Sun sun) {
+    return sapling().sun_hours_by_date({spot}, {{110, {sun}}})[0][0];
+  };
+
+  shade::Sun overhead = {{0, 0, 1}, 1}, low = {{1, 0, 0.1}, 1};
+  EXPECT(is_about(on_day_110({40, 250, 0}, overhead), 0.6126));
+  EXPECT(on_day_110({30, 250, 0}, overhead) == 1);
+  EXPECT(is_about(on_day_110({-400, 100, 699}, low), 0.6111));
+  EXPECT(on_day_110({-400, 100, 700}, low) == 1);
+}
+
+// The first shoot stops at the crown's foot, and the second is as long as the crown allows. The
+// third goes a third of the way to the top.
+static void a_very_fast_trunk_leaves_joints_for_its_limbs() {
+  shade::Habit habit = lime;
+  habit.spread = 3000;
+  habit.growth = 200'000;
+  shade::Plan plan = grown_alone(habit, 700, 0);
+  for (int season = 0; season < 3; season++) plan.grow({{{0, 0, 1}, 1}});
+
+  std::vector<double> shoots;
+  for (const shade::Branch &branch : plan.branches(0)) {
+    if (branch.order != 0 || branch.id == 0) continue;
+    auto [from, to] = std::pair(branch.start, branch.end);
+    shoots.push_back(std::hypot(to.x - from.x, to.y - from.y, to.z - from.z));
+  }
+  EXPECT(std::ranges::equal(shoots, std::vector{1800, 1354, 4716},
+                            [](double got, int expected) { return std::abs(got - expected) <= 2; }));
+}
+
+static void a_site_with_several_faults_is_refused_for_the_first() {
+  shade::Block dart = {{{0, 0}, {9, 0}, {2, 2}, {0, 9}}, 0, 5};
+  shade::Site site = {.cube_size = 399, .buildings = {dart}, .clearances = {dart}};
+  auto refusal = [&] { return thrown<shade::Refused>([&] { shade::Plan plan(site); }); };
+  EXPECT(refusal() == "cube_size has to be at least 400 mm");
+  site.cube_size = 500;
+  EXPECT(refusal() == "building 0 isn't convex, so give it as several blocks that are");
+}
+
+static void a_planting_with_several_faults_is_refused_for_the_first() {
+  shade::Plan plan(shade::Site{});
+  shade::Planting planting = {.base = {0, 0, 0}, .height = 0, .habit = lime, .seed = 1};
+  planting.habit.spread = 0;
+  planting.habit.calendar = shade::Calendar{100, 100, 280, 320, 0};
+  auto refusal = [&] { return thrown<shade::Refused>([&] { plan.plant(planting); }); };
+  EXPECT(refusal() == "the habit's spread is out of range");
+  planting.habit.spread = lime.spread;
+  EXPECT(refusal().starts_with("the habit's calendar needs four different days"));
+  planting.habit.calendar = lime.calendar;
+  EXPECT(refusal() == "a tree has to be planted between 1 mm and its habit's height");
+}
+
+static void the_sample_cherry_and_spruce_reach_their_known_sizes() {
+  auto of_cherry = grown_alone(cherry, 3500, 50).branches(0);
+  auto of_spruce = grown_alone(spruce, 3500, 50).branches(0);
+  EXPECT(of_cherry.size() == 5360 && std::lround(2 * of_cherry[0].radius) == 302);
+  EXPECT(of_spruce.size() == 8726 && std::lround(2 * of_spruce[0].radius) == 438);
+}
+
 static Outcome outcome_of(const shade::Plan &plan) {
   std::vector<shade::Point> ground;
   for (int spot = 0; spot < 2500; spot++) {
@@ -594,6 +696,14 @@ int main() {
   a_cut_leaves_bare_wood_bare_until_the_next_season();
   a_fast_shrub_fills_its_crown();
   a_fast_narrow_lime_gains_height_quickly();
+  only_a_season_brings_a_stump_into_leaf();
+  a_twig_is_shaded_outside_a_neighbours_outline_and_a_spot_is_not();
+  two_saplings_in_one_cube_each_have_their_own_outline();
+  a_sapling_that_is_half_in_leaf_shades_the_same_spots();
+  a_very_fast_trunk_leaves_joints_for_its_limbs();
+  a_site_with_several_faults_is_refused_for_the_first();
+  a_planting_with_several_faults_is_refused_for_the_first();
+  the_sample_cherry_and_spruce_reach_their_known_sizes();
   any_number_of_threads_grows_the_same_trees();
   several_threads_may_read_one_plan();
   std::puts("The C++ tests passed.");
