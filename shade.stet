@@ -337,7 +337,7 @@ export fn Plan.prune(edit self, tree: Int, branch: Int) fails Problem {
   if not 0 <= tree < @trees.size { fail :no_such_tree }
   cut = @trees[tree].skeleton.branches.get(branch) else fail :no_such_branch
   if cut.fate is not :living { fail :branch_is_dead }
-  @trees[tree].skeleton.prune(branch)
+  @trees[tree].prune(branch)
 }
 
 spec fn Plan.is_living(self, tree: Int, branch: Int) -> Bool {
@@ -522,7 +522,6 @@ spec fn lists_the_living(listed: [LivingBranch], tree: Tree) -> Bool {
       and shown.end == branches[shown.id].end
       and shown.order == branches[shown.id].order
       and shown.dark_seasons == branches[shown.id].dark_seasons
-      and shown.id < tree.leaf_areas.size
       and identical(shown.leaf_area, tree.leaf_areas[shown.id])
   }
 

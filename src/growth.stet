@@ -7,7 +7,7 @@ import ./geometry { Point, Solid }
 import ./habit { Habit }
 import ./light { Light }
 import ./skeleton { Bud, Skeleton, descends, is_a_season_older, is_fed }
-import ./tree { Tree, Twig }
+import ./tree { BareTree, Tree, Twig }
 
 // Each branch has had just one more season counted, dark or not, and any new one starts from zero.
 pub spec fn lived_one_season(after: Skeleton, before: Skeleton) -> Bool {
@@ -68,6 +68,7 @@ pub fn grow_tree(
 ) {
   require lights.size == twigs.size
 
+  claim tree.base == old tree.base and identical(tree.habit, old tree.habit)
   claim lived_one_season(tree.skeleton, old tree.skeleton)
   claim follows_the_light(tree.skeleton, old tree, Exposure { twigs, lights, open_field })
   claim if (old tree.skeleton).stays_out_of(obstacles) { tree.skeleton.stays_out_of(obstacles) }
@@ -117,10 +118,11 @@ pub fn grow_tree(
     is_fed(tree.skeleton.branches, is_lit, id) == exposure.feeds(tree, id)
   }
 
-  tree.skeleton.end_season(is_lit)
-  extend_tips(edit tree, active, obstacles)
-  fork(edit tree, active, obstacles)
-  tree.come_into_leaf()
+  var bare = tree.bare()
+  bare.skeleton.end_season(is_lit)
+  extend_tips(edit bare, active, obstacles)
+  fork(edit bare, active, obstacles)
+  tree = Tree.in_leaf(bare)
 }
 
 // A twig with enough light to grow. `share` is of the open field's light. `pull` is how the average
@@ -146,7 +148,7 @@ spec fn only_sprouted(
 }
 
 // Carries on each twig's line, unless a living shoot already does.
-fn extend_tips(edit tree: Tree, twigs: [ActiveTwig], obstacles: [Solid]) {
+fn extend_tips(edit tree: BareTree, twigs: [ActiveTwig], obstacles: [Solid]) {
   claim only_sprouted(tree.skeleton, old tree.skeleton, twigs, obstacles)
 
   var is_carried_on = List.filled(tree.skeleton.branches.size, false)
@@ -176,7 +178,7 @@ const trunk_buds = 3
 
 // Puts out side shoots, but only towards cells of space that none of the tree's living wood heads
 // into. That's what stops the number of twigs from doubling every season.
-fn fork(edit tree: Tree, twigs: [ActiveTwig], obstacles: [Solid]) {
+fn fork(edit tree: BareTree, twigs: [ActiveTwig], obstacles: [Solid]) {
   claim only_sprouted(tree.skeleton, old tree.skeleton, twigs, obstacles)
 
   reach = look_ahead(tree.habit)
@@ -223,7 +225,7 @@ fn look_ahead(habit: Habit) -> F64 {
 
 // Returns the cell that's `reach` cells along a line. A shoot may take several seasons to get
 // there.
-fn cell_ahead(tree: Tree, start: Point, end: Point, reach: F64) -> Cell {
+fn cell_ahead(tree: BareTree, start: Point, end: Point, reach: F64) -> Cell {
   from = (start.vector() - tree.base.vector()) / F64(tree.habit.twig_spacing)
   ahead = from + heading_of(start, end) * reach
 
@@ -243,7 +245,7 @@ const limb_lift = 0.4
 const light_pull = 0.8
 
 // Returns where a shoot would end, or none if that's outside the tree's mature size.
-fn shoot_end(tree: Tree, twig: ActiveTwig, bud: Bud, heading: Vec3<F64>) -> Point? {
+fn shoot_end(tree: BareTree, twig: ActiveTwig, bud: Bud, heading: Vec3<F64>) -> Point? {
   (habit, parent) = (tree.habit, tree.skeleton.branches[twig.id])
   is_trunk = parent.order == 0 and bud is :leading
   lift = if is_trunk { trunk_lift } else { limb_lift * habit.lift }

@@ -15,15 +15,34 @@ pub data Planting {
 
 pub type PlantingFault = bad_habit(HabitField) | bad_height | off_the_map | no_room | bad_calendar
 
-pub data Tree {
-  base: Point,
-  habit: Habit,
-  skeleton: Skeleton,
-  rng: random.Rng,
+// Other modules can only prune a tree or make a new one, so its leaves keep up with its skeleton.
+pub type Tree {
+  pub readonly base: Point,
+  pub readonly habit: Habit,
+  pub readonly skeleton: Skeleton,
+  pub readonly rng: random.Rng,
   // The square metres of leaf that each branch had when the tree was planted, or its last season
   // ended. They're kept, since working them out after a cut would put leaves on the stub at once.
-  leaf_areas: List<F64> = [],
+  pub readonly leaf_areas: List<F64>,
 }
+  claim @leaf_areas.size == @skeleton.branches.size
+
+// A tree without its leaves, whose skeleton is free to change. `Tree.in_leaf` gives it new ones.
+pub data BareTree { base: Point, habit: Habit, skeleton: Skeleton, rng: random.Rng }
+
+pub fn Tree.bare(self) -> BareTree {
+  BareTree { base: @base, habit: @habit, skeleton: @skeleton, rng: @rng }
+}
+
+pub fn Tree.in_leaf(take tree: BareTree) -> Tree {
+  BareTree { base, habit, skeleton, rng } = take tree
+  var leaf_areas = List.filled(skeleton.branches.size, 0.0)
+  for twig in twigs_of(skeleton, habit) { leaf_areas[twig.id] = twig.leaves.leaf_area }
+  Tree { base, habit, skeleton, rng, leaf_areas }
+}
+
+// What stays keeps just the leaves that it had.
+pub fn Tree.prune(edit self, cut: Size) { @skeleton.prune(cut) }
 
 // The tree is a living, upright stem of the height that was asked for, with no seasons counted.
 pub spec fn Tree.is_newly_planted(self, planting: Planting) -> Bool {
@@ -71,9 +90,7 @@ pub fn Tree.new(planting: Planting, obstacles: [Solid]) -> Tree fails PlantingFa
     if not skeleton.sprout(id - 1, :leading, end, obstacles) { fail :no_room }
   }
 
-  var tree = Tree { base, habit, skeleton, rng: random.new(seed) }
-  tree.come_into_leaf()
-  tree
+  Tree.in_leaf(BareTree { base, habit, skeleton, rng: random.new(seed) })
 }
 
 fn above(point: Point, height: Int) -> Point { Point { ..point, z: i32(point.z + height) } }
@@ -104,19 +121,21 @@ spec fn is_a_living_tip(branches: [Branch], id: Int) -> Bool {
 
 // Returns the branches that bear leaves in a season, youngest first. After a cut, these may include
 // some that are still bare.
-pub fn Tree.twigs(self) -> List<Twig> {
+pub fn Tree.twigs(self) -> List<Twig> { twigs_of(@skeleton, @habit) }
+
+fn twigs_of(skeleton: Skeleton, habit: Habit) -> List<Twig> {
   // Dead wood has no leaves, and no branch's are counted twice.
-  claim every twig in result { is_on_living_wood(twig, @skeleton.branches) }
+  claim every twig in result { is_on_living_wood(twig, skeleton.branches) }
   claim every later in 0..result.size {
     every earlier in 0..later { result[earlier].id > result[later].id }
   }
 
   // **Patient shedding.** No tip is bare, so nothing can starve in full sun for want of leaves.
-  claim every id in 0..@skeleton.branches.size {
-    if is_a_living_tip(@skeleton.branches, id) { result.any(twig => twig.id == id) }
+  claim every id in 0..skeleton.branches.size {
+    if is_a_living_tip(skeleton.branches, id) { result.any(twig => twig.id == id) }
   }
 
-  branches = @skeleton.branches
+  branches = skeleton.branches
   var twigs = List<Twig>(), reach = List.filled(branches.size, 0.0)
   for id, branch in reverse branches {
     invariant every tip in 0..branches.size {
@@ -129,17 +148,12 @@ pub fn Tree.twigs(self) -> List<Twig> {
     length = length_of(branch)
     if branch.parent is some(parent) { reach[parent] = max(reach[parent], reach[id] + length) }
     if branch.age < leafy_age or reach[id] < leafy_reach {
-      leaf_area = @habit.leaf_area * length / 1000.0
+      leaf_area = habit.leaf_area * length / 1000.0
       twigs.push(Twig { id, leaves: Leaves { at: branch.end, leaf_area } })
     }
   }
 
   twigs
-}
-
-pub fn Tree.come_into_leaf(edit self) {
-  @leaf_areas = List.filled(@skeleton.branches.size, 0.0)
-  for twig in @twigs() { @leaf_areas[twig.id] = twig.leaves.leaf_area }
 }
 
 // Returns the leaves that the tree has now, youngest first. Those that were cut off since its last
@@ -148,7 +162,7 @@ pub fn Tree.come_into_leaf(edit self) {
 pub fn Tree.leaves(self) -> List<Leaves> {
   // Dead wood has no leaves.
   claim every leaves in result {
-    leaves.leaf_area == 0.0 or any id in 0..min(@skeleton.branches.size, @leaf_areas.size) {
+    leaves.leaf_area == 0.0 or any id in 0..@skeleton.branches.size {
       branch = @skeleton.branches[id]
       branch.fate is :living and leaves.at == branch.end and leaves.leaf_area == @leaf_areas[id]
     }
