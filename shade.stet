@@ -281,10 +281,10 @@ export fn Plan.grow(edit self, suns: [Sun]) fails Problem {
   claim if succeeds {
     every id, before in old @trees {
       sky = Sky(suns)
-      scene = (old self).growing_scene((old @trees).map(Tree.twigs))
+      scene = (old self).growing_scene((old @trees).map(Tree.twigs_for_growth))
       exposure = Exposure {
-        twigs: before.twigs(),
-        lights: scene.light_on(:twigs, before.twigs().map(twig => twig.leaves.at), sky),
+        twigs: before.twigs_for_growth(),
+        lights: scene.light_on(:twigs, before.twigs_for_growth().map(twig => twig.leaves.at), sky),
         open_field: sky.open_field(),
       }
 
@@ -297,13 +297,13 @@ export fn Plan.grow(edit self, suns: [Sun]) fails Problem {
   if open_field.hours == 0.0 { fail :no_daylight }
 
   // All the trees see the shade as it was when the season began, so none gains by going first.
-  twigs = parallel.map(@trees, Tree.twigs)
+  twigs = parallel.map(@trees, Tree.twigs_for_growth)
   scene = @growing_scene(twigs)
   obstacles = @obstacles[..]
 
   // This ties the claim's scene to the code's, which keeps the proof short.
-  prove identical(scene, (old self).growing_scene((old @trees).map(Tree.twigs)))
-  prove every id, before in old @trees { identical(twigs[id], before.twigs()) }
+  prove identical(scene, (old self).growing_scene((old @trees).map(Tree.twigs_for_growth)))
+  prove every id, before in old @trees { identical(twigs[id], before.twigs_for_growth()) }
   @trees.parallel_each((id, edit tree) => {
     lights = scene.light_on(:twigs, twigs[id].map(twig => twig.leaves.at), sky)
     grow_tree(edit tree, twigs[id], lights, open_field, obstacles)
@@ -359,13 +359,15 @@ export fn Plan.sun_hours(self, spots: [Point], suns: [Sun]) -> List<F64> fails P
 
   // Whatever the trees do, a spot gets nothing from a sun that a building hides from it.
   claim if succeeds {
-    scene = @scene(@trees.map(Tree.leaves))
+    scene = @scene(@trees.map(Tree.leaves_for_spots))
     scene.has_just(@obstacles[..@building_count])
       and every at, hours in result { hours <= scene.hours_in_view(spots[at], Sky(suns)) }
   }
 
   sky = Sky(suns) catch bad { fail :bad_sun(bad.index) }
-  @scene(parallel.map(@trees, Tree.leaves)).light_on(:spots, spots, sky).map(light => light.hours)
+  @scene(parallel.map(@trees, Tree.leaves_for_spots))
+    .light_on(:spots, spots, sky)
+    .map(light => light.hours)
 }
 
 // A date, and the suns that shine on it.
@@ -437,7 +439,7 @@ fn Plan.scene_with_wood(self) -> Scene {
   claim result.has_just(@obstacles[..@building_count])
   claim every tree in @trees { tree.has_its_wood_in(result.rods()) }
 
-  @scene(parallel.map(@trees, Tree.leaves), parallel.map(@trees, Tree.rods).flatten())
+  @scene(parallel.map(@trees, Tree.leaves_for_spots), parallel.map(@trees, Tree.rods).flatten())
 }
 
 // `twigs` has a list for each tree.

@@ -16,7 +16,7 @@ fn light(share: F64, east: F64 = 0.0) -> Light {
 
 // Gives every twig the same light for a season, and returns how each new shoot runs.
 fn Tree.shoots_in(edit self, given: Light, obstacles: [Solid] = []) -> List<Shoot> {
-  (twigs, count) = (@twigs(), @skeleton.branches.size)
+  (twigs, count) = (@twigs_for_growth(), @skeleton.branches.size)
   grow_tree(edit self, twigs, twigs.map(_ => given), overhead, obstacles)
   @skeleton.branches[count..].map(branch => {
     Shoot { order: branch.order, run: branch.end.vector() - branch.start.vector() }
@@ -57,7 +57,7 @@ test "a shoot turns towards the side that its light comes from" (seed: u32) {
 
 test "a tree doesn't turn to a low sun that nothing shades it from" (seed: u32) {
   var tree = stem(Habit { ..roomy, light_seeking: 1.0 }, seed), under_high_sun = copy tree
-  twigs = tree.twigs()
+  twigs = tree.twigs_for_growth()
   grow_tree(edit tree, twigs, twigs.map(_ => light(1.0, 0.5)), light(1.0, 0.5), [])
   _ = under_high_sun.shoots_in(overhead)
   expect tree.skeleton.branches == under_high_sun.skeleton.branches
@@ -169,7 +169,7 @@ fn post(seed: u64) -> Tree {
 
 // Grows for a season in which only the post's own leaves get any light.
 fn Tree.light_the_post(edit self) {
-  twigs = @twigs()
+  twigs = @twigs_for_growth()
   lights = twigs.map(twig => light(if twig.id == 0 { 1.0 } else { 0.0 }))
   grow_tree(edit self, twigs, lights, overhead, [])
 }
@@ -197,7 +197,7 @@ test "twig spacing still limits a crown whose forks are straight, and that nothi
   [straight, wide] = [each(0.0, 180.0), 55.0].map(branch_angle => {
     var tree = stem(Habit { ..rowan, branch_angle })
     for _ in 0..20 { _ = tree.shoots_in(overhead) }
-    tree.twigs().size
+    tree.twigs_for_growth().size
   }) else panic("there are two")
 
   expect straight < 10 * wide
@@ -209,7 +209,7 @@ test "twigs that are three times as far apart are far fewer" {
     habit = Habit { ..roomy, twig_spacing: i32(spacing) }
     var tree = Tree(Planting { ..planting_at(0, 0), habit, height: 400 }, [])
     for _ in 0..10 { _ = tree.shoots_in(overhead) }
-    tree.twigs().size
+    tree.twigs_for_growth().size
   }) else panic("there are two")
 
   expect close > 3 * far > 0

@@ -119,9 +119,9 @@ spec fn is_a_living_tip(branches: [Branch], id: Int) -> Bool {
     and every child in branches { child.parent != id or child.fate is not :living }
 }
 
-// Returns the branches that bear leaves in a season, youngest first. After a cut, these may include
-// some that are still bare.
-pub fn Tree.twigs(self) -> List<Twig> { twigs_of(@skeleton, @habit) }
+// Returns the branches that will bear leaves in the coming season, youngest first. After a cut,
+// these may include some that are bare until then.
+pub fn Tree.twigs_for_growth(self) -> List<Twig> { twigs_of(@skeleton, @habit) }
 
 fn twigs_of(skeleton: Skeleton, habit: Habit) -> List<Twig> {
   // Dead wood has no leaves, and no branch's are counted twice.
@@ -156,10 +156,10 @@ fn twigs_of(skeleton: Skeleton, habit: Habit) -> List<Twig> {
   twigs
 }
 
-// Returns the leaves that the tree has now, youngest first. Those that were cut off since its last
-// season are listed with no area. That keeps the crown's grid the same size, so that a ray along a
-// cube's face rounds as it did before the cut.
-pub fn Tree.leaves(self) -> List<Leaves> {
+// Returns the leaves that the tree has now, between seasons, youngest first. Those that were cut
+// off since its last season are listed with no area. That keeps the crown's grid the same size, so
+// that a ray along a cube's face rounds as it did before the cut.
+pub fn Tree.leaves_for_spots(self) -> List<Leaves> {
   // Dead wood has no leaves.
   claim every leaves in result {
     leaves.leaf_area == 0.0 or any id in 0..@skeleton.branches.size {

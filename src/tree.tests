@@ -59,17 +59,18 @@ test "a refused habit names the field that's out of range" {
 
 test "old wood only has leaves near a tip, and a stub has them to grow with" {
   var tree = Tree(planting_at(0, 0), [])
-  expect tree.twigs().size == 5 and tree.twigs()[0].leaves.leaf_area.is_near(0.36, 1e-9)
+  expect tree.twigs_for_growth().size == 5
+    and tree.twigs_for_growth()[0].leaves.leaf_area.is_near(0.36, 1e-9)
   for _ in 0..2 { tree.skeleton.end_season([true; 5]) }
-  expect tree.twigs().map(twig => twig.id) == [4, 3]
+  expect tree.twigs_for_growth().map(twig => twig.id) == [4, 3]
   tree.skeleton.prune(2)
-  expect tree.twigs().map(twig => twig.id) == [1, 0]
+  expect tree.twigs_for_growth().map(twig => twig.id) == [1, 0]
 }
 
 test "wood keeps its leaves through its second season, in the amount that its habit says" {
   var tree = Tree(Planting { ..planting_at(0, 0), habit: Habit { ..rowan, leaf_area: 2.5 } }, [])
   tree.skeleton.end_season([true; 5])
-  expect tree.twigs().map(twig => twig.leaves.leaf_area) == [1.5; 5]
+  expect tree.twigs_for_growth().map(twig => twig.leaves.leaf_area) == [1.5; 5]
 }
 
 test "it's the furthest tip that makes old wood bare, and not the oldest or the newest" {
@@ -79,7 +80,7 @@ test "it's the furthest tip that makes old wood bare, and not the oldest or the 
   }
 
   for _ in 0..2 { tree.skeleton.end_season([true; 8]) }
-  expect tree.twigs().map(twig => twig.id) == [7, 6, 5, 4]
+  expect tree.twigs_for_growth().map(twig => twig.id) == [7, 6, 5, 4]
 }
 
 test "a trunk tapers, and pruning doesn't thin it" {
