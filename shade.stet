@@ -5,8 +5,9 @@ import parallel
 import ./src/calendar { days_in_year, is_day_of_year }
 import ./src/geometry { Block, BlockFault, Millimetres, Point, Solid, is_clear }
 import ./src/growth { Exposure, follows_the_light, grow_tree, lived_one_season }
-import ./src/light { Leaves, Rod, Scene, Sky, Sun, daylight_hours }
+import ./src/light { Leaves, Rod, Scene }
 import ./src/skeleton { after_pruning }
+import ./src/sky { Sky, Sun, daylight_hours }
 import ./src/tree { Planting, PlantingFault, Tree, Twig }
 
 // A twig's leaves all go in one cube. A smaller cube than this would pack them into a speck that

@@ -5,8 +5,8 @@ import ../shade { BadSunOnDay, Day, Plan, Site }
 import ./calendar { Calendar }
 import ./geometry { Point }
 import ./habit { Habit }
-import ./light { Sun }
 import ./samples { calendar_of, cuboid, planting_at, point, rowan, sun }
+import ./sky { Sun }
 import ./tree { Planting }
 
 const open_site = Site { cube_size: 500, buildings: [], clearances: [] }

@@ -5,8 +5,8 @@ import random
 import vectors { Vec3, vec3 }
 import ./geometry { Point, Solid }
 import ./habit { Habit }
-import ./light { Light }
 import ./skeleton { Bud, Skeleton, descends, is_a_season_older, is_fed }
+import ./sky { Light }
 import ./tree { BareTree, Tree, Twig }
 
 // Each branch has had just one more season counted, dark or not, and any new one starts from zero.

@@ -4,81 +4,14 @@
 part wood, proofs/bundling, proofs/culling, proofs/sunlight
 
 import parallel
-import vectors { Vec2, Vec3 }
-import ./foliage { Clump, Course, Foliage, a_larger_box_has_a_longer_span }
+import vectors { Vec3 }
+import ./bounds {
+  Bounds, a_larger_box_is_shaded_too, a_larger_box_shades_too, box_at, is_on_the_map,
+}
+import ./foliage { Clump, Course, Foliage }
 import ./geometry { Face, Millimetres, Point, Solid }
 import ./outline { Outline }
-
-// One place in the sky that light comes from.
-pub data Sun {
-  towards: Vec3<F64>,  // From the ground to the sun, at any length. At z <= 0 it gives no light.
-  hours: F64,          // How long it shines from there. This can't be negative.
-}
-
-pub data BadSun { index: Int }
-
-// The suns that are above the horizon.
-pub type Sky { beams: List<Beam> }
-  claim every beam in @beams { beam.hours >= 0.0 and beam.hours.is_finite() }
-
-// `bearing` is its direction as seen from above, or zero if it's straight overhead.
-type Beam { towards: Vec3<F64>, bearing: Vec2<F64>, course: Course, hours: F64 }
-
-// The hours that the sun gave, which are those of the suns above the horizon, added up in order.
-pub spec fn daylight_hours(suns: [Sun]) -> F64 {
-  last = suns.last() else return 0.0
-  earlier = daylight_hours(suns[..suns.size - 1])
-  if last.towards.z > 0.0 { earlier + last.hours } else { earlier }
-}
-
-spec fn total_hours(beams: [Beam]) -> F64 {
-  last = beams.last() else return 0.0
-  total_hours(beams[..beams.size - 1]) + last.hours
-}
-
-pub spec fn Sky.hours(self) -> F64 { total_hours(@beams) }
-
-pub fn Sky.new(suns: [Sun]) -> Sky fails BadSun {
-  claim if succeeds { result.hours() <= daylight_hours(suns) }
-
-  var beams = List<Beam>(), total = 0.0
-  for index, sun in suns {
-    invariant 0.0 <= total_hours(beams) <= daylight_hours(suns[..index])
-
-    towards = (sun.towards / sun.towards.max_abs_component()).normalize() else fail BadSun { index }
-    total += sun.hours
-    if not (sun.hours >= 0.0 and total.is_finite()) { fail BadSun { index } }
-    proof adding_a_share(total_hours(beams), daylight_hours(suns[..index]), sun.hours, 1.0)
-    if towards.z > 0.0 {
-      bearing = towards.xy().normalize_or_zero()
-      beams.push(Beam { towards, bearing, course: Course(towards), hours: sun.hours })
-    }
-  }
-
-  Sky { beams }
-}
-
-// The sun that reaches a point. `towards` adds up the direction that each of those hours came from.
-pub data Light { hours: F64 = 0.0, towards: Vec3<F64> = Vec3.zero() }
-
-fn Light.add(edit self, beam: Beam, share: F64) {
-  @hours += beam.hours * share
-  @towards += beam.towards * (beam.hours * share)
-}
-
-// Returns the light where nothing is in the way.
-pub fn Sky.open_field(self) -> Light {
-  claim result.hours == @hours()
-
-  var light = Light {}
-  for done, beam in @beams {
-    invariant 0.0 <= light.hours == total_hours(@beams[..done])
-
-    light.add(beam, 1.0)
-  }
-
-  light
-}
+import ./sky { Beam, Light, Sky, adding_a_share, total_hours }
 
 // Some square metres of leaf, which are taken to be at one point.
 pub data Leaves { at: Point, leaf_area: F64 }
@@ -364,41 +297,4 @@ fn Building.blocks(self, from: Point, towards: Vec3<F64>) -> Bool {
   }
 
   enters < leaves
-}
-
-// A box around something, whose sides run along the axes. It's in millimetres.
-type Bounds { low: Vec3<F64>, high: Vec3<F64> }
-
-fn Bounds.around(points: [Vec3<F64>]) -> Bounds {
-  require not points.is_empty()
-
-  claim if points.all(is_on_the_map) {
-    result.is_in_range() and every point in points { result.surrounds(point) }
-  }
-
-  var low = points[0], high = points[0]
-  for done, point in points {
-    invariant if points.all(is_on_the_map) {
-      is_on_the_map(low) and is_on_the_map(high) and every earlier in points[..done] {
-        Bounds { low, high }.holds(Bounds { low: earlier, high: earlier })
-      }
-    }
-
-    (low, high) = (low.min(point), high.max(point))
-  }
-
-  // The extra millimetre is far more than rounding can lose.
-  Bounds { low: low - 1.0, high: high + 1.0 }
-}
-
-fn box_at(point: Vec3<F64>) -> Bounds { Bounds { low: point - 1.0, high: point + 1.0 } }
-
-fn Bounds.joined(self, other: Bounds) -> Bounds {
-  Bounds { low: @low.min(other.low), high: @high.max(other.high) }
-}
-
-// Says whether a ray from anywhere in `other` could pass through this box.
-fn Bounds.may_shade(self, other: Bounds, course: Course) -> Bool {
-  (enters, leaves) = course.span(@low - other.high, @high - other.low)
-  enters <= leaves
 }

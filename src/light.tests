@@ -1,5 +1,6 @@
 import random
 import ./samples { cuboid, gap_between, point, prism, sun }
+import ./sky { Sun }
 
 fn hours_at(scene: Scene, at: Point, suns: [Sun], target: Target = :spots) -> F64 {
   scene.light_on(target, [at], Sky(suns))[0].hours
@@ -35,24 +36,6 @@ test "leaves dim the sun by Beer's law, but don't shade themselves" {
   (target, under) = each((Target.twigs, point(1, 1, 0)), (Target.spots, point(600, 600, 0)))
   expect hours_at(scene, under, overhead, target).is_near(10.0 * (-1.0).exp(), 1e-6)
   expect hours_at(scene, leaves.at, overhead, target).is_near(10.0, 1e-6)
-}
-
-test "a sun that has set gives nothing, and any other direction counts" {
-  expect Sky([sun(1.0, 0.0, 0.0, 5.0), sun(0.0, 0.0, -1.0, 5.0)]).open_field().hours == 0.0
-  expect Sky([sun(1e308, 0.0, 1e308, 1.0), sun(0.0, 0.0, 1e-320, 2.0)]).open_field().hours == 3.0
-}
-
-test "a sun with no direction or impossible hours is refused" {
-  bad = each(
-    sun(0.0, 0.0, 0.0, 1.0),
-    sun(F64.nan(), 0.0, 1.0, 1.0),
-    sun(0.0, F64.infinity(), 1.0, 1.0),
-    sun(0.0, 0.0, 1.0, -1.0),
-    sun(0.0, 0.0, 1.0, F64.nan()),
-    sun(0.0, 0.0, 1.0, 1e308),
-  )
-
-  expect Sky([sun(0.0, 0.0, 1.0, 1e308), bad]) fails BadSun { index: 1 }
 }
 
 fn anywhere(edit rng: random.Rng, reach: Int) -> Point {

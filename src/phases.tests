@@ -4,8 +4,8 @@ import random
 import ../shade { BadBlock, BranchInTheWay, Day, LivingBranch, Plan, Site, describe }
 import ./geometry { Block, Point, Solid }
 import ./habit { Habit }
-import ./light { Sun }
 import ./samples { calendar_of, cuboid, planting_at, point, prism, rowan, sun }
+import ./sky { Sun }
 import ./tree { Planting }
 
 const open_site = Site { cube_size: 500, buildings: [], clearances: [] }

@@ -4,7 +4,7 @@ import vectors { Vec2, Vec3, vec3 }
 import ./calendar { Calendar }
 import ./geometry { Block, Corner, Point }
 import ./habit { Habit }
-import ./light { Sun }
+import ./sky { Sun }
 import ./tree { Planting }
 
 pub fn point(x: i32, y: i32, z: i32) -> Point { Point { x, y, z } }

@@ -6,10 +6,10 @@ import ../shade { Day, LivingBranch, Plan, Site }
 import ./calendar { Calendar }
 import ./geometry { Point, Solid }
 import ./habit { Habit }
-import ./light { Sun }
 import ./samples {
   calendar_of, cuboid, gap_between, planting_at, point, rowan, stays_clear_of, sun,
 }
+import ./sky { Sun }
 import ./tree { Planting }
 
 type Cube = (Int, Int, Int)

@@ -4,8 +4,8 @@ import random
 import ../shade { Day, LivingBranch, Plan, Site }
 import ./geometry { Point }
 import ./habit { Habit }
-import ./light { Sun }
 import ./samples { planting_at, point, rowan, stays_clear_of, sun }
+import ./sky { Sun }
 import ./tree { Planting }
 
 const shrub = Habit {

@@ -79,7 +79,7 @@ fn Bundle.new(rods: [Rod]) -> Bundle {
   if rods.size <= max_short_run {
     var bounds = rods[0].bounds()
     for done, rod in rods {
-      invariant bounds.is_in_range() and bounds.holds_all(rods[..done])
+      invariant bounds.is_in_range() and holds_all(bounds, rods[..done])
 
       bounds = bounds.joined(rod.bounds())
     }

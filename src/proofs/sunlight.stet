@@ -2,16 +2,6 @@
 
 part of light
 
-proof fn adding_a_share(got: F64, most: F64, hours: F64, share: F64) {
-  require 0.0 <= got <= most, hours >= 0.0, hours.is_finite(), 0.0 <= share <= 1.0
-
-  claim 0.0 <= got + hours * share <= most + hours
-
-  prove 0.0 <= hours * share <= hours
-  prove got + hours * share <= most + hours * share
-  prove most + hours * share <= most + hours
-}
-
 proof fn no_more_is_in_view_than_shines(scene: Scene, at: Point, beams: [Beam]) {
   require every beam in beams { beam.hours >= 0.0 and beam.hours.is_finite() }
 
