@@ -5,10 +5,12 @@ import parallel
 import ./src/calendar { days_in_year, is_day_of_year }
 import ./src/geometry { Block, BlockFault, Millimetres, Point, Solid, is_clear }
 import ./src/growth { Exposure, follows_the_light, grow_tree, lived_one_season }
-import ./src/light { Leaves, Rod, Scene }
+import ./src/light { Scene }
 import ./src/skeleton { after_pruning }
 import ./src/sky { Sky, Sun, daylight_hours }
+import ./src/spot_shade { SpotCrowns, SpotShade }
 import ./src/tree { Planting, PlantingFault, Tree, Twig }
+import ./src/twig_shade { TwigShade }
 
 // A twig's leaves all go in one cube. A smaller cube than this would pack them into a speck that
 // most rays miss, and report far too much sun.
@@ -282,10 +284,11 @@ export fn Plan.grow(edit self, suns: [Sun]) fails Problem {
   claim if succeeds {
     every id, before in old @trees {
       sky = Sky(suns)
-      scene = (old self).growing_scene((old @trees).map(Tree.twigs_for_growth))
+      scene = Scene((old @obstacles)[..old @building_count])
+      shade = (old self).twig_shade((old @trees).map(Tree.twigs_for_growth))
       exposure = Exposure {
         twigs: before.twigs_for_growth(),
-        lights: scene.light_on(:twigs, before.twigs_for_growth().map(twig => twig.leaves.at), sky),
+        lights: scene.light_on(before.twigs_for_growth().map(twig => twig.leaves.at), sky, shade),
         open_field: sky.open_field(),
       }
 
@@ -299,14 +302,14 @@ export fn Plan.grow(edit self, suns: [Sun]) fails Problem {
 
   // All the trees see the shade as it was when the season began, so none gains by going first.
   twigs = parallel.map(@trees, Tree.twigs_for_growth)
-  scene = @growing_scene(twigs)
+  (scene, shade) = (Scene(@obstacles[..@building_count]), @twig_shade(twigs))
   obstacles = @obstacles[..]
 
-  // This ties the claim's scene to the code's, which keeps the proof short.
-  prove identical(scene, (old self).growing_scene((old @trees).map(Tree.twigs_for_growth)))
+  // This ties the claim's shade to the code's, which keeps the proof short.
+  prove identical(shade, (old self).twig_shade((old @trees).map(Tree.twigs_for_growth)))
   prove every id, before in old @trees { identical(twigs[id], before.twigs_for_growth()) }
   @trees.parallel_each((id, edit tree) => {
-    lights = scene.light_on(:twigs, twigs[id].map(twig => twig.leaves.at), sky)
+    lights = scene.light_on(twigs[id].map(twig => twig.leaves.at), sky, shade)
     grow_tree(edit tree, twigs[id], lights, open_field, obstacles)
   })
 }
@@ -360,15 +363,15 @@ export fn Plan.sun_hours(self, spots: [Point], suns: [Sun]) -> List<F64> fails P
 
   // Whatever the trees do, a spot gets nothing from a sun that a building hides from it.
   claim if succeeds {
-    scene = @scene(@trees.map(Tree.leaves_for_spots))
+    scene = Scene(@obstacles[..@building_count])
     scene.has_just(@obstacles[..@building_count])
       and every at, hours in result { hours <= scene.hours_in_view(spots[at], Sky(suns)) }
   }
 
   sky = Sky(suns) catch bad { fail :bad_sun(bad.index) }
-  @scene(parallel.map(@trees, Tree.leaves_for_spots))
-    .light_on(:spots, spots, sky)
-    .map(light => light.hours)
+  (scene, crowns) = (Scene(@obstacles[..@building_count]), @spot_crowns())
+  in_leaf = List.filled(@trees.size, 1.0)
+  scene.light_on(spots, sky, SpotShade { crowns, in_leaf }).map(light => light.hours)
 }
 
 // A date, and the suns that shine on it.
@@ -410,10 +413,10 @@ export fn Plan.sun_hours_by_date(self, spots: [Point], days: [Day]) -> List<List
   }
 
   skies = skies_of(days)
-  scene = @scene_with_wood()
+  (scene, crowns) = (@scene_with_wood(), @spot_crowns())
   parallel.filled_by(days.size, entry => {
     in_leaf = @trees.map(tree => tree.habit.share_in_leaf(days[entry].day_of_year))
-    scene.light_on(:spots, spots, skies[entry], in_leaf).map(light => light.hours)
+    scene.light_on(spots, skies[entry], SpotShade { crowns, in_leaf }).map(light => light.hours)
   })
 }
 
@@ -440,20 +443,16 @@ fn Plan.scene_with_wood(self) -> Scene {
   claim result.has_just(@obstacles[..@building_count])
   claim every tree in @trees { tree.has_its_wood_in(result.rods()) }
 
-  @scene(parallel.map(@trees, Tree.leaves_for_spots), parallel.map(@trees, Tree.rods).flatten())
+  Scene(@obstacles[..@building_count], parallel.map(@trees, Tree.rods).flatten())
 }
 
 // `twigs` has a list for each tree.
-fn Plan.growing_scene(self, twigs: [List<Twig>]) -> Scene {
-  @scene(twigs.map(of_tree => of_tree.map(twig => twig.leaves)))
+fn Plan.twig_shade(self, twigs: [List<Twig>]) -> TwigShade {
+  TwigShade(@cube_size, twigs.map(of_tree => of_tree.map(twig => twig.leaves)))
 }
 
-// `leaves` has a list for each tree, and `rods` has any wood that's to cast shade.
-fn Plan.scene(self, leaves: [List<Leaves>], take rods: List<Rod> = []) -> Scene {
-  claim result.has_just(@obstacles[..@building_count])
-  claim is_permutation(result.rods(), old rods)
-
-  Scene(@cube_size, @obstacles[..@building_count], leaves, rods)
+fn Plan.spot_crowns(self) -> SpotCrowns {
+  SpotCrowns(@cube_size, parallel.map(@trees, Tree.leaves_for_spots))
 }
 
 // A straight piece of living wood, to draw or to prune.

@@ -113,12 +113,12 @@ fn Foliage.covers(self, position: Vec3<F64>) -> Bool {
 
 // Returns the opacity of the leaves that share a point's cube, and are higher than it. Light comes
 // from above, so the others can't shade it.
-pub fn Foliage.opacity_above(self, at: Vec3<F64>) -> F64 {
-  if @covers(at) { F64(@opacity_over(@index_of(at), at.z)) } else { 0.0 }
+pub fn Foliage.own_cube_opacity(self, at: Vec3<F64>) -> F64 {
+  if @covers(at) { F64(@opacity_higher_than(at.z, @index_of(at))) } else { 0.0 }
 }
 
 // Returns the opacity of the leaves in a cube that are higher than `height`.
-fn Foliage.opacity_over(self, cube: Int, height: F64) -> F32 {
+fn Foliage.opacity_higher_than(self, height: F64, cube: Int) -> F32 {
   // Most cubes are empty, and need no search.
   if @opacities[cube] == 0.0 { return 0.0 }
   levels = @levels[cube / @row_size]
@@ -127,20 +127,20 @@ fn Foliage.opacity_over(self, cube: Int, height: F64) -> F32 {
 }
 
 // Returns the optical depth of these leaves along a ray, beyond the layer that it starts in. They
-// let e^-depth of its light through.
-pub fn Foliage.depth_beyond(self, from: Vec3<F64>, course: Course) -> F64 {
+// let e^-depth of its light through. This is what shades a twig.
+pub fn Foliage.depth_of_all_leaves(self, from: Vec3<F64>, course: Course) -> F64 {
   walk = @walk_beyond(from, course) else return 0.0
   @depth_along(walk, course, cube => @opacities[cube])
 }
 
-// The same, for just the leaves that are higher than the ray's start.
-pub fn Foliage.higher_depth_beyond(self, from: Vec3<F64>, course: Course) -> F64 {
+// The same, for just the leaves that are higher than the ray's start. This is what shades a spot.
+pub fn Foliage.depth_of_higher_leaves(self, from: Vec3<F64>, course: Course) -> F64 {
   walk = @walk_beyond(from, course) else return 0.0
 
   // Cubes are numbered from the bottom up, so from this one on they're wholly higher.
   first_higher = @index(0, 0, whole(from.z.floor() - @low.z) + 1)
   @depth_along(walk, course, cube => {
-    if cube >= first_higher { @opacities[cube] } else { @opacity_over(cube, from.z) }
+    if cube >= first_higher { @opacities[cube] } else { @opacity_higher_than(from.z, cube) }
   })
 }
 

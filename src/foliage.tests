@@ -6,7 +6,7 @@ fn course(x: F64, y: F64, z: F64) -> Course { Course(vec3(x, y, z).normalize_or_
 fn foliage_of(clumps: [Clump]) -> Foliage { Foliage(clumps) else panic("there are leaves") }
 
 fn Foliage.depth(self, from: Vec3<F64>, course: Course) -> F64 {
-  @opacity_above(from) * course.layer_length + @depth_beyond(from, course)
+  @own_cube_opacity(from) * course.layer_length + @depth_of_all_leaves(from, course)
 }
 
 test "a cube shades only what's behind it" {
@@ -27,7 +27,7 @@ test "within a cube, a point is shaded by just the leaves that are higher" {
     )
   )
 
-  above = [3.0, 3.49, 3.5, 3.74, 3.75, 3.99].map(z => foliage.opacity_above(vec3(0.2, 0.2, z)))
+  above = [3.0, 3.49, 3.5, 3.74, 3.75, 3.99].map(z => foliage.own_cube_opacity(vec3(0.2, 0.2, z)))
   expect above == [7.0, 7.0, 4.0, 4.0, 0.0, 0.0]
 }
 

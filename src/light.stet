@@ -1,5 +1,5 @@
-// Works out how much sun gets past buildings, wood and leaves. Buildings and wood cast their exact
-// shadows, and leaves cast theirs through a grid of cubes.
+// Works out how much sun reaches some points. Buildings and wood cast their exact shadows. Leaves
+// dim it by one of two rules, which are in twig_shade.stet and spot_shade.stet.
 
 part wood, proofs/bundling, proofs/culling, proofs/sunlight
 
@@ -8,36 +8,14 @@ import vectors { Vec3 }
 import ./bounds {
   Bounds, a_larger_box_is_shaded_too, a_larger_box_shades_too, box_at, is_on_the_map,
 }
-import ./foliage { Clump, Course, Foliage }
-import ./geometry { Face, Millimetres, Point, Solid }
-import ./outline { Outline }
+import ./geometry { Face, Point, Solid }
 import ./sky { Beam, Light, Sky, adding_a_share, total_hours }
 
-// Some square metres of leaf, which are taken to be at one point.
-pub data Leaves { at: Point, leaf_area: F64 }
-
-// All that casts a shadow.
-pub type Scene { cube_size: F64, buildings: List<Building>, crowns: List<LeafyCrown>, wood: Wood }
+// All that hides a sun outright.
+pub type Scene { buildings: List<Building>, wood: Wood }
 
 type Building { bounds: Bounds, faces: List<Face> }
   claim @bounds.is_in_range()
-
-// `tree` is its place among all the trees, including those that have no leaves.
-type LeafyCrown { tree: Size, bounds: Bounds, foliage: Foliage, outline: Outline }
-
-// Optical depth is in proportion to leaf area, so one grid serves for any share in leaf.
-fn LeafyCrown.share_in_leaf(self, in_leaf: [F64]?) -> F64 {
-  if in_leaf is some(shares) { shares[@tree] } else { 1.0 }
-}
-
-// Returns the optical depth of the leaves that may shade a spot. `from` is the spot, in cubes.
-fn LeafyCrown.depth_at_spot(self, spot: Point, from: Vec3<F64>, beam: Beam) -> F64 {
-  // The outline's quick test saves a walk, and an empty walk saves its full test.
-  if @outline.is_far(spot.vector().xy(), beam.bearing) { return 0.0 }
-  depth = @foliage.opacity_above(from) * beam.course.layer_length
-    + @foliage.higher_depth_beyond(from, beam.course)
-  if depth > 0.0 and @outline.is_near(spot.vector().xy(), beam.bearing) { depth } else { 0.0 }
-}
 
 // The ray from a point goes through the building's box, and through the building. Whether these two
 // tests match the real geometry is only tested.
@@ -80,36 +58,12 @@ spec fn Building.is_made_from(self, solid: Solid) -> Bool {
     }
 }
 
-// `trees` has a list of leaves for each tree, and `rods` has any wood that's to cast shade.
-pub fn Scene.new(
-  cube_size: Millimetres,
-  buildings: [Solid],
-  trees: [List<Leaves>],
-  take rods: List<Rod> = [],
-) -> Scene {
+// `rods` has any wood that's to cast shade.
+pub fn Scene.new(buildings: [Solid], take rods: List<Rod> = []) -> Scene {
   claim result.has_just(buildings)
   claim is_permutation(result.rods(), old rods)
 
-  side = F64(cube_size)
-  found = parallel.filled_by(trees.size, tree => crown_of(tree, trees[tree], side))
-  var crowns = List<LeafyCrown>()
-  for crown in take found { crowns.push(take crown else continue) }
-  Scene { cube_size: side, buildings: buildings.map(building_of), crowns, wood: Wood(rods) }
-}
-
-// Returns none if there are no leaves.
-fn crown_of(tree: Size, leaves: [Leaves], cube_size: F64) -> LeafyCrown? {
-  foliage = try Foliage(leaves.map(leaf => clump_of(leaf, cube_size)))
-  leafy = leaves.filter(leaf => leaf.leaf_area > 0.0)
-  outline = try Outline.around(leafy.map(leaf => leaf.at.vector().xy()))
-  bounds = Bounds.around([foliage.low * cube_size, foliage.high * cube_size])
-  LeafyCrown { tree, bounds, foliage, outline }
-}
-
-// Leaves face every way, so on average each casts a shadow of half its area.
-fn clump_of(leaves: Leaves, cube_size: F64) -> Clump {
-  face_area = (cube_size / 1000.0).powi(2)
-  Clump { at: leaves.at.vector() / cube_size, opacity: 0.5 * leaves.leaf_area / face_area }
+  Scene { buildings: buildings.map(building_of), wood: Wood(rods) }
 }
 
 fn building_of(solid: Solid) -> Building {
@@ -127,18 +81,18 @@ fn building_of(solid: Solid) -> Building {
 // Points are lit in batches of neighbours, each of which only looks at what could shade it.
 const batch_size = 64
 
-// What the light falls on. To a twig, the leaves of any other cube fill that cube. A spot is only
-// shaded by those that are higher than it, and only if its ray comes near their tree's outline.
-pub type Target = twigs | spots
+// Some leaves, and a rule for how they shade a point.
+pub trait LeafShade {
+  // What the rule needs to know about a batch of points, whichever sun shines on it.
+  type Batch
 
-// `in_leaf` has each tree's share in leaf. Without it, they're all in full leaf.
-pub fn Scene.light_on(
-  self,
-  target: Target,
-  points: [Point],
-  sky: Sky,
-  in_leaf: [F64]? = none,
-) -> List<Light> {
+  batch_of(self, points: [Point], bounds: Bounds) -> Self.Batch
+
+  // Sets each point's depth to the optical depth of the leaves that shade it from a beam.
+  cast(self, batch: Self.Batch, beam: Beam, edit depths: [F64])
+}
+
+pub fn Scene.light_on(self, points: [Point], sky: Sky, leaves: any LeafShade) -> List<Light> {
   claim result.size == points.size
 
   // **Honest sun.**
@@ -151,9 +105,7 @@ pub fn Scene.light_on(
   // These bits are from about a metre up to about a kilometre.
   order.sort_by_int(at => z_order(points[at], 10, 20))
   batches = order.chunks(batch_size).list()
-  lit = parallel.map(batches, batch => {
-    @light_on_batch(target, batch.map(at => points[at]), sky, in_leaf)
-  })
+  lit = parallel.map(batches, batch => @light_on_batch(batch.map(at => points[at]), sky, leaves))
 
   proof batches_line_up(self, points, sky, batches, lit)
   prove identical(batches.flat_map(batch => batch), order)
@@ -182,41 +134,17 @@ fn z_order(point: Point, from_bit: Int, to_bit: Int) -> Int {
   key
 }
 
-fn Scene.light_on_batch(
-  self,
-  target: Target,
-  batch: [Point],
-  sky: Sky,
-  in_leaf: [F64]?,
-) -> List<Light> {
+fn Scene.light_on_batch(self, batch: [Point], sky: Sky, leaves: any LeafShade) -> List<Light> {
   claim result.size == batch.size
   claim every at, light in result { @allows(light, batch[at], sky.beams) }
 
   bounds = Bounds.around(batch.map(point => point.vector()))
-  in_cubes = batch.map(point => point.vector() / @cube_size)
-
-  // Whether a spot's own cube shades it depends on the ray, so that's left to `depth_at_spot`.
-  above = match target {
-    :twigs => @opacities_above(in_cubes, bounds, in_leaf)
-    :spots => List.filled(batch.size, 0.0)
-  }
-
+  for_leaves = leaves.batch_of(batch, bounds)
   var lights = List.filled(batch.size, Light {}), depths = List.filled(batch.size, 0.0)
   for done, beam in sky.beams {
     invariant every at, light in lights { @allows(light, batch[at], sky.beams[..done]) }
 
-    for at, opacity in above { depths[at] = opacity * beam.course.layer_length }
-    for crown in @crowns {
-      if not crown.bounds.may_shade(bounds, beam.course) { continue }
-      leafiness = crown.share_in_leaf(in_leaf)
-      for at, from in in_cubes {
-        depths[at] += leafiness * match target {
-          :twigs => crown.foliage.depth_beyond(from, beam.course)
-          :spots => crown.depth_at_spot(batch[at], from, beam)
-        }
-      }
-    }
-
+    leaves.cast(for_leaves, beam, edit depths)
     @cast_buildings(batch, bounds, beam, edit depths)
     for at, depth in depths {
       invariant every other, light in lights {
@@ -232,25 +160,6 @@ fn Scene.light_on_batch(
 
   lights
 }
-
-// Returns the opacity that's above each point in its own cube, which is the same for every sun.
-fn Scene.opacities_above(
-  self,
-  in_cubes: [Vec3<F64>],
-  bounds: Bounds,
-  in_leaf: [F64]?,
-) -> List<F64> {
-  var above = List.filled(in_cubes.size, 0.0)
-  for crown in @crowns {
-    if not crown.bounds.may_shade(bounds, straight_up) { continue }
-    leafiness = crown.share_in_leaf(in_leaf)
-    for at, from in in_cubes { above[at] += leafiness * crown.foliage.opacity_above(from) }
-  }
-
-  above
-}
-
-const straight_up = Course(Vec3 { x: 0.0, y: 0.0, z: 1.0 })
 
 // Makes the depth infinite for each point that's in a building's shadow.
 fn Scene.cast_buildings(self, batch: [Point], bounds: Bounds, beam: Beam, edit depths: [F64]) {

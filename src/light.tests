@@ -1,14 +1,37 @@
 import random
+import ./foliage { Course }
+import ./leaves { LeafyCrown, Leaves }
 import ./samples { cuboid, gap_between, point, prism, sun }
 import ./sky { Sun }
+import ./spot_shade { SpotCrowns, SpotShade }
+import ./twig_shade { TwigShade }
 
-fn hours_at(scene: Scene, at: Point, suns: [Sun], target: Target = :spots) -> F64 {
-  scene.light_on(target, [at], Sky(suns))[0].hours
+type Target = twigs | spots
+
+// A scene, and a list of leaves for each tree in it.
+data Garden { scene: Scene, cube_size: i32 = 500, trees: List<List<Leaves>> = [] }
+
+fn Garden.light_on(self, target: Target, points: [Point], sky: Sky) -> List<Light> {
+  match target {
+    :twigs => @scene.light_on(points, sky, TwigShade(@cube_size, @trees))
+    :spots => {
+      (crowns, in_leaf) = (SpotCrowns(@cube_size, @trees), @trees.map(_ => 1.0))
+      @scene.light_on(points, sky, SpotShade { crowns, in_leaf })
+    }
+  }
+}
+
+fn Garden.hours_at(self, target: Target, at: Point, suns: [Sun]) -> F64 {
+  @light_on(target, [at], Sky(suns))[0].hours
+}
+
+fn hours_at(scene: Scene, at: Point, suns: [Sun]) -> F64 {
+  Garden { scene }.hours_at(:spots, at, suns)
 }
 
 // A building 10 m high, with its north wall along y = 0.
 fn street() -> Scene {
-  Scene(500, [Solid(cuboid(point(-5000, -8000, 0), point(5000, 0, 10_000)))], [])
+  Scene([Solid(cuboid(point(-5000, -8000, 0), point(5000, 0, 10_000)))])
 }
 
 test "a building's shadow ends where geometry says" {
@@ -26,16 +49,16 @@ test "a roof and a sunny wall are lit, and the inside and a shaded wall aren't" 
 
 test "no light gets along the seam between two blocks" {
   halves = [-5000, 5000].map(x => Solid(cuboid(point(0, -8000, 0), point(i32(x), 0, 10_000))))
-  expect hours_at(Scene(500, halves, []), point(0, 100, 0), [sun(0.0, -1.0, 1.0, 1.0)]) == 0.0
+  expect hours_at(Scene(halves), point(0, 100, 0), [sun(0.0, -1.0, 1.0, 1.0)]) == 0.0
 }
 
 test "leaves dim the sun by Beer's law, but don't shade themselves" {
   leaves = Leaves { at: point(500, 500, 5500), leaf_area: 2.0 }
-  scene = Scene(1000, [], [[leaves], []])
+  garden = Garden { scene: Scene([]), cube_size: 1000, trees: [[leaves], []] }
   overhead = [sun(0.0, 0.0, 1.0, 10.0)]
   (target, under) = each((Target.twigs, point(1, 1, 0)), (Target.spots, point(600, 600, 0)))
-  expect hours_at(scene, under, overhead, target).is_near(10.0 * (-1.0).exp(), 1e-6)
-  expect hours_at(scene, leaves.at, overhead, target).is_near(10.0, 1e-6)
+  expect garden.hours_at(target, under, overhead).is_near(10.0 * (-1.0).exp(), 1e-6)
+  expect garden.hours_at(target, leaves.at, overhead).is_near(10.0, 1e-6)
 }
 
 fn anywhere(edit rng: random.Rng, reach: Int) -> Point {
@@ -52,14 +75,14 @@ test "the highest leaves get all of a high sun, however dense the rest are" (see
     })
   })
 
-  scene = Scene(i32(rng.between(400, 2000)), [], trees)
+  garden = Garden { scene: Scene([]), cube_size: i32(rng.between(400, 2000)), trees }
   leaves = trees.flatten()
   top = leaves.max_by(leaf => leaf.at.z) else panic("there are leaves")
   high = [sun(1.9 * (rng.float() - 0.5), 1.9 * (rng.float() - 0.5), 1.0, 3.0)]
 
   // So does any point that's level with them.
   for at in [top.at, Point { ..anywhere(edit rng, 700), z: top.at.z }] {
-    expect Target.all.all(target => hours_at(scene, at, high, target) == 3.0)
+    expect Target.all.all(target => garden.hours_at(target, at, high) == 3.0)
   }
 }
 
@@ -80,12 +103,13 @@ test "light agrees with asking everything about every ray" (seed: u32) {
     })
   })
 
-  scene = Scene(700, buildings, trees)
+  garden = Garden { scene: Scene(buildings), cube_size: 700, trees }
+  crowns = trees.filter_map(leaves => LeafyCrown(leaves, 700.0))
   sky = Sky([sun(rng.float() - 0.5, rng.float() - 0.5, rng.float() + 0.01, 1.0)])
   twigs = trees.flatten().map(leaves => leaves.at)
   for target in Target.all {
-    alone = twigs.flat_map(twig => scene.light_on(target, [twig], sky))
-    expect scene.light_on(target, twigs, sky) == alone
+    alone = twigs.flat_map(twig => garden.light_on(target, [twig], sky))
+    expect garden.light_on(target, twigs, sky) == alone
   }
 
   for _ in 0..20 {
@@ -98,13 +122,13 @@ test "light agrees with asking everything about every ray" (seed: u32) {
     towards = far.vector() - spot.vector()
     course = Course(towards.normalize_or_zero())
     from = spot.vector() / 700.0
-    depth = scene.crowns.sum(crown => {
-      crown.foliage.opacity_above(from) * course.layer_length
-        + crown.foliage.depth_beyond(from, course)
+    depth = crowns.sum(crown => {
+      crown.foliage.own_cube_opacity(from) * course.layer_length
+        + crown.foliage.depth_of_all_leaves(from, course)
     })
 
     expected = if buildings.all(solid => solid.misses(spot, far)) { (-depth).exp() } else { 0.0 }
-    hours = hours_at(scene, spot, [Sun { towards, hours: 1.0 }], :twigs)
+    hours = garden.hours_at(:twigs, spot, [Sun { towards, hours: 1.0 }])
     expect hours.is_near(expected, 1e-6) and 0.0 <= hours <= 1.0
   }
 }
@@ -112,7 +136,7 @@ test "light agrees with asking everything about every ray" (seed: u32) {
 test "points get the same light together as they do alone" {
   spots = List.filled_by(600, n => point(0, i32(n * 10), 0))
   suns = [sun(0.0, -1.0, 2.0, 3.0), sun(0.0, -1.0, 5.0, 1.0)]
-  together = street().light_on(:spots, spots, Sky(suns)).map(light => light.hours)
+  together = Garden { scene: street() }.light_on(:spots, spots, Sky(suns)).map(light => light.hours)
   expect together == spots.map(spot => hours_at(street(), spot, suns))
 }
 
@@ -124,7 +148,7 @@ test "a ray is stopped if it goes into a diamond, and isn't if it only leaves it
   (east, north) = each((0, 0), (2_147_483_000, -2_147_483_000))
   corners = [(2, 0), (0, 2), (-2, 0), (0, -2)].map(((x, y)) => (i32(east + x), i32(north + y)))
   diamond = Solid(prism(if each(true, false) { corners } else { corners.reversed() }, -1, 2))
-  scene = Scene(500, [diamond], [])
+  scene = Scene([diamond])
   spots = List.filled_by(7 * 7 * 6, n => (n % 7 - 3, n / 7 % 7 - 3, n / 49 - 2))
   for (run_x, run_y, rise) in [
     (0, 0, 1),
@@ -161,7 +185,7 @@ test "no light gets along a slanting seam, between walls of different lengths" {
 
   along = [sun(F64(x), F64(y), 5.0, 1.0)]
   for from in [point(x * 10, y * 10, 100), point(x * -10, y * -10, 100)] {
-    expect hours_at(Scene(500, halves, []), from, along) == 0.0
+    expect hours_at(Scene(halves), from, along) == 0.0
   }
 }
 
@@ -169,13 +193,13 @@ test "a thin wall hides a low sun from the far side of the map" {
   edge = i32.max_value()
   wall = Solid(cuboid(point(edge - 1, -1, 0), point(edge, 1, 5000)))
   (rise, hours) = each((1e-300, 0.0), (1.1e-6, 0.0), (1.2e-6, 1.0))
-  expect hours_at(Scene(500, [wall], []), point(-edge, 0, 1), [sun(1.0, 0.0, rise, 1.0)]) == hours
+  expect hours_at(Scene([wall]), point(-edge, 0, 1), [sun(1.0, 0.0, rise, 1.0)]) == hours
 }
 
 // The proofs take `Rod.hides` at its word too.
 
 fn is_hidden_by(rod: Rod, at: Point, towards: Vec3<F64>) -> Bool {
-  hours_at(Scene(500, [], [], [rod]), at, [Sun { towards, hours: 1.0 }]) == 0.0
+  hours_at(Scene([], [rod]), at, [Sun { towards, hours: 1.0 }]) == 0.0
 }
 
 test "wood has round ends, and hides nothing that's behind the spot" {
@@ -231,7 +255,7 @@ test "the boxes round the wood lose none of its shadows" (seed: u32) {
   spots = List.filled_by(70, _ => anywhere(edit rng, 2500))
   (x, y) = (F64(rng.between(-1, 1)) * rng.float(), F64(rng.between(-1, 1)) * rng.float())
   sky = Sky([sun(x, y, [1e-300, rng.float() + 0.01][rng.below(2)], 1.0)])
-  for at, light in Scene(500, [], [], rods).light_on(:spots, spots, sky) {
+  for at, light in Garden { scene: Scene([], rods) }.light_on(:spots, spots, sky) {
     is_hidden = rods.any(rod => rod.blocks(spots[at], sky.beams[0].towards))
     expect light.hours == if is_hidden { 0.0 } else { 1.0 }
   }

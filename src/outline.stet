@@ -35,9 +35,9 @@ fn corners_from(start: Vec2<F64>, end: Vec2<F64>, points: [Vec2<F64>]) -> List<V
   corners_from(start, furthest, outside) + corners_from(furthest, end, outside)
 }
 
-// Says quickly that a ray isn't near the outline. It may miss one that passes close by.
-pub fn Outline.is_far(self, from: Vec2<F64>, bearing: Vec2<F64>) -> Bool {
-  squared_gap(@centre - from, bearing) > (@outer + reach).powi(2)
+// A quick test that's true whenever `is_near` is, and also for some rays that pass further off.
+pub fn Outline.may_be_near(self, from: Vec2<F64>, bearing: Vec2<F64>) -> Bool {
+  squared_gap(@centre - from, bearing) <= (@outer + reach).powi(2)
 }
 
 // Says whether a ray comes within reach of the outline or what's inside it. `bearing` has to be of

@@ -9,7 +9,7 @@ fn outline_of(points: [Point]) -> Outline {
 
 fn Outline.catches(self, from: Point, way: Vec2<F64>) -> Bool {
   (at, bearing) = (from.vector().xy(), way.normalize_or_zero())
-  @is_near(at, bearing) and not @is_far(at, bearing)
+  @is_near(at, bearing) and @may_be_near(at, bearing)
 }
 
 test "an outline reaches just 215 mm from its sides, and from its corners" {

@@ -3,7 +3,8 @@
 import random
 import ./geometry { Millimetres, Point, Solid }
 import ./habit { Habit, HabitField }
-import ./light { Leaves, Rod }
+import ./leaves { Leaves }
+import ./light { Rod }
 import ./skeleton { Branch, Skeleton }
 
 pub data Planting {

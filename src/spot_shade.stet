@@ -1,0 +1,67 @@
+// How leaves shade a spot, which is what a caller asks about. Only the leaves that are higher than
+// the spot count, and only if its ray comes near their tree's outline. Each tree has its own share
+// in leaf.
+
+import parallel
+import vectors { Vec3 }
+import ./bounds { Bounds }
+import ./geometry { Millimetres, Point }
+import ./leaves { LeafyCrown, Leaves }
+import ./light { LeafShade }
+import ./outline { Outline }
+import ./sky { Beam }
+
+// The crowns of the trees that have leaves. Optical depth is in proportion to leaf area, so these
+// serve for any day of the year.
+pub type SpotCrowns { cube_size: F64, outlined: List<OutlinedCrown> }
+
+// `tree` is its place among all the trees, including those that have no leaves.
+type OutlinedCrown { tree: Size, crown: LeafyCrown, outline: Outline }
+
+// `trees` has a list of leaves for each tree.
+pub fn SpotCrowns.new(cube_size: Millimetres, trees: [List<Leaves>]) -> SpotCrowns {
+  side = F64(cube_size)
+  found = parallel.filled_by(trees.size, tree => OutlinedCrown(tree, trees[tree], side))
+  var outlined = List<OutlinedCrown>()
+  for crown in take found { outlined.push(take crown else continue) }
+  SpotCrowns { cube_size: side, outlined }
+}
+
+// Returns none if there are no leaves.
+fn OutlinedCrown.new(tree: Size, leaves: [Leaves], cube_size: F64) -> OutlinedCrown? {
+  leafy = leaves.filter(leaf => leaf.leaf_area > 0.0)
+  outline = try Outline.around(leafy.map(leaf => leaf.at.vector().xy()))
+  OutlinedCrown { tree, crown: try LeafyCrown(leaves, cube_size), outline }
+}
+
+// `in_leaf` has each tree's share in leaf.
+pub data SpotShade { crowns: read SpotCrowns, in_leaf: [F64] }
+
+pub type SpotBatch { bounds: Bounds, spots: List<Point>, in_cubes: List<Vec3<F64>> }
+
+pub SpotShade is LeafShade {
+  fn batch_of(self, points: [Point], bounds: Bounds) -> SpotBatch {
+    in_cubes = points.map(point => point.vector() / @crowns.cube_size)
+    SpotBatch { bounds, spots: points, in_cubes }
+  }
+
+  fn cast(self, batch: SpotBatch, beam: Beam, edit depths: [F64]) {
+    depths.fill(0.0)
+    for outlined in @crowns.outlined {
+      if not outlined.crown.bounds.may_shade(batch.bounds, beam.course) { continue }
+      share = @in_leaf[outlined.tree]
+      for at, from in batch.in_cubes {
+        depths[at] += share * outlined.depth_in_full_leaf(batch.spots[at], from, beam)
+      }
+    }
+  }
+}
+
+// Returns the optical depth of the leaves that shade a spot. `from` is the spot, in cubes.
+fn OutlinedCrown.depth_in_full_leaf(self, spot: Point, from: Vec3<F64>, beam: Beam) -> F64 {
+  // The outline's quick test saves a walk, and an empty walk saves its full test.
+  if not @outline.may_be_near(spot.vector().xy(), beam.bearing) { return 0.0 }
+  depth = @crown.foliage.own_cube_opacity(from) * beam.course.layer_length
+    + @crown.foliage.depth_of_higher_leaves(from, beam.course)
+  if depth > 0.0 and @outline.is_near(spot.vector().xy(), beam.bearing) { depth } else { 0.0 }
+}
