@@ -19,6 +19,17 @@ pub fn Point.nearest(position: Vec3<F64>) -> Point? {
 
 fn rounded(length: F64) -> Millimetres? { i32.of(try length.round().to_int()) }
 
+// Interleaves a range of the bits of a point's coordinates, so that points which sort together are
+// mostly near each other.
+pub fn z_order(point: Point, from_bit: Int, to_bit: Int) -> Int {
+  var key = 0
+  for bit in reverse from_bit..to_bit {
+    for part in [point.z, point.y, point.x] { key = key * 2 + ((part >> bit) & 1) }
+  }
+
+  key
+}
+
 // A position on the plan, in millimetres.
 pub data Corner { x: Millimetres, y: Millimetres }
 

@@ -1,29 +1,17 @@
 // Works out how much sun reaches some points. Buildings and wood cast their exact shadows. Leaves
 // dim it by one of two rules, which are in twig_shade.stet and spot_shade.stet.
 
-part wood, proofs/bundling, proofs/culling, proofs/sunlight
+part proofs/sunlight
 
 import parallel
-import vectors { Vec3 }
-import ./bounds {
-  Bounds, a_larger_box_is_shaded_too, a_larger_box_shades_too, box_at, is_on_the_map,
-}
-import ./geometry { Face, Point, Solid }
+import ./bounds { Bounds }
+import ./buildings { Building, cast_buildings }
+import ./geometry { Point, Solid, z_order }
 import ./sky { Beam, Light, Sky, adding_a_share, total_hours }
+import ./wood { Rod, Wood, any_hides }
 
 // All that hides a sun outright.
 pub type Scene { buildings: List<Building>, wood: Wood }
-
-type Building { bounds: Bounds, faces: List<Face> }
-  claim @bounds.is_in_range()
-
-// The ray from a point goes through the building's box, and through the building. Whether these two
-// tests match the real geometry is only tested.
-spec fn Building.hides(self, at: Point, beam: Beam) -> Bool {
-  opaque
-
-  @bounds.may_shade(box_at(at.vector()), beam.course) and @blocks(at, beam.towards)
-}
 
 spec fn Scene.hides(self, at: Point, beam: Beam) -> Bool {
   @buildings.any(building => building.hides(at, beam)) or any_hides(@wood.rods, at, beam)
@@ -48,38 +36,13 @@ pub spec fn Scene.has_just(self, solids: [Solid]) -> Bool {
 
 pub spec fn Scene.rods(self) -> [Rod] { @wood.rods }
 
-spec fn Building.is_made_from(self, solid: Solid) -> Bool {
-  block = solid.block
-  @faces.size == solid.face_count()
-    and (every index, face in @faces { face == solid.face(index) })
-    and every corner in block.footprint {
-      @bounds.surrounds(corner.at_height(block.bottom))
-        and @bounds.surrounds(corner.at_height(block.top))
-    }
-}
-
 // `rods` has any wood that's to cast shade.
 pub fn Scene.new(buildings: [Solid], take rods: List<Rod> = []) -> Scene {
   claim result.has_just(buildings)
   claim is_permutation(result.rods(), old rods)
 
-  Scene { buildings: buildings.map(building_of), wood: Wood(rods) }
+  Scene { buildings: buildings.map(Building.new), wood: Wood(rods) }
 }
-
-fn building_of(solid: Solid) -> Building {
-  claim result.is_made_from(solid)
-
-  block = solid.block
-  floor = block.footprint.map(corner => corner.at_height(block.bottom))
-  roof = block.footprint.map(corner => corner.at_height(block.top))
-  Building {
-    bounds: Bounds.around(floor + roof),
-    faces: List.filled_by(solid.face_count(), index => solid.face(index)),
-  }
-}
-
-// Points are lit in batches of neighbours, each of which only looks at what could shade it.
-const batch_size = 64
 
 // Some leaves, and a rule for how they shade a point.
 pub trait LeafShade {
@@ -91,6 +54,9 @@ pub trait LeafShade {
   // Sets each point's depth to the optical depth of the leaves that shade it from a beam.
   cast(self, batch: Self.Batch, beam: Beam, edit depths: [F64])
 }
+
+// Points are lit in batches of neighbours, each of which only looks at what could shade it.
+const batch_size = 64
 
 pub fn Scene.light_on(self, points: [Point], sky: Sky, leaves: any LeafShade) -> List<Light> {
   claim result.size == points.size
@@ -123,17 +89,6 @@ pub fn Scene.light_on(self, points: [Point], sky: Sky, leaves: any LeafShade) ->
   lights
 }
 
-// Interleaves a range of the bits of a point's coordinates, so that points which sort together are
-// mostly near each other.
-fn z_order(point: Point, from_bit: Int, to_bit: Int) -> Int {
-  var key = 0
-  for bit in reverse from_bit..to_bit {
-    for part in [point.z, point.y, point.x] { key = key * 2 + ((part >> bit) & 1) }
-  }
-
-  key
-}
-
 fn Scene.light_on_batch(self, batch: [Point], sky: Sky, leaves: any LeafShade) -> List<Light> {
   claim result.size == batch.size
   claim every at, light in result { @allows(light, batch[at], sky.beams) }
@@ -145,7 +100,7 @@ fn Scene.light_on_batch(self, batch: [Point], sky: Sky, leaves: any LeafShade) -
     invariant every at, light in lights { @allows(light, batch[at], sky.beams[..done]) }
 
     leaves.cast(for_leaves, beam, edit depths)
-    @cast_buildings(batch, bounds, beam, edit depths)
+    cast_buildings(@buildings, batch, bounds, beam, edit depths)
     for at, depth in depths {
       invariant every other, light in lights {
         @allows(light, batch[other], sky.beams[..if other < at { done + 1 } else { done }])
@@ -161,25 +116,6 @@ fn Scene.light_on_batch(self, batch: [Point], sky: Sky, leaves: any LeafShade) -
   lights
 }
 
-// Makes the depth infinite for each point that's in a building's shadow.
-fn Scene.cast_buildings(self, batch: [Point], bounds: Bounds, beam: Beam, edit depths: [F64]) {
-  proved require depths.size == batch.size, bounds.is_in_range()
-  proved require every point in batch { bounds.surrounds(point.vector()) }
-
-  claim are_cast(@buildings, batch, beam, depths)
-
-  for done, building in @buildings {
-    // A later building never takes an earlier one's shadow away.
-    invariant are_cast(@buildings[..done], batch, beam, depths)
-
-    proof culling_loses_no_shadow(building, batch, bounds, beam)
-    if not building.bounds.may_shade(bounds, beam.course) { continue }
-    for at, point in batch {
-      if building.blocks(point, beam.towards) { depths[at] = F64.infinity() }
-    }
-  }
-}
-
 // Returns the share of a ray's light that gets through an optical depth, by Beer's law.
 fn share_through(depth: F64) -> F64 {
   claim 0.0 <= result <= 1.0
@@ -191,19 +127,4 @@ fn share_through(depth: F64) -> F64 {
   // The prover knows no range for `exp`, so the limits that it already keeps to are spelled out.
   share = (-depth).exp()
   if share > 0.0 { min(share, 1.0) } else { 0.0 }
-}
-
-// A ray that only leaves the surface isn't blocked, so a point on a roof or a wall can be lit. One
-// that runs along a wall is, so no light gets between two blocks that touch.
-fn Building.blocks(self, from: Point, towards: Vec3<F64>) -> Bool {
-  var enters = 0.0, leaves = F64.infinity()
-  for face in @faces {
-    inward = Vec3 { x: F64(face.x), y: F64(face.y), z: F64(face.z) }
-    (depth, rate) = (inward.dot(from.vector() - face.through.vector()), inward.dot(towards))
-    if depth < 0.0 and rate <= 0.0 { return false }
-    if rate > 0.0 { enters = max(enters, -depth / rate) }
-    if rate < 0.0 { leaves = min(leaves, -depth / rate) }
-  }
-
-  enters < leaves
 }

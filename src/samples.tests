@@ -1,5 +1,6 @@
 // Values that several modules' tests use.
 
+import random
 import vectors { Vec2, Vec3, vec3 }
 import ./calendar { Calendar }
 import ./geometry { Block, Corner, Point }
@@ -8,6 +9,10 @@ import ./sky { Sun }
 import ./tree { Planting }
 
 pub fn point(x: i32, y: i32, z: i32) -> Point { Point { x, y, z } }
+
+pub fn anywhere(edit rng: random.Rng, reach: Int) -> Point {
+  point(i32(rng.between(-reach, reach)), i32(rng.between(-reach, reach)), i32(rng.below(reach)))
+}
 
 pub fn prism(corners: [(i32, i32)], bottom: i32, top: i32) -> Block {
   Block { footprint: corners.map(((x, y)) => Corner { x, y }), bottom, top }

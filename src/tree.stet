@@ -4,8 +4,8 @@ import random
 import ./geometry { Millimetres, Point, Solid }
 import ./habit { Habit, HabitField }
 import ./leaves { Leaves }
-import ./light { Rod }
 import ./skeleton { Branch, Skeleton }
+import ./wood { Rod }
 
 pub data Planting {
   base: Point,          // The foot of the trunk.

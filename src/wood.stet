@@ -1,6 +1,11 @@
 // The shadows of living wood. They're exact, and owe nothing to the grid of cubes.
 
-part of light
+part proofs/bundling
+
+import vectors { Vec3 }
+import ./bounds { Bounds, a_larger_box_shades_too, box_at, is_on_the_map }
+import ./geometry { Point, z_order }
+import ./sky { Beam }
 
 // A branch would have to carry more wood than memory can hold to come near this. It keeps a rod's
 // box on the map.
@@ -17,7 +22,7 @@ spec fn Rod.hides(self, at: Point, beam: Beam) -> Bool {
   @bounds().may_shade(box_at(at.vector()), beam.course) and @blocks(at, beam.towards)
 }
 
-spec fn any_hides(rods: [Rod], at: Point, beam: Beam) -> Bool {
+pub spec fn any_hides(rods: [Rod], at: Point, beam: Beam) -> Bool {
   rods.any(rod => rod.hides(at, beam))
 }
 
@@ -45,7 +50,7 @@ fn distance_from_ray(at: Vec3<F64>, towards: Vec3<F64>) -> F64 {
 
 // A scene's rods, in nested boxes, so that a ray only looks at those that it passes near. They're
 // sorted so that neighbours in the list are mostly neighbours on the site.
-type Wood { rods: List<Rod>, bundle: Bundle? }
+pub type Wood { pub readonly rods: List<Rod>, bundle: Bundle? }
   claim if @bundle is some(bundle) { bundle.covers(@rods) } else { @rods.is_empty() }
 
 // A box round a run of rods. A long run has a bundle for each of its halves, and a short one has
@@ -54,7 +59,7 @@ type Bundle { bounds: Bounds, halves: List<Bundle> }
 
 const max_short_run = 4
 
-fn Wood.new(take rods: List<Rod>) -> Wood {
+pub fn Wood.new(take rods: List<Rod>) -> Wood {
   claim is_permutation(result.rods, old rods)
 
   if rods.is_empty() { return Wood { rods, bundle: none } }
@@ -65,7 +70,7 @@ fn Wood.new(take rods: List<Rod>) -> Wood {
   Wood { rods, bundle }
 }
 
-fn Wood.blocks(self, from: Point, beam: Beam) -> Bool {
+pub fn Wood.blocks(self, from: Point, beam: Beam) -> Bool {
   claim if any_hides(@rods, from, beam) { result }
 
   @bundle is some(bundle) and bundle.blocks(@rods, from, beam)

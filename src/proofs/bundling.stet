@@ -1,6 +1,6 @@
 // Why skipping the bundles that a ray misses loses no rod's shadow.
 
-part of light
+part of wood
 
 spec fn holds_all(bounds: Bounds, rods: [Rod]) -> Bool {
   every rod in rods { bounds.holds(rod.bounds()) }

@@ -1,12 +1,6 @@
 // Why skipping the buildings that can't shade a batch's box takes no shadow from any point in it.
 
-part of light
-
-spec fn are_cast(buildings: [Building], batch: [Point], beam: Beam, depths: [F64]) -> Bool {
-  depths.size == batch.size and every at, point in batch {
-    if buildings.any(building => building.hides(point, beam)) { depths[at] == F64.infinity() }
-  }
-}
+part of buildings
 
 proof fn culling_loses_no_shadow(building: Building, batch: [Point], bounds: Bounds, beam: Beam) {
   require bounds.is_in_range(), every point in batch { bounds.surrounds(point.vector()) }
