@@ -452,7 +452,7 @@ fn Plan.twig_shade(self, twigs: [List<Twig>]) -> TwigShade {
 }
 
 fn Plan.spot_crowns(self) -> SpotCrowns {
-  SpotCrowns(@cube_size, parallel.map(@trees, Tree.leaves_for_spots))
+  SpotCrowns(@cube_size, parallel.map(@trees, Tree.canopy_for_spots))
 }
 
 // A straight piece of living wood, to draw or to prune.

@@ -69,10 +69,11 @@ pub type Foliage {
 // A clump's place. `opacity` adds up its own and that of the clumps before it in its cube.
 data Level { cube: Int, height: F64, opacity: F32 }
 
-// Returns none if there are no leaves.
-pub fn Foliage.new(clumps: [Clump]) -> Foliage? {
+// Returns none if there are no leaves. The grid also covers the positions in `bare`.
+pub fn Foliage.new(clumps: [Clump], bare: [Vec3<F64>] = []) -> Foliage? {
   var least = (try clumps.first()).at, most = least
   for clump in clumps { (least, most) = (least.min(clump.at), most.max(clump.at)) }
+  for at in bare { (least, most) = (least.min(at), most.max(at)) }
   (low, high) = (floor(least) - 1.0, floor(most) + 2.0)
   size = high - low
   var foliage = Foliage {

@@ -4,7 +4,7 @@ import ./geometry { Point }
 import ./leaves { Leaves }
 import ./light { Scene }
 import ./sky { Light, Sky, Sun }
-import ./spot_shade { SpotCrowns, SpotShade }
+import ./spot_shade { Canopy, SpotCrowns, SpotShade }
 import ./twig_shade { TwigShade }
 
 pub type Target = twigs | spots
@@ -16,8 +16,8 @@ pub fn Garden.light_on(self, target: Target, points: [Point], sky: Sky) -> List<
   match target {
     :twigs => @scene.light_on(points, sky, TwigShade(@cube_size, @trees))
     :spots => {
-      (crowns, in_leaf) = (SpotCrowns(@cube_size, @trees), @trees.map(_ => 1.0))
-      @scene.light_on(points, sky, SpotShade { crowns, in_leaf })
+      crowns = SpotCrowns(@cube_size, @trees.map(leaves => Canopy { leaves }))
+      @scene.light_on(points, sky, SpotShade { crowns, in_leaf: @trees.map(_ => 1.0) })
     }
   }
 }

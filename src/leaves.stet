@@ -10,9 +10,10 @@ pub data Leaves { at: Point, leaf_area: F64 }
 // `bounds` is the box round the grid.
 pub data LeafyCrown { bounds: Bounds, foliage: Foliage }
 
-// Returns none if there are no leaves.
-pub fn LeafyCrown.new(leaves: [Leaves], cube_size: F64) -> LeafyCrown? {
-  foliage = try Foliage(leaves.map(leaf => clump_of(leaf, cube_size)))
+// Returns none if there are no leaves. The grid also covers the points in `bare`.
+pub fn LeafyCrown.new(leaves: [Leaves], cube_size: F64, bare: [Point] = []) -> LeafyCrown? {
+  clumps = leaves.map(leaf => clump_of(leaf, cube_size))
+  foliage = try Foliage(clumps, bare.map(at => at.vector() / cube_size))
   LeafyCrown { bounds: Bounds.around([foliage.low * cube_size, foliage.high * cube_size]), foliage }
 }
 

@@ -11,6 +11,9 @@ import ./light { LeafShade }
 import ./outline { Outline }
 import ./sky { Beam }
 
+// One tree's leaves, and the places where it has lost some to a cut since its last season.
+pub data Canopy { leaves: List<Leaves>, cut_off: List<Point> = [] }
+
 // The crowns of the trees that have leaves. Optical depth is in proportion to leaf area, so these
 // serve for any day of the year.
 pub type SpotCrowns { cube_size: F64, outlined: List<OutlinedCrown> }
@@ -18,8 +21,7 @@ pub type SpotCrowns { cube_size: F64, outlined: List<OutlinedCrown> }
 // `tree` is its place among all the trees, including those that have no leaves.
 type OutlinedCrown { tree: Size, crown: LeafyCrown, outline: Outline }
 
-// `trees` has a list of leaves for each tree.
-pub fn SpotCrowns.new(cube_size: Millimetres, trees: [List<Leaves>]) -> SpotCrowns {
+pub fn SpotCrowns.new(cube_size: Millimetres, trees: [Canopy]) -> SpotCrowns {
   side = F64(cube_size)
   found = parallel.filled_by(trees.size, tree => OutlinedCrown(tree, trees[tree], side))
   var outlined = List<OutlinedCrown>()
@@ -28,10 +30,12 @@ pub fn SpotCrowns.new(cube_size: Millimetres, trees: [List<Leaves>]) -> SpotCrow
 }
 
 // Returns none if there are no leaves.
-fn OutlinedCrown.new(tree: Size, leaves: [Leaves], cube_size: F64) -> OutlinedCrown? {
-  leafy = leaves.filter(leaf => leaf.leaf_area > 0.0)
-  outline = try Outline.around(leafy.map(leaf => leaf.at.vector().xy()))
-  OutlinedCrown { tree, crown: try LeafyCrown(leaves, cube_size), outline }
+fn OutlinedCrown.new(tree: Size, canopy: Canopy, cube_size: F64) -> OutlinedCrown? {
+  // A cut draws the outline in at once, but the grid keeps its size. In a smaller one, a ray along
+  // a cube's face could round into a leafy cube that it used to pass, and the cut would take sun.
+  outline = try Outline.around(canopy.leaves.map(leaf => leaf.at.vector().xy()))
+  crown = try LeafyCrown(canopy.leaves, cube_size, bare: canopy.cut_off)
+  OutlinedCrown { tree, crown, outline }
 }
 
 // `in_leaf` has each tree's share in leaf.

@@ -5,6 +5,7 @@ import ./geometry { Millimetres, Point, Solid }
 import ./habit { Habit, HabitField }
 import ./leaves { Leaves }
 import ./skeleton { Branch, Skeleton }
+import ./spot_shade { Canopy }
 import ./wood { Rod }
 
 pub data Planting {
@@ -157,27 +158,28 @@ fn twigs_of(skeleton: Skeleton, habit: Habit) -> List<Twig> {
   twigs
 }
 
-// Returns the leaves that the tree has now, between seasons, youngest first. Those that were cut
-// off since its last season are listed with no area. That keeps the crown's grid the same size, so
-// that a ray along a cube's face rounds as it did before the cut.
-pub fn Tree.leaves_for_spots(self) -> List<Leaves> {
+// Returns the leaves that the tree has now, between seasons, youngest first.
+pub fn Tree.canopy_for_spots(self) -> Canopy {
   // Dead wood has no leaves.
-  claim every leaves in result {
-    leaves.leaf_area == 0.0 or any id in 0..@skeleton.branches.size {
+  claim every leaves in result.leaves {
+    any id in 0..@skeleton.branches.size {
       branch = @skeleton.branches[id]
       branch.fate is :living and leaves.at == branch.end and leaves.leaf_area == @leaf_areas[id]
     }
   }
 
-  var found = List<Leaves>()
+  var leaves = List<Leaves>(), cut_off = List<Point>()
   for id, branch in reverse @skeleton.branches {
     if @leaf_areas[id] > 0.0 {
-      leaf_area = if branch.fate is :living { @leaf_areas[id] } else { 0.0 }
-      found.push(Leaves { at: branch.end, leaf_area })
+      if branch.fate is :living {
+        leaves.push(Leaves { at: branch.end, leaf_area: @leaf_areas[id] })
+      } else {
+        cut_off.push(branch.end)
+      }
     }
   }
 
-  found
+  Canopy { leaves, cut_off }
 }
 
 // A branch that has carried this many square metres of leaf has this radius.
