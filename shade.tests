@@ -1,6 +1,7 @@
 import random
 import ./src/habit { Crown, Habit }
-import ./src/samples { cuboid, planting_at, point, prism, rowan, sun }
+import ./src/testing/draws { pick }
+import ./src/testing/samples { cuboid, planting_at, point, prism, rowan, sun }
 
 fn open_site() -> Site { Site { cube_size: 500, buildings: [], clearances: [] } }
 
@@ -335,10 +336,6 @@ fn odd_habit(edit rng: random.Rng) -> Habit {
     sprout_above: dark_below,
     dark_seasons: i32(pick(edit rng, [1, 2, 2_000_000_000])),
   }
-}
-
-fn pick<T: Copy>(edit rng: random.Rng, choices: [T]) -> T {
-  rng.choice(choices) else panic("there are choices")
 }
 
 test "any habit that's accepted can be grown, under any sun, anywhere" (seed: u32) {

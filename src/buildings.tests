@@ -1,6 +1,6 @@
-import ./gardens { Garden, hours_at }
+import ./testing/gardens { Garden, hours_at }
 import ./light { Scene }
-import ./samples { cuboid, point, prism, sun }
+import ./testing/samples { cuboid, point, prism, sun }
 import ./sky { Sky }
 
 // A building 10 m high, with its north wall along y = 0.

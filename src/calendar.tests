@@ -1,5 +1,6 @@
 import random
-import ./samples { calendar_of }
+import ./testing/draws { pick }
+import ./testing/samples { calendar_of }
 
 test "a calendar's days have to differ, and come in order" {
   (a, b, c, d) = (each(0..4), each(0..4), each(0..4), each(0..4))
@@ -28,7 +29,8 @@ test "the share in leaf moves evenly from each of the four days to the next" (se
   in_order = days[..4].sorted()
   turn = rng.below(4)
   marks = List.filled_by(5, n => in_order[(turn + n) % 4])
-  kept = [0.0, 1.0, rng.float(), rng.float()][rng.below(4)]
+  kept_shares = [0.0, 1.0, rng.float(), rng.float()]
+  kept = pick(edit rng, kept_shares)
   calendar = Calendar { ..calendar_of(marks[0], marks[1], marks[2], marks[3]), kept }
   expect calendar.is_valid()
 

@@ -5,7 +5,7 @@ import ../shade { BadSunOnDay, Day, Plan, Site }
 import ./calendar { Calendar }
 import ./geometry { Point }
 import ./habit { Habit }
-import ./samples { calendar_of, cuboid, planting_at, point, rowan, sun }
+import ./testing/samples { calendar_of, cuboid, planting_at, point, rowan, sun }
 import ./sky { Sun }
 import ./tree { Planting }
 

@@ -66,20 +66,21 @@ fn plain_depth(clumps: [Clump], from: Vec3<F64>, direction: Vec3<F64>) -> F64 {
   depth
 }
 
-fn anywhere(edit rng: random.Rng, reach: F64) -> Vec3<F64> {
+// The position is in cubes, and needn't be whole.
+fn any_position(edit rng: random.Rng, reach: F64) -> Vec3<F64> {
   (vec3(rng.float(), rng.float(), rng.float()) - 0.5) * (2.0 * reach)
 }
 
 test "a ray's depth agrees with a plain walk" (seed: u32) {
   var rng = random.new(seed)
   clumps = List.filled_by(60, _ => {
-    Clump { at: anywhere(edit rng, 1.0).times(vec3(3.0, 2.0, 1.5)), opacity: rng.float() }
+    Clump { at: any_position(edit rng, 1.0).times(vec3(3.0, 2.0, 1.5)), opacity: rng.float() }
   })
 
   foliage = foliage_of(clumps)
   for reach in [2.0, 2.0, 5.0, 5.0, 30.0, 30.0] {
-    from = anywhere(edit rng, reach)
-    direction = (anywhere(edit rng, 3.0) - from).normalize_or_zero()
+    from = any_position(edit rng, reach)
+    direction = (any_position(edit rng, 3.0) - from).normalize_or_zero()
     expect foliage.depth(from, Course(direction))
       .is_near(plain_depth(clumps, from, direction), 1e-4)
   }

@@ -1,4 +1,4 @@
-import ./samples { cuboid, point, prism }
+import ./testing/samples { cuboid, point, prism }
 
 test "a footprint has to be convex, and a block has to have a volume" {
   expect Solid(prism([(0, 0), (9, 0), (0, 9)], 5, 5)) fails :no_height

@@ -1,5 +1,5 @@
 import ./habit { Habit }
-import ./samples { cuboid, planting_at, point, rowan }
+import ./testing/samples { cuboid, planting_at, point, rowan }
 import ./tree { Planting }
 
 // A stem of five joints, with the ids 0 to 4, whose ends are 600 mm apart.

@@ -1,6 +1,7 @@
 import random
 import vectors { vec3 }
-import ./samples { rowan }
+import ./testing/draws { pick }
+import ./testing/samples { rowan }
 
 // The crown is from 2 m to 12 m up, and 4 m out at its widest.
 const oak = Habit { ..rowan, height: 12_000, spread: 8000, clear_stem: 2000 }
@@ -49,7 +50,8 @@ test "a growth of up to a third of the height and the spread is never held back"
   seed: u32,
 ) {
   var rng = random.new(seed)
-  growth = i32([min(height, spread) / 3, rng.between(10, min(height, spread) / 3)][rng.below(2)])
+  growths = [min(height, spread) / 3, rng.between(10, min(height, spread) / 3)]
+  growth = i32(pick(edit rng, growths))
   habit = Habit { ..oak, height, spread, clear_stem: i32(rng.below(height)), growth }
   up = F64(rng.between(1, height))
   full_length = F64(growth) * (1.0 - 0.7 * (up / F64(height)))

@@ -1,9 +1,10 @@
 import random
 import ./foliage { Course }
-import ./gardens { Garden, Target }
 import ./leaves { LeafyCrown, Leaves }
-import ./samples { anywhere, point, prism, sun }
 import ./sky { Sun }
+import ./testing/draws { above_ground, any_point }
+import ./testing/gardens { Garden, Target }
+import ./testing/samples { point, prism, sun }
 
 test "leaves dim the sun by Beer's law, but don't shade themselves" {
   leaves = Leaves { at: point(500, 500, 5500), leaf_area: 2.0 }
@@ -20,7 +21,7 @@ test "the highest leaves get all of a high sun, however dense the rest are" (see
   var rng = random.new(seed)
   trees = List.filled_by(2, _ => {
     List.filled_by(rng.between(1, 20), _ => {
-      Leaves { at: anywhere(edit rng, 700), leaf_area: 5.0 * rng.float() }
+      Leaves { at: any_point(edit rng, above_ground(700)), leaf_area: 5.0 * rng.float() }
     })
   })
 
@@ -30,7 +31,7 @@ test "the highest leaves get all of a high sun, however dense the rest are" (see
   high = [sun(1.9 * (rng.float() - 0.5), 1.9 * (rng.float() - 0.5), 1.0, 3.0)]
 
   // So does any point that's level with them.
-  for at in [top.at, Point { ..anywhere(edit rng, 700), z: top.at.z }] {
+  for at in [top.at, Point { ..any_point(edit rng, above_ground(700)), z: top.at.z }] {
     expect Target.all.all(target => garden.hours_at(target, at, high) == 3.0)
   }
 }
@@ -40,14 +41,14 @@ test "the highest leaves get all of a high sun, however dense the rest are" (see
 test "light agrees with asking everything about every ray" (seed: u32) {
   var rng = random.new(seed)
   buildings = List.filled_by(3, _ => {
-    Point { x, y, z } = anywhere(edit rng, 9000)
+    Point { x, y, z } = any_point(edit rng, above_ground(9000))
     Solid(prism([(x, y), (x + 4000, y + 1000), (x - 1000, y + 3000)], z / 2, z + 3000))
   })
 
   trees = List.filled_by(4, _ => {
-    Point { x, y, z } = anywhere(edit rng, 9000)
+    Point { x, y, z } = any_point(edit rng, above_ground(9000))
     List.filled_by(30, _ => {
-      near = anywhere(edit rng, 1500)
+      near = any_point(edit rng, above_ground(1500))
       Leaves { at: point(x + near.x, y + near.y, z + near.z), leaf_area: rng.float() }
     })
   })
@@ -62,7 +63,7 @@ test "light agrees with asking everything about every ray" (seed: u32) {
   }
 
   for _ in 0..20 {
-    (spot, way) = (anywhere(edit rng, 9000), anywhere(edit rng, 1000))
+    (spot, way) = (any_point(edit rng, above_ground(9000)), any_point(edit rng, above_ground(1000)))
     far = point(spot.x + way.x * 9000, spot.y + way.y * 9000, spot.z + (way.z + 1) * 9000)
 
     // The two tests differ on purpose about a point on the surface.

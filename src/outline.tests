@@ -1,7 +1,9 @@
 import random
 import vectors { vec2, vec3 }
 import ./geometry { Point }
-import ./samples { point, stays_clear_of }
+import ./testing/draws { pick }
+import ./testing/gaps { stays_clear_of }
+import ./testing/samples { point }
 
 fn outline_of(points: [Point]) -> Outline {
   Outline.around(points.map(at => at.vector().xy())) else panic("there are points")
@@ -25,10 +27,10 @@ test "an outline reaches just 215 mm from its sides, and from its corners" {
 
 test "a ray is near an outline just when no direction parts them, anywhere on the map" (seed: u32) {
   var rng = random.new(seed)
-  east = [0, 2_147_000_000, -2_147_000_000][rng.below(3)]
+  east = pick(edit rng, [0, 2_147_000_000, -2_147_000_000])
 
   // A coarse grid makes points that repeat, or are in a line.
-  (cells, cell_size) = [(1, 700), (3, 300), (2000, 1), (100_000, 1)][rng.below(4)]
+  (cells, cell_size) = pick(edit rng, [(1, 700), (3, 300), (2000, 1), (100_000, 1)])
   points = List.filled_by(rng.between(1, 30), _ => {
     (x, y) = (rng.between(-cells, cells), rng.between(-cells, cells))
     point(i32(east + x * cell_size), i32(y * cell_size), 0)
@@ -36,7 +38,7 @@ test "a ray is near an outline just when no direction parts them, anywhere on th
 
   outline = outline_of(points)
   for _ in 0..100 {
-    near = points[rng.below(points.size)]
+    near = pick(edit rng, points)
     from = point(near.x + i32(rng.between(-900, 900)), near.y + i32(rng.between(-900, 900)), 0)
     (x, y) = (F64(rng.between(-1, 1)) * rng.float(), F64(rng.between(-1, 1)) * rng.float())
     expect outline.catches(from, vec2(x, y)) != stays_clear_of(points, from, vec3(x, y, 1.0))

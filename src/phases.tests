@@ -4,8 +4,9 @@ import random
 import ../shade { BadBlock, BranchInTheWay, Day, LivingBranch, Plan, Site, describe }
 import ./geometry { Block, Point, Solid }
 import ./habit { Habit }
-import ./samples { calendar_of, cuboid, planting_at, point, prism, rowan, sun }
 import ./sky { Sun }
+import ./testing/draws { Region, any_point, pick }
+import ./testing/samples { calendar_of, cuboid, planting_at, point, prism, rowan, sun }
 import ./tree { Planting }
 
 const open_site = Site { cube_size: 500, buildings: [], clearances: [] }
@@ -136,15 +137,14 @@ test "adding a block keeps the dark counts, and shed wood isn't in its way" {
   add(edit plan, kind, shed)
 }
 
-// Returns a block that's among the crowns of `plant_two`'s trees, and may be in their way.
+// This is where `plant_two`'s trees grow their crowns.
+const among_the_crowns = Region { low: point(-1500, -1500, 2001), high: point(1500, 1000, 4000) }
+
+// Returns a block that may be in those trees' way.
 fn any_block(edit rng: random.Rng) -> Block {
-  low = any_spot(edit rng)
+  low = any_point(edit rng, among_the_crowns)
   (east, north) = (low.x + i32(rng.between(1, 2000)), low.y + i32(rng.between(1, 2000)))
   prism([(low.x, low.y), (east, low.y), (low.x, north)], low.z, low.z + i32(rng.between(1, 2000)))
-}
-
-fn any_spot(edit rng: random.Rng) -> Point {
-  point(i32(rng.between(-1500, 1500)), i32(rng.between(-1500, 1000)), i32(rng.between(2001, 4000)))
 }
 
 // Their stems end just below the lowest of those blocks, so there's always room to plant them.
@@ -168,7 +168,7 @@ test "blocks that are added before any tree act as if they came with the site" (
 
   var phased = Plan(site)
   for _ in 0..6 {
-    (kind, block) = (Kind.all[rng.below(2)], any_block(edit rng))
+    (kind, block) = (pick(edit rng, Kind.all), any_block(edit rng))
     add(edit phased, kind, block)
     if kind is :building { site.buildings.push(block) } else { site.clearances.push(block) }
   }
@@ -181,7 +181,7 @@ test "blocks that are added before any tree act as if they came with the site" (
     whole.grow(three_suns)
   }
 
-  spots = List.filled_by(20, _ => any_spot(edit rng))
+  spots = List.filled_by(20, _ => any_point(edit rng, among_the_crowns))
   expect skeletons_of(phased) == skeletons_of(whole)
   expect all_hours(phased, spots, three_suns) == all_hours(whole, spots, three_suns)
 }
@@ -202,9 +202,9 @@ test "a block in any year changes no tree, adds no sun, and is kept clear from t
 ) {
   var rng = random.new(seed), plan = Plan(open_site), added = List<Block>()
   plant_two(edit plan)
-  spots = List.filled_by(10, _ => any_spot(edit rng))
+  spots = List.filled_by(10, _ => any_point(edit rng, among_the_crowns))
   for _ in 0..5 {
-    (kind, block) = (Kind.all[rng.below(2)], any_block(edit rng))
+    (kind, block) = (pick(edit rng, Kind.all), any_block(edit rng))
     while first_in_the_way(plan, block) is some(expected) {
       expect add(edit plan, kind, block) fails :branch_in_the_way(found) and found == expected
       plan.prune(expected.tree, expected.branch)

@@ -6,10 +6,9 @@ import ../shade { Day, LivingBranch, Plan, Site }
 import ./calendar { Calendar }
 import ./geometry { Point, Solid }
 import ./habit { Habit }
-import ./samples {
-  calendar_of, cuboid, gap_between, planting_at, point, rowan, stays_clear_of, sun,
-}
 import ./sky { Sun }
+import ./testing/gaps { gap_between, stays_clear_of }
+import ./testing/samples { calendar_of, cuboid, planting_at, point, rowan, sun }
 import ./tree { Planting }
 
 type Cube = (Int, Int, Int)

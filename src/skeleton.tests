@@ -1,4 +1,4 @@
-import ./samples { cuboid, point }
+import ./testing/samples { cuboid, point }
 
 // A trunk of 0, 1 and 4. The limb 2 forks from 0, and bears 3 and 5. The dark limit is 3.
 fn sapling() -> Skeleton {

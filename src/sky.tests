@@ -1,4 +1,4 @@
-import ./samples { sun }
+import ./testing/samples { sun }
 
 test "a sun that has set gives nothing, and any other direction counts" {
   expect Sky([sun(1.0, 0.0, 0.0, 5.0), sun(0.0, 0.0, -1.0, 5.0)]).open_field().hours == 0.0

@@ -4,8 +4,10 @@ import random
 import ../shade { Day, LivingBranch, Plan, Site }
 import ./geometry { Point }
 import ./habit { Habit }
-import ./samples { planting_at, point, rowan, stays_clear_of, sun }
 import ./sky { Sun }
+import ./testing/draws { any_point, any_sun, around_origin }
+import ./testing/gaps { stays_clear_of }
+import ./testing/samples { planting_at, point, rowan, sun }
 import ./tree { Planting }
 
 const shrub = Habit {
@@ -17,11 +19,6 @@ const shrub = Habit {
   twig_spacing: 300,
 }
 
-fn any_point(edit rng: random.Rng, reach: Int) -> Point {
-  parts = List.filled_by(3, _ => i32(rng.between(-reach, reach)))
-  point(parts[0], parts[1], parts[2])
-}
-
 fn empty_plan(edit rng: random.Rng) -> Plan {
   Plan(Site { cube_size: i32(rng.between(400, 2000)), buildings: [], clearances: [] })
 }
@@ -31,16 +28,10 @@ const high_sun = sun(0.1, 0.2, 1.0, 1.0)
 // One shrub, which may still be a bare stem, anywhere among cubes of any usual size.
 fn any_shrub(edit rng: random.Rng) -> Plan {
   var plan = empty_plan(edit rng)
-  (base, height) = (any_point(edit rng, 500), i32(rng.between(1, 1000)))
+  (base, height) = (any_point(edit rng, around_origin(500)), i32(rng.between(1, 1000)))
   _ = plan.plant(Planting { base, height, habit: shrub, seed: u64(rng.below(1000)) })
   for _ in 0..rng.below(6) { plan.grow([high_sun]) }
   plan
-}
-
-// An hour's sun, which may be overhead, along an axis or all but level.
-fn any_sun(edit rng: random.Rng) -> Sun {
-  (x, y) = (F64(rng.between(-1, 1)) * rng.float(), F64(rng.between(-1, 1)) * rng.float())
-  sun(x, y, [1e-300, 0.1, rng.float() + 0.01][rng.below(3)], 1.0)
 }
 
 fn leafy(branches: [LivingBranch]) -> List<LivingBranch> {
@@ -52,7 +43,7 @@ test "a spot that's as high as all of a tree's leaves gets all of any sun" (seed
   plan = any_shrub(edit rng)
   top = leafy(plan.branches(0)).map(branch => branch.end.z).max() else panic("it has leaves")
   spots = List.filled_by(40, n => {
-    Point { ..any_point(edit rng, 2000), z: top + i32(n % 2 * rng.below(500)) }
+    Point { ..any_point(edit rng, around_origin(2000)), z: top + i32(n % 2 * rng.below(500)) }
   })
 
   suns = List.filled_by(8, _ => any_sun(edit rng))
@@ -67,7 +58,7 @@ test "a ray that stays clear of a tree's outline loses nothing to its leaves" (s
   var rng = random.new(seed)
   plan = any_shrub(edit rng)
   ends = leafy(plan.branches(0)).map(branch => branch.end)
-  spots = List.filled_by(40, _ => any_point(edit rng, 1500))
+  spots = List.filled_by(40, _ => any_point(edit rng, around_origin(1500)))
   for _ in 0..4 {
     light = any_sun(edit rng)
     in_full_leaf = plan.sun_hours(spots, [light])
@@ -88,7 +79,8 @@ test "a cut draws a tree's outline in at once" (seed: u32) {
   }
 
   ends = leafy(plan.branches(0)).map(branch => branch.end)
-  (spots, light) = (List.filled_by(100, _ => any_point(edit rng, 1500)), any_sun(edit rng))
+  (spots, light) =
+    (List.filled_by(100, _ => any_point(edit rng, around_origin(1500))), any_sun(edit rng))
   for at, hours in plan.sun_hours(spots, [light]) {
     if stays_clear_of(ends, spots[at], light.towards) { expect hours == 1.0 }
   }
@@ -97,10 +89,15 @@ test "a cut draws a tree's outline in at once" (seed: u32) {
 test "no cut changes the leaves that stay, or takes any sun from a spot" (seed: u32) {
   var rng = random.new(seed), plan = empty_plan(edit rng)
   for _ in 0..2 {
-    _ = plan.plant(Planting { base: any_point(edit rng, 500), height: 2500, habit: rowan, seed })
+    _ = plan.plant(Planting {
+      base: any_point(edit rng, around_origin(500)),
+      height: 2500,
+      habit: rowan,
+      seed,
+    })
   }
 
-  spots = List.filled_by(40, _ => any_point(edit rng, 2500))
+  spots = List.filled_by(40, _ => any_point(edit rng, around_origin(2500)))
   suns = List.filled_by(4, _ => any_sun(edit rng))
 
   // Several cuts may come between two seasons.

@@ -1,4 +1,4 @@
-import ./samples { cuboid, planting_at, point, rowan }
+import ./testing/samples { cuboid, planting_at, point, rowan }
 
 test "a new tree is an upright stem of the height that was asked for" {
   tree = Tree(Planting { ..planting_at(10, 20), height: 1300 }, [])

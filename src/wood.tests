@@ -1,10 +1,12 @@
 // The proofs take `Rod.hides` at its word, so these check it against geometry.
 
 import random
-import ./gardens { Garden, hours_at }
 import ./light { Scene }
-import ./samples { anywhere, gap_between, point, sun }
 import ./sky { Sky, Sun }
+import ./testing/draws { above_ground, any_point, any_sun, pick }
+import ./testing/gaps { gap_between }
+import ./testing/gardens { Garden, hours_at }
+import ./testing/samples { point, sun }
 
 fn is_hidden_by(rod: Rod, at: Point, towards: Vec3<F64>) -> Bool {
   hours_at(Scene([], [rod]), at, [Sun { towards, hours: 1.0 }]) == 0.0
@@ -31,15 +33,15 @@ test "wood hides a sun just when it's thicker than the gap to the ray" (seed: u3
   var rng = random.new(seed)
   for _ in 0..20 {
     // A short reach makes ties, and lines that cross or have no length.
-    reach = [2, 50, 3000][rng.below(3)]
+    region = above_ground(i32(pick(edit rng, [2, 50, 3000])))
     (start, end, spot) =
-      (anywhere(edit rng, reach), anywhere(edit rng, reach), anywhere(edit rng, reach))
+      (any_point(edit rng, region), any_point(edit rng, region), any_point(edit rng, region))
     run = end.vector() - start.vector()
-    way = anywhere(edit rng, reach).vector() + sun(0.0, 0.0, 1.0, 1.0).towards
+    way = any_point(edit rng, region).vector() + sun(0.0, 0.0, 1.0, 1.0).towards
 
     // A sun may be in line with the wood, or all but.
     towards = if run.z != 0.0 and rng.below(2) == 0 {
-      run / run.z + way * [0.0, 1e-170, 1e-16, 1e-9][rng.below(4)]
+      run / run.z + way * pick(edit rng, [0.0, 1e-170, 1e-16, 1e-9])
     } else {
       way
     }
@@ -55,14 +57,13 @@ test "wood hides a sun just when it's thicker than the gap to the ray" (seed: u3
 test "the boxes round the wood lose none of its shadows" (seed: u32) {
   var rng = random.new(seed)
   rods = List.filled_by(rng.below(60), _ => {
-    (start, run) = (anywhere(edit rng, 2000), anywhere(edit rng, 500))
+    (start, run) = (any_point(edit rng, above_ground(2000)), any_point(edit rng, above_ground(500)))
     end = point(start.x + run.x, start.y + run.y, start.z + run.z)
     Rod { start, end, radius: 400.0 * rng.float().powi(2) }
   })
 
-  spots = List.filled_by(70, _ => anywhere(edit rng, 2500))
-  (x, y) = (F64(rng.between(-1, 1)) * rng.float(), F64(rng.between(-1, 1)) * rng.float())
-  sky = Sky([sun(x, y, [1e-300, rng.float() + 0.01][rng.below(2)], 1.0)])
+  spots = List.filled_by(70, _ => any_point(edit rng, above_ground(2500)))
+  sky = Sky([any_sun(edit rng)])
   for at, light in Garden { scene: Scene([], rods) }.light_on(:spots, spots, sky) {
     is_hidden = rods.any(rod => rod.blocks(spots[at], sky.beams[0].towards))
     expect light.hours == if is_hidden { 0.0 } else { 1.0 }

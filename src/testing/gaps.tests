@@ -1,61 +1,8 @@
-// Values that several modules' tests use.
+// Plain models of how near a ray comes to wood and to leaves. Keep them apart from the library's
+// own formulas, so that one slip can't change both.
 
-import random
-import vectors { Vec2, Vec3, vec3 }
-import ./calendar { Calendar }
-import ./geometry { Block, Corner, Point }
-import ./habit { Habit }
-import ./sky { Sun }
-import ./tree { Planting }
-
-pub fn point(x: i32, y: i32, z: i32) -> Point { Point { x, y, z } }
-
-pub fn anywhere(edit rng: random.Rng, reach: Int) -> Point {
-  point(i32(rng.between(-reach, reach)), i32(rng.between(-reach, reach)), i32(rng.below(reach)))
-}
-
-pub fn prism(corners: [(i32, i32)], bottom: i32, top: i32) -> Block {
-  Block { footprint: corners.map(((x, y)) => Corner { x, y }), bottom, top }
-}
-
-// A block whose walls run along the axes.
-pub fn cuboid(low: Point, high: Point) -> Block {
-  prism([(low.x, low.y), (high.x, low.y), (high.x, high.y), (low.x, high.y)], low.z, high.z)
-}
-
-// A small tree, which is mature in about twenty seasons.
-pub const rowan = Habit {
-  height: 6000,
-  spread: 5000,
-  clear_stem: 1500,
-  crown: :round,
-  growth: 600,
-  twig_spacing: 600,
-  branch_angle: 55.0,
-  lift: 0.2,
-  light_seeking: 0.5,
-  leaf_area: 0.6,
-  dark_below: 0.15,
-  sprout_above: 0.3,
-  dark_seasons: 3,
-}
-
-// A calendar that keeps no leaves through the winter.
-pub fn calendar_of(first_leaf: Int, full_leaf: Int, first_fall: Int, bare: Int) -> Calendar {
-  Calendar {
-    first_leaf: i32(first_leaf),
-    full_leaf: i32(full_leaf),
-    first_fall: i32(first_fall),
-    bare: i32(bare),
-    kept: 0.0,
-  }
-}
-
-pub fn planting_at(x: i32, y: i32) -> Planting {
-  Planting { base: point(x, y, 0), height: 3000, habit: rowan, seed: 1 }
-}
-
-pub fn sun(x: F64, y: F64, z: F64, hours: F64) -> Sun { Sun { towards: vec3(x, y, z), hours } }
+import vectors { Vec2, Vec3 }
+import ../geometry { Point }
 
 // Returns how close a ray comes to a line, by a slow search that shares nothing with the library's
 // formula. The gap only falls and then rises along the line, so each step can drop a third of it.

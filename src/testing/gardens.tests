@@ -1,11 +1,11 @@
 // Lights a scene and its leaves without a plan, for the tests of the light and of shadows.
 
-import ./geometry { Point }
-import ./leaves { Leaves }
-import ./light { Scene }
-import ./sky { Light, Sky, Sun }
-import ./spot_shade { Canopy, SpotCrowns, SpotShade }
-import ./twig_shade { TwigShade }
+import ../geometry { Point }
+import ../leaves { Leaves }
+import ../light { Scene }
+import ../sky { Light, Sky, Sun }
+import ../spot_shade { Canopy, SpotCrowns, SpotShade }
+import ../twig_shade { TwigShade }
 
 pub type Target = twigs | spots
 
