@@ -1,33 +1,31 @@
 import random
 import ./src/habit { Crown, Habit }
 import ./src/testing/draws { pick }
+import ./src/testing/plans { open_site }
 import ./src/testing/samples { cuboid, planting_at, point, prism, rowan, sun }
-
-fn open_site() -> Site { Site { cube_size: 500, buildings: [], clearances: [] } }
 
 fn Plan.ids(self, tree: Int) -> List<Int> { @branches(tree).map(branch => branch.id) }
 
 test "a bad block is named by its list and its place there" {
   good = cuboid(point(0, 0, 0), point(9, 9, 9))
   dart = prism([(0, 0), (9, 0), (2, 2), (0, 9)], 0, 5)
-  expect Plan(Site { ..open_site(), buildings: [good, dart] }) fails problem
+  expect Plan(Site { ..open_site, buildings: [good, dart] }) fails problem
     and describe(problem) == "building 1 isn't convex, so give it as several blocks that are"
-  expect Plan(Site { ..open_site(), buildings: [good], clearances: [dart] }) fails :bad_clearance(
+  expect Plan(Site { ..open_site, buildings: [good], clearances: [dart] }) fails :bad_clearance(
     BadBlock { index: 0, fault: :not_convex }
   )
 }
 
 test "a tree can't be planted in a building or a clearance" {
   blocks = [cuboid(point(0, 0, 0), point(9, 9, 9))]
-  var plan = Plan(
-    each(Site { ..open_site(), buildings: blocks }, Site { ..open_site(), clearances: blocks })
-  )
+  var plan =
+    Plan(each(Site { ..open_site, buildings: blocks }, Site { ..open_site, clearances: blocks }))
   expect plan.plant(planting_at(5, 5)) fails :bad_planting(:no_room)
   expect plan.plant(planting_at(10, 5)) == 0
 }
 
 test "pruning changes one tree of one plan" {
-  var plan = Plan(open_site())
+  var plan = Plan(open_site)
   expect plan.plant(planting_at(0, 0)) == 0 and plan.plant(planting_at(9000, 0)) == 1
   before = plan.duplicate()
   plan.prune(1, 2)
@@ -36,7 +34,7 @@ test "pruning changes one tree of one plan" {
 }
 
 test "a skeleton gives each branch its own leaves and thickness, when others are missing" {
-  var plan = Plan(open_site())
+  var plan = Plan(open_site)
   tree = plan.plant(planting_at(0, 0))
   plan.prune(tree, 2)
   plan.grow_for(2)
@@ -63,7 +61,7 @@ fn metres_of(branch: LivingBranch) -> F64 {
 fn wood_of(branch: LivingBranch) -> F64 { 0.7 * (branch.radius / 5.5).powi(2) / rowan.leaf_area }
 
 test "only a living branch of a planted tree can be pruned" {
-  var plan = Plan(open_site())
+  var plan = Plan(open_site)
   plan.prune(plan.plant(planting_at(0, 0)), 2)
   expect plan.prune(each(-1, 1), 0) fails :no_such_tree
   expect plan.prune(0, each(-1, 5)) fails :no_such_branch
@@ -72,19 +70,19 @@ test "only a living branch of a planted tree can be pruned" {
 }
 
 test "cubes that are smaller than a cluster of leaves are refused" {
-  expect Plan(Site { ..open_site(), cube_size: i32(each(0, 399)) }) fails :bad_cube_size
+  expect Plan(Site { ..open_site, cube_size: i32(each(0, 399)) }) fails :bad_cube_size
 }
 
 test "a building casts shade, and a clearance doesn't" {
   buildings = [cuboid(point(0, 0, 100), point(9, 9, 200))]
   clearances = [cuboid(point(20, 0, 100), point(29, 9, 200))]
-  plan = Plan(Site { ..open_site(), buildings, clearances })
+  plan = Plan(Site { ..open_site, buildings, clearances })
   expect plan.sun_hours([point(5, 5, 0), point(25, 5, 0)], [sun(0.0, 0.0, 1.0, 4.0)]) == [0.0, 4.0]
   expect plan.sun_hours([], [sun(0.0, 0.0, 0.0, 4.0)]) fails :bad_sun(0)
 }
 
 test "a tree's shade goes as soon as it's felled" {
-  var plan = Plan(open_site())
+  var plan = Plan(open_site)
   tree = plan.plant(planting_at(0, 0))
   (spots, suns) = ([point(100, 100, 0)], [sun(0.0, 0.0, 1.0, 4.0)])
   expect 0.0 < plan.sun_hours(spots, suns)[0] < 1.0
@@ -116,7 +114,7 @@ fn Plan.shaded_area(self) -> F64 {
 
 test "the size of the cubes changes a mature tree's shadow by less than a fifth" {
   areas = [400, 500, 1000].map(cube_size => {
-    var plan = Plan(Site { ..open_site(), cube_size: i32(cube_size) })
+    var plan = Plan(Site { ..open_site, cube_size: i32(cube_size) })
     _ = plan.plant(planting_at(0, 0))
     plan.grow_for(30)
     plan.shaded_area()
@@ -126,7 +124,7 @@ test "the size of the cubes changes a mature tree's shadow by less than a fifth"
 }
 
 test "a tree in the open grows to its habit's size and no further, and its shade spreads" {
-  var plan = Plan(open_site()), shaded_areas = List<F64>()
+  var plan = Plan(open_site), shaded_areas = List<F64>()
   habit = Habit { ..rowan, crown: each(Crown.all) }
   tree = plan.plant(Planting { ..planting_at(0, 0), habit })
   for seasons in [0, 5, 25] {
@@ -144,7 +142,7 @@ test "a tree in the open grows to its habit's size and no further, and its shade
 
 // Grows one tree in an open field.
 fn grown_alone(planting: Planting, seasons: Int) -> Plan {
-  var plan = Plan(open_site())
+  var plan = Plan(open_site)
   _ = plan.plant(planting)
   plan.grow_for(seasons)
   plan
@@ -256,7 +254,7 @@ test "a single twig in an open field isn't dark, even if it needs all of the lig
 }
 
 test "a season with no daylight is refused" {
-  var plan = Plan(open_site())
+  var plan = Plan(open_site)
   expect plan.grow([]) fails :no_daylight
   expect plan.grow([sun(0.0, 0.0, -1.0, 9.0), sun(0.0, 0.0, 1.0, 0.0)]) fails :no_daylight
   expect plan.grow([sun(0.0, 0.0, 1.0, -1.0)]) fails :bad_sun(0)
@@ -264,7 +262,7 @@ test "a season with no daylight is refused" {
 
 test "a tree behind a tower dies in its third dark season in a row, and grows in none of them" {
   tower = cuboid(point(-90_000, -9000, 0), point(90_000, -5000, 90_000))
-  var plan = Plan(Site { ..open_site(), buildings: [tower] })
+  var plan = Plan(Site { ..open_site, buildings: [tower] })
   tree = plan.plant(planting_at(0, 0))
   (south, north) = (sun(0.0, -1.0, 1.0, 1.0), sun(0.0, 1.0, 1.0, 1.0))
   for light in [south, south, north] { plan.grow([light]) }
@@ -279,7 +277,7 @@ test "a tree behind a tower dies in its third dark season in a row, and grows in
 }
 
 test "a tree has fewer leaves on the side that a neighbour shades" {
-  var alone = Plan(open_site())
+  var alone = Plan(open_site)
   tree = alone.plant(planting_at(0, 0))
   var crowded = alone.duplicate()
   _ = crowded.plant(Planting { ..planting_at(2000, 0), seed: 2 })
@@ -292,7 +290,7 @@ test "a tree has fewer leaves on the side that a neighbour shades" {
 
 test "a crown grows up to a clearance and over it, but not into it" {
   lane = cuboid(point(500, -9000, 0), point(9000, 9000, 3500))
-  var plan = Plan(Site { ..open_site(), clearances: [lane] })
+  var plan = Plan(Site { ..open_site, clearances: [lane] })
   tree = plan.plant(planting_at(0, 0))
   plan.grow_for(20)
   expect plan.branches(tree).all(branch => branch.end.x < 500 or branch.end.z > 3500)
@@ -300,7 +298,7 @@ test "a crown grows up to a clearance and over it, but not into it" {
 }
 
 test "a stump grows a new crown, whose branches have new ids" {
-  var plan = Plan(open_site())
+  var plan = Plan(open_site)
   tree = plan.plant(planting_at(0, 0))
   plan.grow_for(4)
   used = plan.ids(tree)
@@ -311,7 +309,7 @@ test "a stump grows a new crown, whose branches have new ids" {
 
 test "the order in which trees are listed doesn't change how they grow" {
   (west, east) = (planting_at(0, 0), Planting { ..planting_at(2000, 0), seed: 2 })
-  var one = Plan(open_site()), other = Plan(open_site())
+  var one = Plan(open_site), other = Plan(open_site)
   expect one.plant(west) == other.plant(east) and one.plant(east) == other.plant(west)
   one.grow_for(8)
   other.grow_for(8)
@@ -342,7 +340,7 @@ test "any habit that's accepted can be grown, under any sun, anywhere" (seed: u3
   var rng = random.new(seed)
   x = i32(pick(edit rng, [0, -2_147_400_000, 2_147_400_000]))
   roof = cuboid(point(x - 900, -900, 3100), point(x + 900, 900, 3101))
-  var plan = Plan(Site { ..open_site(), buildings: [roof] })
+  var plan = Plan(Site { ..open_site, buildings: [roof] })
   for y in [0, 700] {
     habit = odd_habit(edit rng)
     _ = plan.plant(Planting {

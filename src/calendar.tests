@@ -1,6 +1,6 @@
 import random
 import ./testing/draws { pick }
-import ./testing/samples { calendar_of }
+import ./testing/samples { calendar_of, northern }
 
 test "a calendar's days have to differ, and come in order" {
   (a, b, c, d) = (each(0..4), each(0..4), each(0..4), each(0..4))
@@ -16,9 +16,8 @@ test "a day outside the year is refused, even if it would be in order" {
 }
 
 test "the kept share is from 0 to 1" {
-  usual = calendar_of(100, 120, 280, 320)
-  for kept in [0.0, 1.0] { expect Calendar { ..usual, kept }.is_valid() }
-  for kept in [-1e-9, 1.0 + 1e-9, F64.nan()] { expect not Calendar { ..usual, kept }.is_valid() }
+  for kept in [0.0, 1.0] { expect Calendar { ..northern, kept }.is_valid() }
+  for kept in [-1e-9, 1.0 + 1e-9, F64.nan()] { expect not Calendar { ..northern, kept }.is_valid() }
 }
 
 // This walks round the year a day at a time, and does no arithmetic on dates.

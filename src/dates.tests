@@ -5,20 +5,15 @@ import ../shade { BadSunOnDay, Day, Plan, Site }
 import ./calendar { Calendar }
 import ./geometry { Point }
 import ./habit { Habit }
-import ./testing/samples { calendar_of, cuboid, planting_at, point, rowan, sun }
 import ./sky { Sun }
+import ./testing/plans { open_site, plan_of }
+import ./testing/samples {
+  calendar_of, cuboid, northern, overhead, planting_at, point, rowan, sapling, sun, three_suns,
+  under_the_leaves,
+}
 import ./tree { Planting }
 
-const open_site = Site { cube_size: 500, buildings: [], clearances: [] }
-const northern = calendar_of(100, 120, 280, 320)
 const southern = calendar_of(350, 15, 120, 150)
-
-// This is one branch, with a radius of 4.60 mm and 0.49 square metres of leaf, as a lime's would
-// be.
-fn sapling(calendar: Calendar?) -> Planting {
-  habit = Habit { ..rowan, twig_spacing: 700, leaf_area: 0.7, calendar }
-  Planting { base: point(250, 250, 0), height: 700, habit, seed: 1 }
-}
 
 test "a planting with a bad calendar is refused, and uses up no id" {
   bad = each(
@@ -35,15 +30,6 @@ test "a planting with a bad calendar is refused, and uses up no id" {
   expect plan.plant(sapling(bad)) fails :bad_planting(:bad_calendar)
   expect plan.plant(sapling(southern)) == 1
 }
-
-fn plan_of(site: Site, plantings: [Planting]) -> Plan {
-  var plan = Plan(site)
-  for planting in plantings { _ = plan.plant(planting) }
-  plan
-}
-
-const overhead = sun(0.0, 0.0, 1.0, 1.0)
-const under_the_leaves = point(100, 100, 0)
 
 fn on_day(day: Int, suns: [Sun] = [overhead]) -> Day { Day { day_of_year: i32(day), suns } }
 
@@ -171,7 +157,7 @@ fn neighbours(first: Calendar?, second: Calendar?, seasons: Int) -> Plan {
   _ = plan.plant(Planting { ..planting_at(30, 70), habit: Habit { ..habit, calendar: first } })
   _ = plan.plant(Planting { ..planting_at(1310, 420), habit: Habit { ..habit, calendar: second } })
   for season in 0..seasons {
-    plan.grow([sun(0.0, 0.1, 1.0, 2.0), sun(1.0, -0.4, 0.9, 1.0), sun(-1.0, -0.3, 0.7, 1.0)])
+    plan.grow(three_suns)
     if season == seasons / 2 { plan.prune(0, plan.branches(0)[12].id) }
   }
 

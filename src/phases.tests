@@ -1,18 +1,18 @@
 // Checks the buildings and clearances that are added to a plan, as a caller sees them.
 
 import random
-import ../shade { BadBlock, BranchInTheWay, Day, LivingBranch, Plan, Site, describe }
+import ../shade { BadBlock, BranchInTheWay, LivingBranch, Plan, Site, describe }
 import ./geometry { Block, Point, Solid }
-import ./habit { Habit }
 import ./sky { Sun }
 import ./testing/draws { Region, any_point, pick }
-import ./testing/samples { calendar_of, cuboid, planting_at, point, prism, rowan, sun }
+import ./testing/plans { all_hours, open_site, plan_of }
+import ./testing/samples {
+  cuboid, overhead, planting_at, point, prism, rowan, sapling, sun, three_suns, under_the_leaves,
+}
 import ./tree { Planting }
 
-const open_site = Site { cube_size: 500, buildings: [], clearances: [] }
 const canopy = cuboid(point(0, 0, 5000), point(500, 500, 6000))
 const kiosk = cuboid(point(2000, 0, 0), point(3000, 500, 3000))
-const overhead = sun(0.0, 0.0, 1.0, 1.0)
 
 type Kind = building | clearance
 
@@ -23,34 +23,18 @@ fn add(edit plan: Plan, kind: Kind, block: Block) {
   }
 }
 
-// This is one branch, with the leaves and the calendar that the sample lime's would have.
-fn sapling_at(x: i32) -> Planting {
-  calendar = calendar_of(100, 120, 280, 320)
-  habit = Habit { ..rowan, twig_spacing: 700, leaf_area: 0.7, calendar }
-  Planting { base: point(x, 250, 0), height: 700, habit, seed: 1 }
-}
+const summer_and_winter = [200, 355]
 
-fn with_a_sapling(site: Site = open_site) -> Plan {
-  var plan = Plan(site)
-  _ = plan.plant(sapling_at(250))
-  plan
-}
-
-// Returns each spot's hours in full leaf, then on day 200, and then on day 355.
-fn all_hours(plan: Plan, spots: [Point], suns: [Sun]) -> List<F64> {
-  days = [Day { day_of_year: 200, suns }, Day { day_of_year: 355, suns }]
-  plan.sun_hours(spots, suns) + plan.sun_hours_by_date(spots, days).flatten()
-}
-
-fn hours_at(plan: Plan, spot: Point = point(100, 100, 0), light: Sun = overhead) -> Text {
-  all_hours(plan, [spot], [light]).map(hours => hours.to_fixed(4)).join(" ")
+// Returns a spot's hours in full leaf, then in summer, and then in winter.
+fn hours_at(plan: Plan, spot: Point = under_the_leaves, light: Sun = overhead) -> Text {
+  all_hours(plan, [spot], [light], summer_and_winter).map(hours => hours.to_fixed(4)).join(" ")
 }
 
 const dappled = "0.3753 0.3753 1.0000"
 const sunless = "0.0000 0.0000 0.0000"
 
 test "a building casts shade at once, but not in an earlier copy of the plan" {
-  var plan = with_a_sapling()
+  var plan = plan_of(open_site, [sapling()])
   expect hours_at(plan) == dappled
   earlier = plan.duplicate()
   plan.add_building(canopy)
@@ -59,7 +43,7 @@ test "a building casts shade at once, but not in an earlier copy of the plan" {
 }
 
 test "a clearance casts no shade, even once a building has been added after it" {
-  var plan = with_a_sapling()
+  var plan = plan_of(open_site, [sapling()])
   (spot, east) = (point(1000, 250, 0), sun(1.0, 0.0, 1.0, 1.0))
   plan.add_clearance(canopy)
   expect hours_at(plan) == dappled and hours_at(plan, spot, east) == "1.0000 1.0000 1.0000"
@@ -68,14 +52,14 @@ test "a clearance casts no shade, even once a building has been added after it" 
 }
 
 test "a tree can't be planted in a block that was added" {
-  var plan = with_a_sapling()
+  var plan = plan_of(open_site, [sapling()])
   add(edit plan, each(Kind.all), kiosk)
-  expect plan.plant(sapling_at(2500)) fails :bad_planting(:no_room)
-  expect plan.plant(sapling_at(3001)) == 1
+  expect plan.plant(sapling(x: 2500)) fails :bad_planting(:no_room)
+  expect plan.plant(sapling(x: 3001)) == 1
 }
 
 test "a bad block has the number that it would have had, and doesn't use it up" {
-  var plan = with_a_sapling(Site { ..open_site, buildings: [kiosk], clearances: [canopy] })
+  var plan = plan_of(Site { ..open_site, buildings: [kiosk], clearances: [canopy] }, [sapling()])
   plan.add_building(kiosk)
   for _ in 0..2 {
     expect plan.add_building(Block { ..kiosk, bottom: 500, top: 500 }) fails problem
@@ -96,7 +80,7 @@ test "a bad block has the number that it would have had, and doesn't use it up" 
 }
 
 test "a block that would touch a living branch is refused, and changes nothing" {
-  var plan = with_a_sapling()
+  var plan = plan_of(open_site, [sapling()])
   (kind, before) = (each(Kind.all), plan.duplicate())
 
   // One rests on the stem's tip, one touches its foot, and it passes right through the third.
@@ -124,7 +108,7 @@ test "the refusal names the first branch in the way, until they've all been prun
 }
 
 test "adding a block keeps the dark counts, and shed wood isn't in its way" {
-  var plan = with_a_sapling(Site { ..open_site, buildings: [canopy] })
+  var plan = plan_of(Site { ..open_site, buildings: [canopy] }, [sapling()])
   (kind, shed) = (each(Kind.all), cuboid(point(0, 0, 0), point(500, 500, 900)))
   for seasons in 1..rowan.dark_seasons {
     plan.grow([overhead])
@@ -150,11 +134,9 @@ fn any_block(edit rng: random.Rng) -> Block {
 // Their stems end just below the lowest of those blocks, so there's always room to plant them.
 fn plant_two(edit plan: Plan) {
   for x in [0, 900] {
-    _ = plan.plant(Planting { ..sapling_at(0), base: point(i32(x), 0, 0), height: 2000 })
+    _ = plan.plant(Planting { ..sapling(), base: point(i32(x), 0, 0), height: 2000 })
   }
 }
-
-const three_suns = [sun(0.0, 0.1, 1.0, 2.0), sun(1.0, -0.4, 0.9, 1.0), sun(-1.0, -0.3, 0.7, 1.0)]
 
 fn skeletons_of(plan: Plan) -> List<List<LivingBranch>> { [plan.branches(0), plan.branches(1)] }
 
@@ -183,7 +165,8 @@ test "blocks that are added before any tree act as if they came with the site" (
 
   spots = List.filled_by(20, _ => any_point(edit rng, among_the_crowns))
   expect skeletons_of(phased) == skeletons_of(whole)
-  expect all_hours(phased, spots, three_suns) == all_hours(whole, spots, three_suns)
+  expect all_hours(phased, spots, three_suns, summer_and_winter)
+    == all_hours(whole, spots, three_suns, summer_and_winter)
 }
 
 fn first_in_the_way(plan: Plan, block: Block) -> BranchInTheWay? {
@@ -212,7 +195,8 @@ test "a block in any year changes no tree, adds no sun, and is kept clear from t
 
     before = plan.duplicate()
     add(edit plan, kind, block)
-    (had, has) = (all_hours(before, spots, three_suns), all_hours(plan, spots, three_suns))
+    had = all_hours(before, spots, three_suns, summer_and_winter)
+    has = all_hours(plan, spots, three_suns, summer_and_winter)
     expect skeletons_of(plan) == skeletons_of(before)
     expect every at in 0..has.size { has[at] <= had[at] }
     expect kind is :building or has == had

@@ -2,13 +2,14 @@
 // The model only sees what a caller does: the site, the habits and the skeletons.
 
 import vectors { Vec3, vec3 }
-import ../shade { Day, LivingBranch, Plan, Site }
+import ../shade { Day, LivingBranch, Site }
 import ./calendar { Calendar }
 import ./geometry { Point, Solid }
 import ./habit { Habit }
 import ./sky { Sun }
 import ./testing/gaps { gap_between, stays_clear_of }
-import ./testing/samples { calendar_of, cuboid, planting_at, point, rowan, sun }
+import ./testing/plans { plan_of }
+import ./testing/samples { calendar_of, cuboid, northern, planting_at, point, rowan, sun }
 import ./tree { Planting }
 
 type Cube = (Int, Int, Int)
@@ -195,6 +196,14 @@ fn Season.has_room_around(self, at: Point) -> Bool {
   })
 }
 
+fn walled_site(cube_size: Int) -> Site {
+  Site {
+    cube_size: i32(cube_size),
+    buildings: [cuboid(point(-9000, -4000, 0), point(700, -3000, 4500))],
+    clearances: [cuboid(point(-9000, -9000, 7000), point(9000, 9000, 8000))],
+  }
+}
+
 // The directions are whole numbers, so that the exact test for shoots can follow them, but awkward
 // ones, so that no ray runs along a cube's face. The wall's shadow comes and goes with the years.
 fn suns_of(year: Int) -> List<Sun> {
@@ -221,19 +230,13 @@ const birch = Habit {
 
 test "each dark count, shoot and hour of sun follows from the light that really got there" {
   (cube_size, seed, is_phased) = each((500, 1, false), (730, 2, false), (500, 3, true))
-  var site = Site {
-    cube_size: i32(cube_size),
-    buildings: [cuboid(point(-9000, -4000, 0), point(700, -3000, 4500))],
-    clearances: [cuboid(point(-9000, -9000, 7000), point(9000, 9000, 8000))],
-  }
-
+  var site = walled_site(cube_size)
   plantings = [
     Planting { ..planting_at(30, 70), seed: u64(seed) },
     Planting { ..planting_at(1310, 420), habit: birch, seed: u64(seed + 10) },
   ]
 
-  var plan = Plan(site), tallies = [Tally {}, Tally {}]
-  for planting in plantings { _ = plan.plant(planting) }
+  var plan = plan_of(site, plantings), tallies = [Tally {}, Tally {}]
 
   // The first hundred are on the ground, and the rest among the crowns.
   spots = List.filled_by(200, n => {
@@ -283,17 +286,13 @@ fn is_behind_wood(branches: [LivingBranch], light: Sun, at: Point) -> Bool {
 }
 
 test "each day's hours follow from that day's leaves, and from the wood in the skeletons" {
-  site = Site {
-    cube_size: i32(each(500, 730)),
-    buildings: [cuboid(point(-9000, -4000, 0), point(700, -3000, 4500))],
-    clearances: [cuboid(point(-9000, -9000, 7000), point(9000, 9000, 8000))],
-  }
+  site = walled_site(each(500, 730))
+  southern = Calendar { ..calendar_of(270, 310, 90, 130), kept: 0.2 }
+  var plan = plan_of(site, [
+    Planting { ..planting_at(30, 70), habit: Habit { ..rowan, calendar: northern } },
+    Planting { ..planting_at(1310, 420), habit: Habit { ..birch, calendar: southern } },
+  ])
 
-  northern = Habit { ..rowan, calendar: calendar_of(100, 120, 280, 320) }
-  southern = Habit { ..birch, calendar: Calendar { ..calendar_of(270, 310, 90, 130), kept: 0.2 } }
-  var plan = Plan(site)
-  _ = plan.plant(Planting { ..planting_at(30, 70), habit: northern })
-  _ = plan.plant(Planting { ..planting_at(1310, 420), habit: southern })
   for year in 0..7 { plan.grow(suns_of(year)) }
   plan.prune(0, plan.branches(0)[12].id)
   trees = [plan.branches(0), plan.branches(1)]

@@ -4,10 +4,10 @@ import random
 import ../shade { Day, LivingBranch, Plan, Site }
 import ./geometry { Point }
 import ./habit { Habit }
-import ./sky { Sun }
 import ./testing/draws { any_point, any_sun, around_origin }
 import ./testing/gaps { stays_clear_of }
-import ./testing/samples { planting_at, point, rowan, sun }
+import ./testing/plans { all_hours, open_site, plan_of }
+import ./testing/samples { high_sun, planting_at, point, rowan, sun }
 import ./tree { Planting }
 
 const shrub = Habit {
@@ -20,10 +20,8 @@ const shrub = Habit {
 }
 
 fn empty_plan(edit rng: random.Rng) -> Plan {
-  Plan(Site { cube_size: i32(rng.between(400, 2000)), buildings: [], clearances: [] })
+  Plan(Site { ..open_site, cube_size: i32(rng.between(400, 2000)) })
 }
-
-const high_sun = sun(0.1, 0.2, 1.0, 1.0)
 
 // One shrub, which may still be a bare stem, anywhere among cubes of any usual size.
 fn any_shrub(edit rng: random.Rng) -> Plan {
@@ -104,19 +102,18 @@ test "no cut changes the leaves that stay, or takes any sun from a spot" (seed: 
   for _ in 0..4 {
     for _ in 0..rng.below(3) { plan.grow([high_sun]) }
     tree = rng.below(2)
-    (before, had) = (plan.branches(tree), all_hours(plan, spots, suns))
+    (before, had) = (plan.branches(tree), all_hours(plan, spots, suns, days: [1]))
     cut = rng.choice(before) else continue
     plan.prune(tree, cut.id)
     expect plan.branches(tree).all(kept => before.has(kept))
-    has = all_hours(plan, spots, suns)
+    has = all_hours(plan, spots, suns, days: [1])
     expect every at in 0..has.size { has[at] >= had[at] - 1e-6 }
   }
 }
 
 // Round numbers put many of a ray's steps right on a cube's face.
 test "a cut doesn't tip a ray into a leafy cube that it used to pass" {
-  var plan = Plan(Site { cube_size: 500, buildings: [], clearances: [] })
-  _ = plan.plant(planting_at(0, 0))
+  var plan = plan_of(open_site, [planting_at(0, 0)])
   for _ in 0..each(1, 3) { plan.grow([high_sun]) }
   spots = List.filled_by(21 * 21, n => point(i32(n % 21 * 250 - 2500), i32(n / 21 * 250 - 2500), 0))
   suns = [sun(F64(each(-3..=3)), F64(each(-3..=0)), F64(each(1..=3)), 1.0)]
@@ -127,9 +124,4 @@ test "a cut doesn't tip a ray into a leafy cube that it used to pass" {
     has = cut.sun_hours(spots, suns)
     expect every at in 0..has.size { has[at] >= had[at] }
   }
-}
-
-// Returns each spot's hours in full leaf, and then by date.
-fn all_hours(plan: Plan, spots: [Point], suns: [Sun]) -> List<F64> {
-  plan.sun_hours(spots, suns) + plan.sun_hours_by_date(spots, [Day { day_of_year: 1, suns }])[0]
 }

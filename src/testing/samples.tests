@@ -46,8 +46,30 @@ pub fn calendar_of(first_leaf: Int, full_leaf: Int, first_fall: Int, bare: Int) 
   }
 }
 
+// This is the sample lime's.
+pub const northern = calendar_of(100, 120, 280, 320)
+
 pub fn planting_at(x: i32, y: i32) -> Planting {
   Planting { base: point(x, y, 0), height: 3000, habit: rowan, seed: 1 }
 }
 
+// This is one branch, with a radius of 4.60 mm and 0.49 square metres of leaf, as the sample
+// lime's would be.
+pub fn sapling(calendar: Calendar? = northern, x: i32 = 250) -> Planting {
+  habit = Habit { ..rowan, twig_spacing: 700, leaf_area: 0.7, calendar }
+  Planting { base: point(x, 250, 0), height: 700, habit, seed: 1 }
+}
+
+// A sapling shades this spot from the sun overhead.
+pub const under_the_leaves = point(100, 100, 0)
+
 pub fn sun(x: F64, y: F64, z: F64, hours: F64) -> Sun { Sun { towards: vec3(x, y, z), hours } }
+
+pub const overhead = sun(0.0, 0.0, 1.0, 1.0)
+pub const high_sun = sun(0.1, 0.2, 1.0, 1.0)
+
+pub const three_suns = [
+  sun(0.0, 0.1, 1.0, 2.0),
+  sun(1.0, -0.4, 0.9, 1.0),
+  sun(-1.0, -0.3, 0.7, 1.0),
+]
