@@ -1,40 +1,12 @@
 // Checks the library as a C++ caller sees it.
-#include <algorithm>
 #include <atomic>
-#include <cstdio>
-#include <cstdlib>
 #include <functional>
 #include <future>
-#include <map>
 #include <numeric>
 #include <random>
 #include <set>
 
-#include "habits.hpp"
-#include "sun_path.hpp"
-
-#define EXPECT(condition)                                                    \
-  do {                                                                       \
-    if (!(condition)) {                                                      \
-      std::fprintf(stderr, "%s:%d: %s\n", __FILE__, __LINE__, #condition);   \
-      std::exit(1);                                                          \
-    }                                                                        \
-  } while (false)
-
-// Returns the message of the Error that `call` throws, or "" if it throws none.
-template <class Error, class Call>
-static std::string thrown(Call call) {
-  try {
-    call();
-  } catch (const Error &error) {
-    return error.what();
-  }
-  return "";
-}
-
-static shade::Planting cherry_at(int32_t x, int32_t y) {
-  return {.base = {x, y, 0}, .height = 3000, .habit = cherry, .seed = 1};
-}
+#include "tests/helpers.hpp"
 
 static void refusals_say_why_and_keep_the_plan() {
   shade::Block line = {{{0, 0}, {5, 5}}, 0, 9};
@@ -161,8 +133,7 @@ static void a_wall_shades_the_morning_only() {
 }
 
 static void the_sun_by_date_comes_back_by_day_and_then_by_spot() {
-  shade::Plan plan(shade::Site{});
-  plan.plant({.base = {250, 250, 0}, .height = 700, .habit = lime, .seed = 1});
+  shade::Plan plan = sapling();
   std::vector<shade::Point> spots = {{100, 100, 0}, {9000, 0, 0}};
   shade::Sun hour = {{0, 0, 1}, 1}, bad = {{0, 0, 1}, -1};
   auto hours = plan.sun_hours_by_date(spots, {{110, {hour}}, {355, {hour, hour}}, {200, {}}});
@@ -177,16 +148,6 @@ static void the_sun_by_date_comes_back_by_day_and_then_by_spot() {
          "sun 0 of entry 1 needs a finite direction, and finite hours that aren't negative");
 }
 
-// A house at 45 degrees to the axes, and a lane that runs under the crowns.
-static shade::Plan courtyard() {
-  shade::Block house = {{{1000, 0}, {4000, 3000}, {7000, 0}, {4000, -3000}}, 0, 5000};
-  shade::Block lane = {{{-9000, 900}, {9000, 900}, {9000, 4000}, {-9000, 4000}}, 0, 4500};
-  shade::Plan plan({.buildings = {house}, .clearances = {lane}});
-  plan.plant(cherry_at(0, 0));
-  plan.plant({.base = {-3000, -2000, 0}, .height = 3000, .habit = lime, .seed = 2});
-  return plan;
-}
-
 static bool enters_house_or_lane(const shade::Branch &branch) {
   for (double along = 0; along <= 1; along += 1.0 / 32) {
     double x = branch.start.x + along * (branch.end.x - branch.start.x);
@@ -198,21 +159,13 @@ static bool enters_house_or_lane(const shade::Branch &branch) {
   return false;
 }
 
-static bool same(shade::Point a, shade::Point b) { return a.x == b.x && a.y == b.y && a.z == b.z; }
-
-static std::map<int64_t, shade::Branch> by_id(const std::vector<shade::Branch> &branches) {
-  std::map<int64_t, shade::Branch> found;
-  for (const shade::Branch &branch : branches) found[branch.id] = branch;
-  return found;
-}
-
 static void the_rules_hold_through_fifty_seasons() {
   shade::Plan plan = courtyard();
   std::mt19937 random(1);
   int shed = 0, pruned = 0;
   for (int season = 0; season < 50; season++) {
     auto before = by_id(plan.branches(0));
-    plan.grow(growing_season(51.5));
+    grow_for(plan, 1);
     auto grown = plan.branches(0);
     auto after = by_id(grown);
 
@@ -246,36 +199,15 @@ static void the_rules_hold_through_fifty_seasons() {
   EXPECT(shed > 100 && pruned > 100);
 }
 
-// All that a caller can see of the courtyard. Its floats have to match exactly.
-struct Outcome {
-  std::vector<shade::Branch> branches;
-  std::vector<double> hours;
-
-  bool operator==(const Outcome &other) const {
-    return hours == other.hours &&
-           std::ranges::equal(branches, other.branches, [](const auto &a, const auto &b) {
-             return a.id == b.id && same(a.start, b.start) && same(a.end, b.end) &&
-                    a.order == b.order && a.dark_seasons == b.dark_seasons &&
-                    a.radius == b.radius && a.leaf_area == b.leaf_area;
-           });
-  }
-};
-
 static double mean_of(const std::vector<double> &hours) {
   return std::accumulate(hours.begin(), hours.end(), 0.0) / hours.size();
 }
 
 static void a_bare_lime_lets_the_december_sun_through() {
-  auto at_fifty = [](const shade::Habit &habit) {
-    shade::Plan plan(shade::Site{});
-    plan.plant({.base = {0, 0, 0}, .height = 3500, .habit = habit, .seed = 1});
-    for (int season = 0; season < 50; season++) plan.grow(growing_season(51.5));
-    return plan;
-  };
-
   shade::Habit evergreen_lime = lime;
   evergreen_lime.calendar.reset();
-  shade::Plan plan = at_fifty(lime), evergreen = at_fifty(evergreen_lime);
+  shade::Plan plan = grown_alone(at_origin(lime), 50);
+  shade::Plan evergreen = grown_alone(at_origin(evergreen_lime), 50);
 
   std::vector<shade::Point> bench;
   for (int x = -2000; x <= 1800; x += 200) bench.push_back({x, 30'000, 450});
@@ -290,37 +222,21 @@ static shade::Block slab(int32_t reach, int32_t bottom, int32_t top) {
   return {{{-reach, -reach}, {reach, -reach}, {reach, reach}, {-reach, reach}}, bottom, top};
 }
 
-static void grow_for(shade::Plan &plan, int seasons) {
-  for (int season = 0; season < seasons; season++) plan.grow(growing_season(51.5));
-}
-
-static shade::Plan lime_after(int seasons, const shade::Site &site = {}) {
-  shade::Plan plan(site);
-  plan.plant({.base = {0, 0, 0}, .height = 3500, .habit = lime, .seed = 1});
-  grow_for(plan, seasons);
-  return plan;
-}
-
 static Outcome skeleton_of(const shade::Plan &plan) { return {plan.branches(0), {}}; }
 
-static int32_t height_of(const shade::Plan &plan) {
-  int32_t height = 0;
-  for (const shade::Branch &branch : plan.branches(0)) height = std::max(height, branch.end.z);
-  return height;
-}
-
 static void a_later_clearance_stops_a_lime_as_the_sites_would() {
-  shade::Plan plan = lime_after(2), without = plan;
+  shade::Plan plan = grown_alone(at_origin(lime), 2), without = plan;
   EXPECT(std::abs(height_of(plan) - 4600) < 100);
   plan.add_clearance(slab(20'000, 6000, 7000));
   grow_for(plan, 18);
   grow_for(without, 18);
-  EXPECT(skeleton_of(plan) == skeleton_of(lime_after(20, {.clearances = {slab(20'000, 6000, 7000)}})));
+  shade::Site site = {.clearances = {slab(20'000, 6000, 7000)}};
+  EXPECT(skeleton_of(plan) == skeleton_of(grown_alone(at_origin(lime), 20, site)));
   EXPECT(height_of(plan) < 6000 && height_of(without) > 12'000);
 }
 
 static void a_lime_under_a_later_roof_dies_in_its_third_season() {
-  shade::Plan plan = lime_after(10);
+  shade::Plan plan = grown_alone(at_origin(lime), 10);
   EXPECT(std::abs(height_of(plan) - 8500) < 100);
   Outcome before = skeleton_of(plan);
   plan.add_building(slab(500'000, 20'000, 21'000));
@@ -334,7 +250,7 @@ static void a_lime_under_a_later_roof_dies_in_its_third_season() {
 }
 
 static void a_refused_block_says_why_and_keeps_the_plan() {
-  shade::Plan plan = lime_after(0, {.buildings = {slab(500, 9000, 9500)}});
+  shade::Plan plan = grown_alone(at_origin(lime), 0, {.buildings = {slab(500, 9000, 9500)}});
   EXPECT(thrown<shade::Refused>([&] { plan.add_building(slab(500, 500, 500)); }) ==
          "building 1 needs a top that's above its bottom");
   EXPECT(thrown<shade::Refused>([&] { plan.add_clearance({{}, 0, 500}); }) ==
@@ -346,7 +262,7 @@ static void a_refused_block_says_why_and_keeps_the_plan() {
 
 // This is README.md's way to make room.
 static void a_lane_goes_under_a_lime_once_its_way_is_pruned() {
-  shade::Plan plan = lime_after(12);
+  shade::Plan plan = grown_alone(at_origin(lime), 12);
   size_t grown = plan.branches(0).size();
   shade::Block lane = {{{1000, -9000}, {5000, -9000}, {5000, 9000}, {1000, 9000}}, 0, 4500};
   for (;;) {
@@ -368,26 +284,6 @@ static void a_lane_goes_under_a_lime_once_its_way_is_pruned() {
   }
 }
 
-static const shade::Day june = whole_day(51.5, 172, 96), december = whole_day(51.5, 355, 96);
-
-static bool is_about(double hours, double expected) { return std::abs(hours - expected) < 5e-5; }
-
-static bool both_calls_give(const shade::Plan &plan, shade::Point spot, const shade::Day &day,
-                            double expected) {
-  return is_about(plan.sun_hours({spot}, day.suns)[0], expected) &&
-         is_about(plan.sun_hours_by_date({spot}, {day})[0][0], expected);
-}
-
-static shade::Habit shrub(int32_t height, int32_t spread, int32_t growth, int32_t twig_spacing) {
-  shade::Habit habit = lime;
-  habit.height = height;
-  habit.spread = spread;
-  habit.clear_stem = 0;
-  habit.growth = growth;
-  habit.twig_spacing = twig_spacing;
-  return habit;
-}
-
 static void a_low_hedge_leaves_the_spots_above_it_in_the_sun() {
   shade::Habit box = shrub(600, 900, 100, 100);
   box.calendar.reset();
@@ -399,17 +295,9 @@ static void a_low_hedge_leaves_the_spots_above_it_in_the_sun() {
   EXPECT(is_about(plan.sun_hours({{100, 100, 450}}, december.suns)[0], 0.7729));
 }
 
-// Its only leaves are at (250, 250, 700).
-static shade::Plan sapling() {
-  shade::Plan plan(shade::Site{});
-  plan.plant({.base = {250, 250, 0}, .height = 700, .habit = lime, .seed = 1});
-  return plan;
-}
-
 static void a_sapling_shades_a_spot_that_is_a_millimetre_under_its_leaves() {
-  shade::Day low_sun = {200, {{{1, 0, 0.1}, 1}}};
-  EXPECT(both_calls_give(sapling(), {-400, 100, 699}, low_sun, 0.3735));
-  EXPECT(both_calls_give(sapling(), {-400, 100, 700}, low_sun, 1));
+  EXPECT(both_calls_give(sapling(), {-400, 100, 699}, low_in_the_east, 0.3735));
+  EXPECT(both_calls_give(sapling(), {-400, 100, 700}, low_in_the_east, 1));
 }
 
 // Grows fifteen shrubs, 2 m tall, in a row behind a wall that's 2.5 m tall.
@@ -439,27 +327,18 @@ static void a_hedge_casts_no_shade_through_a_brick_wall() {
 }
 
 static void a_saplings_shade_ends_215_mm_from_its_leaves() {
-  shade::Day overhead = {200, {{{0, 0, 1}, 1}}};
   EXPECT(both_calls_give(sapling(), {100, 100, 0}, overhead, 0.3753));
   EXPECT(both_calls_give(sapling(), {40, 250, 0}, overhead, 0.3753));
   EXPECT(both_calls_give(sapling(), {30, 250, 0}, overhead, 1));
 }
 
-static shade::Plan grown_alone(const shade::Habit &habit, int32_t height, int seasons,
-                               uint64_t seed = 1) {
-  shade::Plan plan(shade::Site{});
-  plan.plant({{0, 0, 0}, height, habit, seed});
-  grow_for(plan, seasons);
-  return plan;
-}
-
 static void finer_twigs_leave_a_limes_trunk_much_the_same() {
-  EXPECT(std::lround(2 * lime_after(50).branches(0)[0].radius) == 655);
+  EXPECT(std::lround(2 * grown_alone(at_origin(lime), 50).branches(0)[0].radius) == 655);
   for (auto [twig_spacing, leaf_area] : {std::pair{300, 0.2}, {200, 0.1}, {100, 0.05}}) {
     shade::Habit habit = lime;
     habit.twig_spacing = twig_spacing;
     habit.leaf_area = leaf_area;
-    shade::Plan plan = grown_alone(habit, 3500, 50);
+    shade::Plan plan = grown_alone(at_origin(habit), 50);
     double across = 2 * plan.branches(0)[0].radius;
     EXPECT(450 <= across && across <= 1000);
     auto bench = plan.sun_hours_by_date({{0, -1000, 450}}, {june, december});
@@ -468,7 +347,7 @@ static void finer_twigs_leave_a_limes_trunk_much_the_same() {
 }
 
 static void a_cut_leaves_bare_wood_bare_until_the_next_season() {
-  const shade::Plan uncut = lime_after(20);
+  const shade::Plan uncut = grown_alone(at_origin(lime), 20);
   shade::Day day = {172, {{{0, -1, 1}, 1}}};
   EXPECT(both_calls_give(uncut, {250, 1250, 0}, day, 1));
 
@@ -506,14 +385,15 @@ static int32_t width_of(const shade::Plan &plan) {
 static void a_fast_shrub_fills_its_crown() {
   for (uint64_t seed = 1; seed <= 8; seed++) {
     for (int32_t growth : {2500, 3000, 200'000}) {
-      shade::Plan plan = grown_alone(shrub(3000, 2000, growth, 300), 300, 3, seed);
+      shade::Plan plan = grown_alone(at_origin(shrub(3000, 2000, growth, 300), 300, seed), 3);
       EXPECT(height_of(plan) > 2000);
       grow_for(plan, 47);
       EXPECT(width_of(plan) > 1800 && leaf_area_of(plan) >= 18);
       EXPECT(plan.sun_hours({{0, 1200, 0}}, june.suns)[0] < 14);
       EXPECT(plan.sun_hours_by_date({{0, 1200, 0}}, {june})[0][0] < 14);
     }
-    EXPECT(leaf_area_of(grown_alone(shrub(3000, 1500, 2000, 300), 300, 50, seed)) >= 14);
+    shade::Habit narrower = shrub(3000, 1500, 2000, 300);
+    EXPECT(leaf_area_of(grown_alone(at_origin(narrower, 300, seed), 50)) >= 14);
   }
 }
 
@@ -521,14 +401,14 @@ static void a_fast_narrow_lime_gains_height_quickly() {
   shade::Habit habit = lime;
   habit.spread = 3000;
   habit.growth = 1500;
-  EXPECT(height_of(grown_alone(habit, 3500, 5)) > 8500);
+  EXPECT(height_of(grown_alone(at_origin(habit), 5)) > 8500);
 }
 
 static void only_a_season_brings_a_stump_into_leaf() {
-  shade::Plan plan = lime_after(20);
+  shade::Plan plan = grown_alone(at_origin(lime), 20);
   plan.prune(0, 2);
   EXPECT(thrown<shade::Refused>([&] { plan.grow({}); }) != "");
-  plan.plant({.base = {30'000, 0, 0}, .height = 3500, .habit = lime, .seed = 1});
+  plan.plant(lime_at(30'000, 0));
   plan.add_clearance({{{40'000, 0}, {41'000, 0}, {41'000, 1000}, {40'000, 1000}}, 0, 1000});
 
   shade::Plan copy = plan;
@@ -545,10 +425,9 @@ static void only_a_season_brings_a_stump_into_leaf() {
 
 // The first sapling's leaves fill their cube, which starts at x = 0, but its outline stops at 35.
 static void a_twig_is_shaded_outside_a_neighbours_outline_and_a_spot_is_not() {
-  shade::Day overhead = {200, {{{0, 0, 1}, 1}}};
   shade::Plan in_the_cube = sapling(), outside_it = sapling();
-  in_the_cube.plant({.base = {30, 250, 0}, .height = 500, .habit = lime, .seed = 1});
-  outside_it.plant({.base = {-10, 250, 0}, .height = 500, .habit = lime, .seed = 1});
+  in_the_cube.plant(lime_at(30, 250, 500));
+  outside_it.plant(lime_at(-10, 250, 500));
   EXPECT(both_calls_give(in_the_cube, {30, 240, 500}, overhead, 1));
 
   in_the_cube.grow(overhead.suns);
@@ -558,24 +437,22 @@ static void a_twig_is_shaded_outside_a_neighbours_outline_and_a_spot_is_not() {
 }
 
 static void two_saplings_in_one_cube_each_have_their_own_outline() {
-  shade::Day overhead = {200, {{{0, 0, 1}, 1}}};
   shade::Plan plan(shade::Site{});
-  for (int32_t at : {20, 480}) plan.plant({{at, at, 0}, 700, lime, 1});
+  for (int32_t at : {20, 480}) plan.plant(lime_at(at, at, 700));
   EXPECT(both_calls_give(plan, {100, 100, 0}, overhead, 0.3753));
   EXPECT(both_calls_give(plan, {400, 400, 0}, overhead, 0.3753));
   EXPECT(both_calls_give(plan, {250, 250, 0}, overhead, 1));
 }
 
 static void a_sapling_that_is_half_in_leaf_shades_the_same_spots() {
-  auto on_day_110 = [](shade::Point spot, shade::Sun sun) {
-    return sapling().sun_hours_by_date({spot}, {{110, {sun}}})[0][0];
+  auto on_day_110 = [](shade::Point spot, const shade::Day &day) {
+    return sapling().sun_hours_by_date({spot}, {{110, day.suns}})[0][0];
   };
 
-  shade::Sun overhead = {{0, 0, 1}, 1}, low = {{1, 0, 0.1}, 1};
   EXPECT(is_about(on_day_110({40, 250, 0}, overhead), 0.6126));
   EXPECT(on_day_110({30, 250, 0}, overhead) == 1);
-  EXPECT(is_about(on_day_110({-400, 100, 699}, low), 0.6111));
-  EXPECT(on_day_110({-400, 100, 700}, low) == 1);
+  EXPECT(is_about(on_day_110({-400, 100, 699}, low_in_the_east), 0.6111));
+  EXPECT(on_day_110({-400, 100, 700}, low_in_the_east) == 1);
 }
 
 // The first shoot stops at the crown's foot, and the second is as long as the crown allows. The
@@ -584,8 +461,8 @@ static void a_very_fast_trunk_leaves_joints_for_its_limbs() {
   shade::Habit habit = lime;
   habit.spread = 3000;
   habit.growth = 200'000;
-  shade::Plan plan = grown_alone(habit, 700, 0);
-  for (int season = 0; season < 3; season++) plan.grow({{{0, 0, 1}, 1}});
+  shade::Plan plan = grown_alone(at_origin(habit, 700), 0);
+  for (int season = 0; season < 3; season++) plan.grow(overhead.suns);
 
   std::vector<double> shoots;
   for (const shade::Branch &branch : plan.branches(0)) {
@@ -608,7 +485,7 @@ static void a_site_with_several_faults_is_refused_for_the_first() {
 
 static void a_planting_with_several_faults_is_refused_for_the_first() {
   shade::Plan plan(shade::Site{});
-  shade::Planting planting = {.base = {0, 0, 0}, .height = 0, .habit = lime, .seed = 1};
+  shade::Planting planting = at_origin(lime, 0);
   planting.habit.spread = 0;
   planting.habit.calendar = shade::Calendar{100, 100, 280, 320, 0};
   auto refusal = [&] { return thrown<shade::Refused>([&] { plan.plant(planting); }); };
@@ -620,8 +497,8 @@ static void a_planting_with_several_faults_is_refused_for_the_first() {
 }
 
 static void the_sample_cherry_and_spruce_reach_their_known_sizes() {
-  auto of_cherry = grown_alone(cherry, 3500, 50).branches(0);
-  auto of_spruce = grown_alone(spruce, 3500, 50).branches(0);
+  auto of_cherry = grown_alone(at_origin(cherry), 50).branches(0);
+  auto of_spruce = grown_alone(at_origin(spruce), 50).branches(0);
   EXPECT(of_cherry.size() == 5360 && std::lround(2 * of_cherry[0].radius) == 302);
   EXPECT(of_spruce.size() == 8726 && std::lround(2 * of_spruce[0].radius) == 438);
 }
@@ -647,7 +524,7 @@ static void any_number_of_threads_grows_the_same_trees() {
   auto grow_a_copy = [&](int threads) {
     shade_limit_threads(threads);
     shade::Plan plan = start;
-    for (int season = 0; season < 25; season++) plan.grow(growing_season(51.5));
+    grow_for(plan, 25);
     return outcome_of(plan);
   };
 
@@ -662,7 +539,7 @@ static void any_number_of_threads_grows_the_same_trees() {
 
 static void several_threads_may_read_one_plan() {
   shade::Plan plan = courtyard();
-  for (int season = 0; season < 15; season++) plan.grow(growing_season(51.5));
+  grow_for(plan, 15);
   Outcome alone = outcome_of(plan);
   std::vector<std::future<Outcome>> readers;
   for (int reader = 0; reader < 8; reader++) {
