@@ -6,16 +6,28 @@ out=dist/test
 stet build --lib c shade.stet -o $out
 for part in rt try; do cc -O2 -c $out/shade_$part.c -o $out/$part.o; done
 
-compile() {
-  c++ -std=c++20 -O2 -Wall -Wextra -Werror -iquote $out "hosts/cpp/$1.cpp" \
-    $out/rt.o $out/try.o $out/libshade.a -pthread -o "$out/$1"
+cxx() { c++ -std=c++20 -O2 -Wall -Wextra -Werror -iquote $out "$@"; }
+
+# Takes a program's name, and then its sources or objects.
+build() {
+  name=$1
+  shift
+  cxx "$@" $out/rt.o $out/try.o $out/libshade.a -pthread -o "$out/$name"
 }
 
-compile tests
+# The tests have a file for each subject, and those are compiled side by side.
+objects= compilers=
+for source in hosts/cpp/tests/*.cpp; do
+  object=$out/tests_$(basename "$source" .cpp).o
+  cxx -c "$source" -o "$object" &
+  objects="$objects $object" compilers="$compilers $!"
+done
+for compiler in $compilers; do wait "$compiler"; done
+build tests $objects
 $out/tests
 
 # The demo's first bench starts out sunny, and ends up with under half of the day's ten hours.
-compile square
+build square hosts/cpp/square.cpp
 $out/square > $out/square.txt
 awk '/^Year/ { is_midsummer = /midsummer/ }
   is_midsummer && /bench by a lime/ { hours[++n] = $NF }
@@ -28,5 +40,5 @@ awk '/^Year/ { is_by_date = /sunrise to sunset/ }
   END { exit !(n == 3 && june[1] > march[1] && march[3] > june[3] && december[3] < march[3]) }' \
   $out/square.txt
 
-compile park
+build park hosts/cpp/park.cpp
 $out/park

@@ -2,6 +2,7 @@
 #pragma once
 
 #include <algorithm>
+#include <atomic>
 #include <cstdio>
 #include <cstdlib>
 #include <map>
@@ -9,7 +10,18 @@
 #include "../habits.hpp"
 #include "../sun_path.hpp"
 
-// Checks
+// Tests and checks
+
+inline std::vector<void (*)()> &all_tests() {
+  static std::vector<void (*)()> tests;
+  return tests;
+}
+
+// Begins a test, and adds it to those that main runs.
+#define TEST(name)                                                           \
+  static void name();                                                        \
+  static const bool name##_is_listed = (all_tests().push_back(name), true);  \
+  static void name()
 
 #define EXPECT(condition)                                                    \
   do {                                                                       \
@@ -29,6 +41,9 @@ std::string thrown(Call call) {
   }
   return "";
 }
+
+// While this is false, the library can't allocate.
+inline std::atomic<bool> has_memory = true;
 
 // Suns
 
