@@ -6,6 +6,7 @@ import ./src/calendar { days_in_year, is_day_of_year }
 import ./src/geometry { Block, BlockFault, Millimetres, Point, Solid, is_clear }
 import ./src/growth { Exposure, follows_the_light, grow_tree, lived_one_season }
 import ./src/light { Scene }
+import ./src/obstacles { BlockKind, Obstacles }
 import ./src/skeleton { after_pruning }
 import ./src/sky { Sky, Sun, daylight_hours }
 import ./src/spot_shade { SpotCrowns, SpotShade }
@@ -81,20 +82,14 @@ table block_advice(fault: BlockFault) -> Str {
 }
 
 // A site, and the trees that grow on it.
-pub type Plan {
-  cube_size: Millimetres,
-  obstacles: List<Solid>,  // The buildings, and then the clearances.
-  building_count: Size,
-  trees: List<Tree> = [],
-}
+pub type Plan { cube_size: Millimetres, obstacles: Obstacles, trees: List<Tree> = [] }
   // **Kept out.**
-  claim every tree in @trees { tree.skeleton.stays_out_of(@obstacles) }
-  claim every method except [add_building, add_clearance] {
-    @obstacles == old @obstacles and @building_count == old @building_count
+  claim every tree in @trees { tree.skeleton.stays_out_of(@obstacles.all) }
+  claim every method except [add_building, add_clearance, add_block] {
+    @obstacles == old @obstacles
   }
 
   // **Honest sun.** Shade is always cast through the same cubes.
-  claim @building_count <= @obstacles.size
   claim every method { @cube_size == old @cube_size }
 
   // **Connected.** The trunk that branches lead back to stands where the tree was planted.
@@ -113,8 +108,8 @@ pub type Plan {
 // Begins a plan with no trees.
 export fn Plan.new(site: Site) -> Plan fails Problem {
   claim if succeeds {
-    are_made_from(result.obstacles, site.buildings + site.clearances)
-      and result.building_count == site.buildings.size
+    are_made_from(result.obstacles.all, site.buildings + site.clearances)
+      and result.obstacles.buildings().size == site.buildings.size
       and result.cube_size == site.cube_size
       and result.trees.is_empty()
   }
@@ -122,11 +117,7 @@ export fn Plan.new(site: Site) -> Plan fails Problem {
   if site.cube_size < min_cube_size { fail :bad_cube_size }
   buildings = solids_of(site.buildings) catch bad { fail :bad_building(bad) }
   clearances = solids_of(site.clearances) catch bad { fail :bad_clearance(bad) }
-  Plan {
-    cube_size: site.cube_size,
-    obstacles: buildings + clearances,
-    building_count: buildings.size,
-  }
+  Plan { cube_size: site.cube_size, obstacles: Obstacles(buildings, clearances) }
 }
 
 spec fn are_made_from(solids: [Solid], blocks: [Block]) -> Bool {
@@ -170,11 +161,7 @@ export fn Plan.add_building(edit self, block: Block) fails Problem {
     succeeds or (fails :branch_in_the_way(found) and @is_in_the_way(found, solid))
   }
 
-  index = @building_count
-  solid = Solid(block) catch fault { fail :bad_building(BadBlock { index, fault }) }
-  if @first_branch_touching(solid) is some(found) { fail :branch_in_the_way(found) }
-  @obstacles.insert(@building_count, solid)
-  @building_count += 1
+  @add_block(:building, block)
 }
 
 // Adds a clearance, in any season. It's refused if it would touch a living branch, so prune those
@@ -209,14 +196,25 @@ export fn Plan.add_clearance(edit self, block: Block) fails Problem {
     }
   }
 
-  index = @obstacles.size - @building_count
-  solid = Solid(block) catch fault { fail :bad_clearance(BadBlock { index, fault }) }
-  if @first_branch_touching(solid) is some(found) { fail :branch_in_the_way(found) }
-  @obstacles.push(solid)
+  @add_block(:clearance, block)
 }
 
-spec fn Plan.buildings(self) -> [Block] { @obstacles[..@building_count].map(solid => solid.block) }
-spec fn Plan.clearances(self) -> [Block] { @obstacles[@building_count..].map(solid => solid.block) }
+fn Plan.add_block(edit self, kind: BlockKind, block: Block) fails Problem {
+  solid = Solid(block) catch fault { fail @bad_next_block(kind, fault) }
+  if @first_branch_touching(solid) is some(found) { fail :branch_in_the_way(found) }
+  @obstacles.add(kind, solid)
+}
+
+// A bad block has the number that it would have had among those of its kind.
+fn Plan.bad_next_block(self, kind: BlockKind, fault: BlockFault) -> Problem {
+  match kind {
+    :building => :bad_building(BadBlock { index: @obstacles.buildings().size, fault })
+    :clearance => :bad_clearance(BadBlock { index: @obstacles.clearances().size, fault })
+  }
+}
+
+spec fn Plan.buildings(self) -> [Block] { @obstacles.buildings().map(solid => solid.block) }
+spec fn Plan.clearances(self) -> [Block] { @obstacles.clearances().map(solid => solid.block) }
 
 // **Early blocks are the site's.** Before its first tree, nothing in a plan shows which of its
 // blocks were added.
@@ -264,7 +262,7 @@ export fn Plan.plant(edit self, planting: Planting) -> Int fails Problem {
 
   claim if succeeds and planting.habit.calendar is some(calendar) { calendar.is_valid() }
 
-  tree = Tree(planting, @obstacles) catch fault { fail :bad_planting(fault) }
+  tree = Tree(planting, @obstacles.all) catch fault { fail :bad_planting(fault) }
   @trees.push(tree)
   @trees.size - 1
 }
@@ -284,7 +282,7 @@ export fn Plan.grow(edit self, suns: [Sun]) fails Problem {
   claim if succeeds {
     every id, before in old @trees {
       sky = Sky(suns)
-      scene = Scene((old @obstacles)[..old @building_count])
+      scene = Scene((old @obstacles).buildings())
       shade = (old self).twig_shade((old @trees).map(Tree.twigs_for_growth))
       exposure = Exposure {
         twigs: before.twigs_for_growth(),
@@ -302,8 +300,8 @@ export fn Plan.grow(edit self, suns: [Sun]) fails Problem {
 
   // All the trees see the shade as it was when the season began, so none gains by going first.
   twigs = parallel.map(@trees, Tree.twigs_for_growth)
-  (scene, shade) = (Scene(@obstacles[..@building_count]), @twig_shade(twigs))
-  obstacles = @obstacles[..]
+  (scene, shade) = (Scene(@obstacles.buildings()), @twig_shade(twigs))
+  obstacles = @obstacles.all[..]
 
   // This ties the claim's shade to the code's, which keeps the proof short.
   prove identical(shade, (old self).twig_shade((old @trees).map(Tree.twigs_for_growth)))
@@ -363,13 +361,13 @@ export fn Plan.sun_hours(self, spots: [Point], suns: [Sun]) -> List<F64> fails P
 
   // Whatever the trees do, a spot gets nothing from a sun that a building hides from it.
   claim if succeeds {
-    scene = Scene(@obstacles[..@building_count])
-    scene.has_just(@obstacles[..@building_count])
+    scene = Scene(@obstacles.buildings())
+    scene.has_just(@obstacles.buildings())
       and every at, hours in result { hours <= scene.hours_in_view(spots[at], Sky(suns)) }
   }
 
   sky = Sky(suns) catch bad { fail :bad_sun(bad.index) }
-  (scene, crowns) = (Scene(@obstacles[..@building_count]), @spot_crowns())
+  (scene, crowns) = (Scene(@obstacles.buildings()), @spot_crowns())
   in_leaf = List.filled(@trees.size, 1.0)
   scene.light_on(spots, sky, SpotShade { crowns, in_leaf }).map(light => light.hours)
 }
@@ -403,7 +401,7 @@ export fn Plan.sun_hours_by_date(self, spots: [Point], days: [Day]) -> List<List
   // from it.
   claim if succeeds {
     scene = @scene_with_wood()
-    scene.has_just(@obstacles[..@building_count])
+    scene.has_just(@obstacles.buildings())
       and (every tree in @trees { tree.has_its_wood_in(scene.rods()) })
       and every entry, on_day in result {
         every at, hours in on_day {
@@ -440,10 +438,10 @@ fn skies_of(days: [Day]) -> List<Sky> fails Problem {
 }
 
 fn Plan.scene_with_wood(self) -> Scene {
-  claim result.has_just(@obstacles[..@building_count])
+  claim result.has_just(@obstacles.buildings())
   claim every tree in @trees { tree.has_its_wood_in(result.rods()) }
 
-  Scene(@obstacles[..@building_count], parallel.map(@trees, Tree.rods).flatten())
+  Scene(@obstacles.buildings(), parallel.map(@trees, Tree.rods).flatten())
 }
 
 // `twigs` has a list for each tree.
@@ -490,7 +488,7 @@ export fn Plan.branches(self, tree: Int) -> List<LivingBranch> fails Problem {
 
   // **Kept out.**
   claim if succeeds {
-    every branch in result { is_clear(@obstacles, branch.start, branch.end) }
+    every branch in result { is_clear(@obstacles.all, branch.start, branch.end) }
   }
 
   found = @trees.get(tree) else fail :no_such_tree

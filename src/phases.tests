@@ -3,6 +3,7 @@
 import random
 import ../shade { BadBlock, BranchInTheWay, LivingBranch, Plan, Site, describe }
 import ./geometry { Block, Point, Solid }
+import ./obstacles { BlockKind }
 import ./sky { Sun }
 import ./testing/draws { Region, any_point, pick }
 import ./testing/plans { all_hours, open_site, plan_of }
@@ -14,9 +15,7 @@ import ./tree { Planting }
 const canopy = cuboid(point(0, 0, 5000), point(500, 500, 6000))
 const kiosk = cuboid(point(2000, 0, 0), point(3000, 500, 3000))
 
-type Kind = building | clearance
-
-fn add(edit plan: Plan, kind: Kind, block: Block) {
+fn add(edit plan: Plan, kind: BlockKind, block: Block) {
   match kind {
     :building => plan.add_building(block)
     :clearance => plan.add_clearance(block)
@@ -53,7 +52,7 @@ test "a clearance casts no shade, even once a building has been added after it" 
 
 test "a tree can't be planted in a block that was added" {
   var plan = plan_of(open_site, [sapling()])
-  add(edit plan, each(Kind.all), kiosk)
+  add(edit plan, each(BlockKind.all), kiosk)
   expect plan.plant(sapling(x: 2500)) fails :bad_planting(:no_room)
   expect plan.plant(sapling(x: 3001)) == 1
 }
@@ -81,7 +80,7 @@ test "a bad block has the number that it would have had, and doesn't use it up" 
 
 test "a block that would touch a living branch is refused, and changes nothing" {
   var plan = plan_of(open_site, [sapling()])
-  (kind, before) = (each(Kind.all), plan.duplicate())
+  (kind, before) = (each(BlockKind.all), plan.duplicate())
 
   // One rests on the stem's tip, one touches its foot, and it passes right through the third.
   (bottom, top) = each((700, 900), (-900, 0), (300, 301))
@@ -98,7 +97,7 @@ test "the refusal names the first branch in the way, until they've all been prun
   for x in [-9000, 0, 4000] { _ = plan.plant(planting_at(i32(x), 0)) }
 
   // The joints are 600 mm each, so this touches branches 2 and 3 of the last two trees.
-  (kind, deck) = (each(Kind.all), cuboid(point(-500, -500, 1700), point(9000, 500, 1900)))
+  (kind, deck) = (each(BlockKind.all), cuboid(point(-500, -500, 1700), point(9000, 500, 1900)))
   for tree in [1, 2] {
     expect add(edit plan, kind, deck) fails :branch_in_the_way(BranchInTheWay { tree, branch: 2 })
     plan.prune(tree, 2)
@@ -109,7 +108,7 @@ test "the refusal names the first branch in the way, until they've all been prun
 
 test "adding a block keeps the dark counts, and shed wood isn't in its way" {
   var plan = plan_of(Site { ..open_site, buildings: [canopy] }, [sapling()])
-  (kind, shed) = (each(Kind.all), cuboid(point(0, 0, 0), point(500, 500, 900)))
+  (kind, shed) = (each(BlockKind.all), cuboid(point(0, 0, 0), point(500, 500, 900)))
   for seasons in 1..rowan.dark_seasons {
     plan.grow([overhead])
     add(edit plan, kind, kiosk)
@@ -150,7 +149,7 @@ test "blocks that are added before any tree act as if they came with the site" (
 
   var phased = Plan(site)
   for _ in 0..6 {
-    (kind, block) = (pick(edit rng, Kind.all), any_block(edit rng))
+    (kind, block) = (pick(edit rng, BlockKind.all), any_block(edit rng))
     add(edit phased, kind, block)
     if kind is :building { site.buildings.push(block) } else { site.clearances.push(block) }
   }
@@ -187,7 +186,7 @@ test "a block in any year changes no tree, adds no sun, and is kept clear from t
   plant_two(edit plan)
   spots = List.filled_by(10, _ => any_point(edit rng, among_the_crowns))
   for _ in 0..5 {
-    (kind, block) = (pick(edit rng, Kind.all), any_block(edit rng))
+    (kind, block) = (pick(edit rng, BlockKind.all), any_block(edit rng))
     while first_in_the_way(plan, block) is some(expected) {
       expect add(edit plan, kind, block) fails :branch_in_the_way(found) and found == expected
       plan.prune(expected.tree, expected.branch)

@@ -183,20 +183,10 @@ class Plan {
 
   // Adds a building, which casts shade at once. It's refused if it would touch a living branch, and
   // then the problem's `branch_in_the_way` says what to prune.
-  void add_building(const Block &block) {
-    shade_Block lent = detail::lend(block);
-    shade_NothingOrProblem result;
-    check_edit(shade_try_Plan_add_building(nullptr, handle(), &lent, &result));
-    if (result.kind == shade_NothingOrProblem_failed) detail::refuse(result.failed);
-  }
+  void add_building(const Block &block) { add_block(shade_try_Plan_add_building, block); }
 
   // Adds a clearance, which casts no shade. It's refused in the same way as a building.
-  void add_clearance(const Block &block) {
-    shade_Block lent = detail::lend(block);
-    shade_NothingOrProblem result;
-    check_edit(shade_try_Plan_add_clearance(nullptr, handle(), &lent, &result));
-    if (result.kind == shade_NothingOrProblem_failed) detail::refuse(result.failed);
-  }
+  void add_clearance(const Block &block) { add_block(shade_try_Plan_add_clearance, block); }
 
   // Returns the new tree's id.
   int64_t plant(const Planting &planting) {
@@ -254,6 +244,15 @@ class Plan {
   }
 
  private:
+  // `add` is the library's call for the block's kind.
+  template <class Add>
+  void add_block(Add add, const Block &block) {
+    shade_Block lent = detail::lend(block);
+    shade_NothingOrProblem result;
+    check_edit(add(nullptr, handle(), &lent, &result));
+    if (result.kind == shade_NothingOrProblem_failed) detail::refuse(result.failed);
+  }
+
   const shade_Plan *handle() const {
     if (!is_held_) throw Stopped("the plan was moved, or lost in an earlier call");
     return &plan_;
