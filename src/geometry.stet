@@ -38,7 +38,7 @@ pub fn Corner.at_height(self, z: Millimetres) -> Vec3<F64> { Point { x: @x, y: @
 // A building or a clearance, with upright walls and a flat top and bottom. Its surface is part of
 // it.
 pub data Block {
-  // The corners of a convex outline, in order, going either way round. Give a concave shape as
+  // The corners of a convex polygon, in order, going either way round. Give a concave shape as
   // several blocks, which may touch or overlap.
   footprint: List<Corner>,
   bottom: Millimetres,

@@ -9,7 +9,7 @@ test "a footprint has to be convex, and a block has to have a volume" {
   expect Solid(prism([(0, 10), (6, -8), (-9, 3), (9, 3), (-6, -8)], 0, 5)) fails :not_convex
 }
 
-test "an outline may repeat its first corner, or have one partway along a wall" {
+test "a footprint may repeat its first corner, or have one partway along a wall" {
   solid = Solid(prism([(0, 0), (5, 0), (9, 0), (0, 9), (0, 0)], 0, 5))
   expect not solid.misses(point(1, 1, 1), point(2, 2, 2))
   expect solid.misses(point(5, 5, 1), point(6, 6, 2))

@@ -4,7 +4,7 @@ import vectors { Vec3 }
 import ./calendar { Calendar }
 import ./geometry { Millimetres }
 
-// The outline that a crown fills as it matures.
+// The shape that a crown fills as it matures.
 pub table Crown | widest_share_up: F64 | is_pointed: Bool {
   round         | 0.4                  | false
   conical       | 0.1                  | true
@@ -84,9 +84,10 @@ pub fn Habit.share_in_leaf(self, day: i32) -> F64 {
 
 // In the rest of this file, `offset` is a position measured from the foot of the trunk.
 
-fn Habit.share_out(self, offset: Vec3<F64>) -> F64 { offset.xy().length() / (F64(@spread) / 2.0) }
+fn Habit.crown_radius(self) -> F64 { F64(@spread) / 2.0 }
+fn Habit.share_out(self, offset: Vec3<F64>) -> F64 { offset.xy().length() / @crown_radius() }
 
-// Says whether the trunk may reach a position. It's free to lean out of the crown's outline.
+// Says whether the trunk may reach a position. It's free to lean out of the crown's shape.
 pub fn Habit.has_room_for_trunk(self, offset: Vec3<F64>) -> Bool {
   0.0 < offset.z <= F64(@height) and @share_out(offset) <= 1.0
 }
@@ -121,24 +122,39 @@ fn Habit.vigour(self, offset: Vec3<F64>) -> F64 {
   1.0 - slowing * max(offset.z / F64(@height), @share_out(offset))
 }
 
-// The habit's growth, or as much of it as suits its crown. A shoot that would end outside the crown
-// isn't grown, so longer ones would leave it empty.
+// A shoot that would end outside the crown isn't grown, so long ones would leave it empty. At least
+// this many have to fit in the mature tree's height, and this many across its spread.
+const shoots_in_height = 3.0
+const shoots_in_spread = 2.0
+
+// The habit's growth, or as much of it as suits its crown.
 fn Habit.crown_growth(self) -> F64 {
-  min(F64(@growth), min(F64(@height) / 3.0, F64(@spread) / 2.0))
+  longest_that_fits = min(F64(@height) / shoots_in_height, F64(@spread) / shoots_in_spread)
+  min(F64(@growth), longest_that_fits)
 }
 
-// A trunk may go faster than its crown, but not past the crown's foot in one shoot, nor more than a
-// third of the way to the top. That leaves it joints at both ends, for limbs to fork from.
+// At least this many of a fast trunk's shoots have to fit in the height that it has still to gain.
+const shoots_to_the_top = 3.0
+
+// Returns how far a trunk may go in one shoot, if it outpaces its crown. It stops at the crown's
+// foot and slows towards the top, which leaves it joints at both ends for limbs to fork from.
+fn Habit.longest_fast_shoot(self, offset: Vec3<F64>) -> F64 {
+  to_the_foot = F64(@clear_stem) - offset.z
+  towards_the_top = (F64(@height) - offset.z) / shoots_to_the_top
+  if to_the_foot > 0.0 { min(to_the_foot, towards_the_top) } else { towards_the_top }
+}
+
+// A trunk may go faster than its crown, and never goes slower.
 pub fn Habit.trunk_shoot_length(self, offset: Vec3<F64>) -> F64 {
-  (to_the_foot, to_the_top) = (F64(@clear_stem) - offset.z, F64(@height) - offset.z)
-  longest = if to_the_foot > 0.0 { min(to_the_foot, to_the_top / 3.0) } else { to_the_top / 3.0 }
   vigour = @vigour(offset)
-  max(@crown_growth() * vigour, min(F64(@growth) * vigour, longest))
+  at_the_crowns_pace = @crown_growth() * vigour
+  at_its_own_pace = min(F64(@growth) * vigour, @longest_fast_shoot(offset))
+  max(at_the_crowns_pace, at_its_own_pace)
 }
 
 // `direction` has to be of unit length.
 pub fn Habit.limb_shoot_length(self, offset: Vec3<F64>, direction: Vec3<F64>) -> F64 {
-  level = min(level_limb_speed * F64(@spread) / 2.0 / F64(@height), 1.0)
+  level = min(level_limb_speed * @crown_radius() / F64(@height), 1.0)
   upness = max(direction.z, 0.0).powi(2)
   @crown_growth() * @vigour(offset) * (level + (upright_limb_speed - level) * upness)
 }

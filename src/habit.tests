@@ -6,7 +6,7 @@ import ./testing/samples { rowan }
 // The crown is from 2 m to 12 m up, and 4 m out at its widest.
 const oak = Habit { ..rowan, height: 12_000, spread: 8000, clear_stem: 2000 }
 
-test "each crown has its own outline" {
+test "each crown has its own shape" {
   (crown, up, out) = each(
     (Crown.round, 6000.0, 4000.0),
     (Crown.round, 3600.0, 3200.0),
