@@ -45,7 +45,8 @@ spec fn Exposure.wakes(self, tree: Tree, id: Int) -> Bool {
   }
 }
 
-// The season was dark for just the branches that weren't fed, and only woken buds grew.
+// **Patient shedding.** The season was dark for just the branches that weren't fed, and only woken
+// buds grew.
 pub spec fn follows_the_light(after: Skeleton, before: Tree, exposure: Exposure) -> Bool {
   opaque
 
@@ -72,16 +73,6 @@ pub fn grow_tree(
   claim lived_one_season(tree.skeleton, old tree.skeleton)
   claim follows_the_light(tree.skeleton, old tree, Exposure { twigs, lights, open_field })
   claim if (old tree.skeleton).stays_out_of(obstacles) { tree.skeleton.stays_out_of(obstacles) }
-
-  // **Patient shedding.** A season isn't dark for a twig that got the light that its habit asks
-  // for.
-  claim every at, twig in twigs {
-    if lights[at].hours / open_field.hours >= old tree.habit.dark_below
-        and (old tree.skeleton).branches.get(twig.id) is some(before)
-        and before.fate is :living {
-      tree.skeleton.branches[twig.id].dark_seasons == 0
-    }
-  }
 
   spec exposure = Exposure { twigs, lights, open_field }
   var is_lit = List.filled(tree.skeleton.branches.size, false), active = List<ActiveTwig>()
