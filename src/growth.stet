@@ -77,6 +77,7 @@ pub fn grow_tree(
   spec exposure = Exposure { twigs, lights, open_field }
   var is_lit = List.filled(tree.skeleton.branches.size, false), active = List<ActiveTwig>()
   for at, twig in twigs {
+    // Each twig so far that got enough light is marked as lit.
     invariant every done in 0..at {
       twigs[done].id < is_lit.size
         and if lights[done].hours / open_field.hours >= tree.habit.dark_below {
