@@ -41,7 +41,7 @@ fn OutlinedCrown.new(tree: Size, canopy: Canopy, cube_size: F64) -> OutlinedCrow
 // `in_leaf` has each tree's share in leaf.
 pub data SpotShade { crowns: read SpotCrowns, in_leaf: [F64] }
 
-pub type SpotBatch { bounds: Bounds, spots: List<Point>, in_cubes: List<Vec3<F64>> }
+pub type SpotBatch { bounds: Bounds, spots: [Point], in_cubes: List<Vec3<F64>> }
 
 pub SpotShade is LeafShade {
   fn batch_of(self, points: [Point], bounds: Bounds) -> SpotBatch {
