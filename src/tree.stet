@@ -36,11 +36,12 @@ pub fn Tree.bare(self) -> BareTree {
   BareTree { base: @base, habit: @habit, skeleton: @skeleton, rng: @rng }
 }
 
-pub fn Tree.in_leaf(take tree: BareTree) -> Tree {
-  BareTree { base, habit, skeleton, rng } = take tree
-  var leaf_areas = List.filled(skeleton.branches.size, 0.0)
-  for twig in twigs_of(skeleton, habit) { leaf_areas[twig.id] = twig.leaves.leaf_area }
-  Tree { base, habit, skeleton, rng, leaf_areas }
+pub fn Tree.in_leaf(take bare: BareTree) -> Tree {
+  BareTree { base, habit, skeleton, rng } = take bare
+  leaf_areas = List.filled(skeleton.branches.size, 0.0)
+  var tree = Tree { base, habit, skeleton, rng, leaf_areas }
+  for twig in tree.twigs_for_growth() { tree.leaf_areas[twig.id] = twig.leaves.leaf_area }
+  tree
 }
 
 // What stays keeps just the leaves that it had.
@@ -123,21 +124,19 @@ spec fn is_a_living_tip(branches: [Branch], id: Int) -> Bool {
 
 // Returns the branches that will bear leaves in the coming season, youngest first. After a cut,
 // these may include some that are bare until then.
-pub fn Tree.twigs_for_growth(self) -> List<Twig> { twigs_of(@skeleton, @habit) }
-
-fn twigs_of(skeleton: Skeleton, habit: Habit) -> List<Twig> {
+pub fn Tree.twigs_for_growth(self) -> List<Twig> {
   // Dead wood has no leaves, and no branch's are counted twice.
-  claim every twig in result { is_on_living_wood(twig, skeleton.branches) }
+  claim every twig in result { is_on_living_wood(twig, @skeleton.branches) }
   claim every later in 0..result.size {
     every earlier in 0..later { result[earlier].id > result[later].id }
   }
 
   // **Patient shedding.** No tip is bare, so nothing can starve in full sun for want of leaves.
-  claim every id in 0..skeleton.branches.size {
-    if is_a_living_tip(skeleton.branches, id) { result.any(twig => twig.id == id) }
+  claim every id in 0..@skeleton.branches.size {
+    if is_a_living_tip(@skeleton.branches, id) { result.any(twig => twig.id == id) }
   }
 
-  branches = skeleton.branches
+  branches = @skeleton.branches
   var twigs = List<Twig>(), reach = List.filled(branches.size, 0.0)
   for id, branch in reverse branches {
     invariant every tip in 0..branches.size {
@@ -150,7 +149,7 @@ fn twigs_of(skeleton: Skeleton, habit: Habit) -> List<Twig> {
     length = length_of(branch)
     if branch.parent is some(parent) { reach[parent] = max(reach[parent], reach[id] + length) }
     if branch.age < leafy_age or reach[id] < leafy_reach {
-      leaf_area = habit.leaf_area * length / 1000.0
+      leaf_area = @habit.leaf_area * length / 1000.0
       twigs.push(Twig { id, leaves: Leaves { at: branch.end, leaf_area } })
     }
   }
