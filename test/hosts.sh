@@ -26,6 +26,15 @@ for compiler in $compilers; do wait "$compiler"; done
 build tests $objects
 $out/tests
 
+# README.md's example prints what that page says it does.
+first_block() {
+  awk -v language="$1" 'is_in && /^```/ { exit } is_in; $0 == "```" language { is_in = 1 }' README.md
+}
+first_block cpp > $out/bench.cpp
+first_block text > $out/bench.txt
+build bench -iquote hosts/cpp $out/bench.cpp
+$out/bench | diff $out/bench.txt -
+
 # The demo's first bench starts out sunny, and ends up with under half of the day's ten hours.
 build square hosts/cpp/square.cpp
 $out/square > $out/square.txt
